@@ -1,0 +1,36 @@
+// Scenes and comparisons that the tests share.
+
+import vectors { vec2, vec3 }
+
+import ./camera { Camera, Lens }
+import ./geometry { Quat, Vec3 }
+import ./scene { Object, Scene, Transform }
+
+// The viewport is 800 by 600, so the origin is at (400, 300).
+pub fn camera_at(eye: Vec3, lens: Lens = :perspective(60.0)) -> Camera {
+  Camera.look_at(eye, Vec3.zero(), lens, vec2(800.0, 600.0)) catch e { panic("{e}") }
+}
+
+// Looks down -z with no perspective, at 100 pixels to a unit.
+pub fn front_camera() -> Camera { camera_at(vec3(0.0, 0.0, 10.0), :orthographic(6.0)) }
+
+// Sees every handle at the origin from a comfortable angle.
+pub fn corner_camera() -> Camera { camera_at(vec3(6.0, 5.0, 8.0)) }
+
+// Gives each object its position in the list as an id.
+pub fn scene_of(objects: [Object], selected: [Int], camera: Camera = front_camera()) -> Scene {
+  var scene = Scene { camera, selected: copy selected }
+  for id, object in objects { scene.objects[id] = object }
+  scene
+}
+
+pub fn object_at(x: F64, y: F64, z: F64, parent: Int? = none) -> Object {
+  Object { transform: Transform { position: vec3(x, y, z) }, parent }
+}
+
+// Each number is in degrees, and together they're a rotation vector.
+pub fn turn(x: F64, y: F64, z: F64) -> Quat {
+  Quat.from_rotation_vector(vec3(x, y, z).map(F64.to_radians))
+}
+
+pub fn is_near(a: Vec3, b: Vec3) -> Bool { (a - b).length() < 1e-9 }

@@ -1,0 +1,75 @@
+// What the caller supplies: a camera, a tree of objects, and which of them are selected.
+
+import vectors { vec3 }
+
+import ./camera { Camera }
+import ./geometry { Affine, Quat, Vec3 }
+
+// Places an object in its parent's space. It scales, then rotates, and then moves to `position`.
+pub data Transform {
+  position: Vec3 = vec3(0.0, 0.0, 0.0),
+  rotation: Quat = Quat.identity(),
+  scale: Vec3 = vec3(1.0, 1.0, 1.0),
+}
+
+pub data Object { transform: Transform = Transform {}, parent: Int? = none }
+
+// The ids are the caller's own. Only the selected objects and their ancestors are read, so the rest
+// may be left out.
+pub data Scene { camera: Camera, objects: Map<Int, Object> = Map(), selected: List<Int> = [] }
+
+// Each case holds the id of the object that's at fault.
+pub type BadScene = unknown_object(Int) | parent_cycle(Int) | bad_transform(Int) | flat_parent(Int)
+
+pub BadScene is Shown {
+  fn text(self) -> Text {
+    match self {
+      :unknown_object(id) => "there's no object {id}"
+      :parent_cycle(id) => "object {id} is its own ancestor"
+      :bad_transform(id) =>
+        "object {id} has a transform that isn't finite, or a rotation of all zeros"
+      :flat_parent(id) => "object {id} can't be moved freely, since an ancestor's scale flattens it"
+    }
+  }
+}
+
+// Returns the transform from an object's own space to the world.
+pub fn Scene.world(self, id: Int) -> Affine fails BadScene {
+  var world = Affine.identity()
+  for each_id in @lineage([id]) { world = @place(each_id, world) }
+  world
+}
+
+// Returns an object's transform to the world, given its parent's.
+internal fn Scene.place(self, id: Int, parent: Affine) -> Affine fails BadScene {
+  Transform { position, rotation, scale } = @objects[id].transform
+
+  // A rotation that was stored in F32s is slightly off a length of 1.
+  unit = rotation.normalize() else fail BadScene.bad_transform(id)
+  world = parent.times(Affine.from_scale_rotation_translation(scale, unit, position))
+  if not [world.at, world.linear.x, world.linear.y, world.linear.z].all(v => v.is_finite()) {
+    fail BadScene.bad_transform(id)
+  }
+
+  world
+}
+
+// Lists these objects and all their ancestors, once each, with every parent before its children.
+internal fn Scene.lineage(self, ids: [Int]) -> List<Int> fails BadScene {
+  var ordered = Set<Int>(), chain = List<Int>()
+  for start in ids {
+    var next: Int? = start
+    while next is some(id) and not ordered.has(id) {
+      decreases @objects.size - chain.size
+
+      object = @objects.get(id) else fail BadScene.unknown_object(id)
+      if chain.size >= @objects.size { fail BadScene.parent_cycle(id) }
+      chain.push(id)
+      next = object.parent
+    }
+
+    while chain.pop() is some(id) { ordered.add(id) }
+  }
+
+  ordered.keys()
+}

@@ -1,0 +1,55 @@
+import vectors { vec3 }
+
+import ./helpers { is_near, object_at, scene_of, turn }
+
+fn frame_of(scene: Scene, axes: Axes) -> Frame {
+  Selection.of(scene, axes)?.frame else panic("something is selected")
+}
+
+type Id = Int where 0 <= it <= 5
+
+test "the targets are the selected objects with no selected ancestor" (
+  links: [Id; 6],
+  selected: List<Id>,
+) {
+  // Each parent has a higher id than its child, so there's no cycle.
+  objects =
+    List.filled_by(6, id => Object { parent: if links[id] > id { links[id] } else { none } })
+  var expected = List<Int>()
+  for id in selected {
+    var above = objects[id].parent, is_carried = false
+    while above is some(ancestor) {
+      if selected.any(other => other == ancestor) { is_carried = true }
+      above = objects[ancestor].parent
+    }
+
+    if not is_carried { expected.push_unique(id) }
+  }
+
+  scene = scene_of(objects, selected.map(id => Int(id)))
+  expect find_targets(scene).map(target => target.id) == expected
+}
+
+test "the pivot is amid the targets, and a carried child doesn't pull on it" {
+  objects = [object_at(2.0, 0.0, 0.0), object_at(0.0, 4.0, 0.0), object_at(9.0, 9.0, 9.0, 0)]
+  expect frame_of(scene_of(objects, [0, 1, 2]), :world).pivot == vec3(1.0, 2.0, 0.0)
+  expect Selection.of(scene_of(objects, []), :world) is none
+}
+
+test "local axes are the last target's, even if it has no size" {
+  turned = Transform { rotation: turn(0.0, 0.0, 90.0), scale: Vec3.zero() }
+  scene = scene_of([Object {}, Object { transform: turned }], [0, 1])
+  expect is_near(frame_of(scene, :local).axes.x, vec3(0.0, 1.0, 0.0))
+  expect frame_of(scene, :world).axes == Mat3.identity()
+}
+
+test "an object in a flattened parent is refused, unless the parent carries it" {
+  objects = [Object { transform: Transform { scale: vec3(1.0, 0.0, 1.0) } }, Object { parent: 0 }]
+  expect Selection.of(scene_of(objects, [1]), :world) fails :flat_parent(1)
+  expect Selection.of(scene_of(objects, [1, 0]), :world) is not none
+}
+
+test "a cycle is refused even if all of it is selected" {
+  scene = scene_of([Object { parent: 1 }, Object { parent: 0 }], [0, 1])
+  expect Selection.of(scene, :world) fails :parent_cycle(_)
+}
