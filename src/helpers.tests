@@ -3,8 +3,11 @@
 import vectors { vec2, vec3 }
 
 import ./camera { Camera, Lens }
-import ./geometry { Quat, Vec3 }
+import ./geometry { Mat3, Quat, Vec3 }
+import ./layout { Layout }
+import ./options { Options }
 import ./scene { Object, Scene, Transform }
+import ./selection { Frame }
 
 // The viewport is 800 by 600, so the origin is at (400, 300).
 pub fn camera_at(eye: Vec3, lens: Lens = :perspective(60.0)) -> Camera {
@@ -34,3 +37,13 @@ pub fn turn(x: F64, y: F64, z: F64) -> Quat {
 }
 
 pub fn is_near(a: Vec3, b: Vec3) -> Bool { (a - b).length() < 1e-9 }
+
+// Lays out handles along the world's axes.
+pub fn layout_at(
+  camera: Camera,
+  options: Options = Options {},
+  pivot: Vec3 = Vec3.zero(),
+) -> Layout {
+  frame = Frame { pivot, axes: Mat3.identity(), to_axes: Mat3.identity() }
+  Layout.of(camera, frame, options) else panic("the pivot is in front")
+}

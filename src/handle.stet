@@ -1,0 +1,24 @@
+// Names the handles.
+
+import vectors { Axis }
+
+pub type Tool = move
+
+// What a handle lets the pointer do. A plane is named by the axis that it leaves out.
+pub type Grip = line(Axis) | plane(Axis) | center
+
+const red = 0xe5484d
+const green = 0x46b450
+const blue = 0x3e8bf0
+const gray = 0xd0d0d0
+
+// A color is 0xRRGGBB.
+pub table Handle | tool: Tool | grip: Grip | color: Int {
+  move_x         | :move      | :line(0)   | red
+  move_y         | :move      | :line(1)   | green
+  move_z         | :move      | :line(2)   | blue
+  move_yz        | :move      | :plane(0)  | red
+  move_zx        | :move      | :plane(1)  | green
+  move_xy        | :move      | :plane(2)  | blue
+  move_view      | :move      | :center    | gray
+}

@@ -1,0 +1,77 @@
+// Places the handles on the screen, and decides which of them face the camera well enough to use.
+
+import vectors { Axis }
+
+import ./camera { Camera, CloseUp }
+import ./geometry { Vec2, Vec3 }
+import ./handle { Handle }
+import ./options { Options }
+import ./selection { Frame }
+
+// A handle that's about to be withdrawn can still be grabbed, so it has to stay easy to see.
+const faintest = 0.35
+
+pub data Layout { frame: Frame, view: CloseUp, options: Options }
+
+// Returns none if the pivot is behind the camera.
+pub fn Layout.of(camera: Camera, frame: Frame, options: Options) -> Layout? {
+  Layout { frame, view: try camera.close_up(frame.pivot), options }
+}
+
+// Returns the pixels from the pivot to a place that's given in arrow lengths, in world directions.
+pub fn Layout.arm(self, place: Vec3) -> Vec2 {
+  @view.on_screen(place) * (@options.size / @view.pixels_per_unit)
+}
+
+pub fn Layout.pixel(self, place: Vec3) -> Vec2 { @view.center + @arm(place) }
+
+pub fn Layout.axis(self, axis: Axis) -> Vec3 { [@frame.axes.x, @frame.axes.y, @frame.axes.z][axis] }
+
+// Returns the two axes other than this one.
+pub fn Layout.sides(self, axis: Axis) -> (Vec3, Vec3) {
+  (@axis((axis + 1) % 3), @axis((axis + 2) % 3))
+}
+
+// Returns the middle of the part that's grabbed, in arrow lengths from the pivot.
+pub fn Layout.knob(self, handle: Handle) -> Vec3 {
+  match handle.grip {
+    :line(axis) => @axis(axis)
+    :plane(axis) => {
+      (first, second) = @sides(axis)
+      (first + second) * 0.42
+    }
+    :center => Vec3.zero()
+  }
+}
+
+// Returns the share of a handle's length or area that the camera sees, which is 0 when it's end-on.
+// That's judged along the line from the eye to the pivot, which at the side of a wide view is far
+// from the direction that the camera faces.
+pub fn Layout.exposure(self, handle: Handle) -> F64 {
+  match handle.grip {
+    :line(axis) => @axis(axis).cross(@view.sight).length()
+    :plane(axis) => {
+      (first, second) = @sides(axis)
+      first.cross(second).dot(@view.sight).abs()
+    }
+    :center => 1.0
+  }
+}
+
+fn Layout.least_exposure(self) -> F64 { @options.withdraw_degrees.to_radians().sin() }
+
+pub fn Layout.offers(self, handle: Handle) -> Bool {
+  handle.tool == @options.tool and @exposure(handle) >= @least_exposure()
+}
+
+// A handle fades as it nears the angle where it's withdrawn.
+pub fn Layout.opacity(self, handle: Handle) -> F64 {
+  margin = @exposure(handle) / @least_exposure() - 1.0
+  (faintest + margin).clamp(faintest, 1.0)
+}
+
+// Lists the handles on offer from back to front. The center is last, since every arrow meets it.
+pub fn Layout.handles(self) -> List<Handle> {
+  offered = Handle.all.filter(handle => @offers(handle))
+  offered.sorted_by(handle => (handle.grip is :center, -@knob(handle).dot(@view.sight)))
+}

@@ -1,0 +1,108 @@
+// Turns handles into lines and polygons on the screen. Lengths here are shares of an arrow's.
+
+import math { pi, tau }
+import vectors { vec2 }
+
+import ./geometry { Vec2, Vec3 }
+import ./handle { Handle }
+import ./layout { Layout }
+
+// `stroke` joins the points with a line of that many pixels' width. `fill` fills their polygon,
+// which is convex, so it can be drawn as a fan of triangles from its first point.
+pub type Paint = stroke(F64) | fill
+
+// One piece of a handle. The points are in pixels, and the color is 0xRRGGBB.
+pub data Shape { handle: Handle, points: List<Vec2>, paint: Paint, color: Int, opacity: F64 }
+
+const bold_line = 0.03
+const thin_line = 0.015
+const center_radius = 0.1
+const cone_length = 0.2
+const cone_radius = 0.065
+const half_square = 0.12
+const tint = 0.35
+const segments_per_turn = 64
+
+// Returns every handle on offer, from back to front.
+pub fn draw_all(layout: Layout) -> List<Shape> {
+  layout.handles().flat_map(handle => draw(layout, handle))
+}
+
+fn draw(layout: Layout, handle: Handle) -> List<Shape> {
+  pen = Pen { handle, size: layout.options.size, opacity: layout.opacity(handle) }
+  knob = layout.knob(handle)
+  match handle.grip {
+    :line(_) => {
+      shaft = [layout.pixel(knob * center_radius), layout.pixel(knob * (1.0 - cone_length))]
+      [pen.stroke(shaft, bold_line), pen.fill(cone(layout, knob))]
+    }
+    :plane(axis) => {
+      (first, second) = layout.sides(axis)
+      (across, along) = (layout.arm(first * half_square), layout.arm(second * half_square))
+      pen.panel(parallelogram(layout.pixel(knob), across, along))
+    }
+    :center => pen.panel(circle(layout.view.center, center_radius * pen.size))
+  }
+}
+
+type Pen { handle: Handle, size: F64, opacity: F64 }
+
+fn Pen.shape(self, points: [Vec2], paint: Paint, strength: F64) -> Shape {
+  Shape {
+    handle: @handle,
+    points: copy points,
+    paint,
+    color: @handle.color,
+    opacity: @opacity * strength,
+  }
+}
+
+fn Pen.stroke(self, points: [Vec2], width: F64) -> Shape {
+  @shape(points, :stroke(width * @size), 1.0)
+}
+
+fn Pen.fill(self, points: [Vec2]) -> Shape { @shape(points, :fill, 1.0) }
+
+// A tinted polygon with an outline.
+fn Pen.panel(self, points: List<Vec2>) -> List<Shape> {
+  [@shape(points, :fill, tint), @stroke(points + points.first_items(1), thin_line)]
+}
+
+// Returns the outline of an arrow's head, which is its tip and the part of its base's rim that lies
+// outside the two tangents from the tip.
+fn cone(layout: Layout, direction: Vec3) -> List<Vec2> {
+  (tip, base) = (layout.pixel(direction), layout.pixel(direction * (1.0 - cone_length)))
+  height = (tip - base).length()
+  half_width = cone_radius * layout.options.size
+  half_depth = half_width * direction.dot(layout.view.sight).abs()
+  if not height > half_depth { return circle(base, half_width) }
+
+  toward_tip = (tip - base) / height
+  tangent = (half_depth / height).acos()
+  (along, across) = (toward_tip * half_depth, toward_tip.perpendicular() * half_width)
+  [tip] + arc(base, along, across, tangent, 2.0 * (pi - tangent))
+}
+
+fn parallelogram(center: Vec2, across: Vec2, along: Vec2) -> List<Vec2> {
+  [
+    center - across - along,
+    center + across - along,
+    center + across + along,
+    center - across + along,
+  ]
+}
+
+fn circle(center: Vec2, radius: F64) -> List<Vec2> {
+  arc(center, vec2(radius, 0.0), vec2(0.0, radius), 0.0, tau)
+}
+
+// Follows the ellipse that's at `first` at the angle 0, and at `second` a quarter turn later. The
+// sweep is at most one turn.
+fn arc(center: Vec2, first: Vec2, second: Vec2, start: F64, sweep: F64) -> List<Vec2> {
+  needed = (sweep.abs() / tau * F64(segments_per_turn)).ceil()
+  segments = needed.to_int_clamped(1, segments_per_turn)
+  List.filled_by(segments + 1, at => {
+    angle = start + sweep * F64(at) / F64(segments)
+    center + first * angle.cos() + second * angle.sin()
+  })
+}
