@@ -1,6 +1,6 @@
 // The F64 forms of the vector types, which the whole package uses.
 
-import vectors
+import vectors { Axis, vec3 }
 import extra/space
 
 pub type Vec2 = vectors.Vec2<F64>
@@ -8,3 +8,7 @@ pub type Vec3 = vectors.Vec3<F64>
 pub type Quat = space.Quat<F64>
 pub type Mat3 = space.Mat3<F64>
 pub type Affine = space.Affine<F64>
+
+pub fn unit(axis: Axis) -> Vec3 {
+  [vec3(1.0, 0.0, 0.0), vec3(0.0, 1.0, 0.0), vec3(0.0, 0.0, 1.0)][axis]
+}

@@ -1,6 +1,6 @@
 // Places the handles on the screen, and decides which of them face the camera well enough to use.
 
-import vectors { Axis }
+import vectors { Axis, vec2 }
 
 import ./camera { Camera, CloseUp }
 import ./geometry { Vec2, Vec3 }
@@ -11,19 +11,28 @@ import ./selection { Frame }
 // A handle that's about to be withdrawn can still be grabbed, so it has to stay easy to see.
 const faintest = 0.35
 
-pub data Layout { frame: Frame, view: CloseUp, options: Options }
+// `right` and `up` are the camera's.
+pub data Layout { frame: Frame, view: CloseUp, right: Vec3, up: Vec3, options: Options }
 
 // Returns none if the pivot is behind the camera.
 pub fn Layout.of(camera: Camera, frame: Frame, options: Options) -> Layout? {
-  Layout { frame, view: try camera.close_up(frame.pivot), options }
+  view = try camera.close_up(frame.pivot)
+  Layout { frame, view, right: camera.right, up: camera.up, options }
 }
+
+// Returns an arrow's length in world units.
+pub fn Layout.arrow_length(self) -> F64 { @options.size / @view.pixels_per_unit }
 
 // Returns the pixels from the pivot to a place that's given in arrow lengths, in world directions.
-pub fn Layout.arm(self, place: Vec3) -> Vec2 {
-  @view.on_screen(place) * (@options.size / @view.pixels_per_unit)
-}
+pub fn Layout.arm(self, place: Vec3) -> Vec2 { @view.on_screen(place) * @arrow_length() }
 
 pub fn Layout.pixel(self, place: Vec3) -> Vec2 { @view.center + @arm(place) }
+
+// Returns how much of each direction adds up to this arm. Their plane mustn't be edge-on.
+pub fn Layout.in_plane(self, first: Vec3, second: Vec3, arm: Vec2) -> Vec2 {
+  (across, along) = (@arm(first), @arm(second))
+  vec2(arm.cross(along), across.cross(arm)) / across.cross(along)
+}
 
 pub fn Layout.axis(self, axis: Axis) -> Vec3 { [@frame.axes.x, @frame.axes.y, @frame.axes.z][axis] }
 

@@ -8,6 +8,8 @@ pub type Positive = F64 where it > 0.0 and it.is_finite()
 // Past 35 degrees, some views would have no plane or ring left.
 pub type WithdrawAngle = F64 where 0.0 < it <= 35.0
 
+pub type Reach = F64 where it > 1.0 and it.is_finite()
+
 pub data Options {
   tool: Tool = :move,
   axes: Axes = :world,
@@ -15,4 +17,6 @@ pub data Options {
   size: Positive = 100.0,
   // A handle is withdrawn when it's within this many degrees of end-on or edge-on.
   withdraw_degrees: WithdrawAngle = 10.0,
+  // With perspective, one drag takes an object to at most this many times its depth at the grab.
+  reach: Reach = 20.0,
 }
