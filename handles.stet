@@ -1,24 +1,59 @@
 // Turns pointer drags on arrows, planes and rings into movement, rotation and scaling of 3D
-// objects.
+// objects. Send each pointer event to a `Gizmo`, apply the changes that it returns, and draw its
+// shapes over the scene.
 
 pub module
 
 import ./src/camera
+import ./src/drag
 import ./src/geometry
+import ./src/gizmo
+import ./src/handle
+import ./src/options
+import ./src/readout
 import ./src/scene
 import ./src/selection
+import ./src/shapes
 
+pub type Grip = handle.Grip
+
+pub type Reach = options.Reach
+
+pub type WithdrawAngle = options.WithdrawAngle
+
+pub type NotNegative = options.NotNegative
+
+pub type Positive = options.Positive
+
+pub type Gizmo = gizmo.Gizmo
+
+// What the caller supplies.
+pub type Scene = scene.Scene
+pub type Object = scene.Object
+pub type Transform = scene.Transform
+pub type Camera = camera.Camera
+pub type Lens = camera.Lens
+pub type Event = gizmo.Event
+pub type Options = options.Options
+pub type Tool = handle.Tool
+pub type Axes = selection.Axes
+
+// What comes back.
+pub type Response = gizmo.Response
+pub type Phase = gizmo.Phase
+pub type Change = scene.Change
+pub type Readout = readout.Readout
+pub type Handle = handle.Handle
+pub type Shape = shapes.Shape
+pub type Paint = shapes.Paint
+
+// What's refused.
+pub type BadCamera = camera.BadCamera
+pub type BadScene = scene.BadScene
+pub type BadPointer = drag.BadPointer
+
+// The F64 types of `vectors` and extra/space.
 pub type Vec2 = geometry.Vec2
 pub type Vec3 = geometry.Vec3
 pub type Quat = geometry.Quat
 pub type Affine = geometry.Affine
-
-pub type Camera = camera.Camera
-pub type Lens = camera.Lens
-pub type BadCamera = camera.BadCamera
-
-pub type Scene = scene.Scene
-pub type Object = scene.Object
-pub type Transform = scene.Transform
-pub type BadScene = scene.BadScene
-pub type Axes = selection.Axes

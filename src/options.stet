@@ -4,6 +4,7 @@ import ./handle { Tool }
 import ./selection { Axes }
 
 pub type Positive = F64 where it > 0.0 and it.is_finite()
+pub type NotNegative = F64 where it >= 0.0 and it.is_finite()
 
 // Past 35 degrees, some views would have no plane or ring left.
 pub type WithdrawAngle = F64 where 0.0 < it <= 35.0
@@ -15,6 +16,8 @@ pub data Options {
   axes: Axes = :world,
   // The length in pixels of an arrow that's seen from the side, however far away it is.
   size: Positive = 100.0,
+  // How many pixels the pointer may miss a handle by.
+  tolerance: NotNegative = 8.0,
   // A handle is withdrawn when it's within this many degrees of end-on or edge-on.
   withdraw_degrees: WithdrawAngle = 10.0,
   // With perspective, one drag takes an object to at most this many times its depth at the grab.

@@ -12,11 +12,19 @@ pub data Transform {
   scale: Vec3 = vec3(1.0, 1.0, 1.0),
 }
 
+internal fn Transform.is_finite(self) -> Bool {
+  @position.is_finite() and @scale.is_finite() and @rotation.parts.all(part => part.is_finite())
+}
+
 pub data Object { transform: Transform = Transform {}, parent: Int? = none }
 
 // The ids are the caller's own. Only the selected objects and their ancestors are read, so the rest
 // may be left out.
 pub data Scene { camera: Camera, objects: Map<Int, Object> = Map(), selected: List<Int> = [] }
+
+// `after` is the transform that the object should have now. `before` is the one that it had when
+// the handle was grabbed, which is what an undo would need.
+pub data Change { id: Int, before: Transform, after: Transform }
 
 // Each case holds the id of the object that's at fault.
 pub type BadScene = unknown_object(Int) | parent_cycle(Int) | bad_transform(Int) | flat_parent(Int)
@@ -30,6 +38,13 @@ pub BadScene is Shown {
         "object {id} has a transform that isn't finite, or a rotation of all zeros"
       :flat_parent(id) => "object {id} can't be moved freely, since an ancestor's scale flattens it"
     }
+  }
+}
+
+// Gives each object its new transform. One that was deleted during the drag stays deleted.
+pub fn Scene.apply(edit self, changes: [Change]) {
+  for change in changes {
+    if edit @objects.get(change.id) is some(object) { object.transform = change.after }
   }
 }
 

@@ -1,0 +1,100 @@
+// Takes pointer events, and answers with new transforms and the shapes to draw.
+
+import ./drag { BadPointer, Drag }
+import ./geometry { Vec2 }
+import ./handle { Handle }
+import ./layout { Layout }
+import ./options { Options }
+import ./picking
+import ./readout { Readout }
+import ./scene { BadScene, Change, Scene }
+import ./selection { Selection }
+import ./shapes { Shape }
+
+// A position is in pixels from the viewport's top left, and may be outside it.
+pub type Event = press(Vec2) | move(Vec2) | release(Vec2) | cancel
+
+// `ignored` means that the event had nothing to do with the handles, so the caller may use it to
+// select something or to turn the camera.
+pub type Phase = ignored | hovering | grabbed | dragging | finished | canceled
+
+pub data Response {
+  phase: Phase,
+  handle: Handle? = none,
+  changes: List<Change> = [],
+  readout: Readout? = none,
+}
+
+// The handles for one viewport. Between drags it remembers nothing about the scene.
+pub type Gizmo { pub options: Options, drag: Drag? = none }
+
+pub fn Gizmo.new(options: Options = Options {}) -> Gizmo { Gizmo { options } }
+
+pub fn Gizmo.is_dragging(self) -> Bool { @drag is not none }
+
+// Handles one event. It's up to the caller to apply the changes, as `Scene.apply` does.
+pub fn Gizmo.send(edit self, scene: Scene, event: Event) -> Response fails BadScene | BadPointer {
+  match event {
+    :press(pointer) => @press(scene, checked(pointer))
+    :move(pointer) => @move(scene, checked(pointer))
+    :release(pointer) => @release(checked(pointer))
+    :cancel => @cancel()
+  }
+}
+
+// Returns what to draw over the scene, from back to front.
+pub fn Gizmo.shapes(self, scene: Scene) -> List<Shape> fails BadScene {
+  selection = Selection.of(scene, @options.axes) else return []
+  layout = Layout.of(scene.camera, selection.frame, @options) else return []
+  shapes.draw_all(layout)
+}
+
+fn checked(pointer: Vec2) -> Vec2 {
+  if not pointer.is_finite() { fail BadPointer.not_finite }
+  pointer
+}
+
+fn Gizmo.press(edit self, scene: Scene, pointer: Vec2) -> Response {
+  // Starting again would lose the transforms that a cancel has to restore.
+  if @drag is some(held) { return report(:dragging, held, []) }
+
+  drag = grab(scene, @options, pointer) else return Response { phase: :ignored }
+  response = report(:grabbed, drag, [])
+  @drag = drag
+  response
+}
+
+fn Gizmo.move(edit self, scene: Scene, pointer: Vec2) -> Response {
+  if edit @drag is some(drag) {
+    changes = drag.follow(pointer)
+    return report(:dragging, drag, changes)
+  }
+
+  handle = grab(scene, @options, pointer)?.handle
+  Response { phase: if handle is none { :ignored } else { :hovering }, handle }
+}
+
+fn Gizmo.release(edit self, pointer: Vec2) -> Response {
+  edit drag = @drag else return Response { phase: :ignored }
+  changes = drag.follow(pointer)
+  response = report(:finished, drag, changes)
+  @drag = none
+  response
+}
+
+fn Gizmo.cancel(edit self) -> Response {
+  drag = @drag.take() else return Response { phase: :ignored }
+  Response { phase: :canceled, handle: drag.handle, changes: drag.undo() }
+}
+
+// Returns the drag that a press here would start.
+fn grab(scene: Scene, options: Options, pointer: Vec2) -> Drag? {
+  Selection { targets, frame } = try Selection.of(scene, options.axes)
+  layout = try Layout.of(scene.camera, frame, options)
+  handle = try picking.pick(shapes.draw_all(layout), pointer, options.tolerance)
+  Drag.new(handle, layout, targets, pointer)
+}
+
+fn report(phase: Phase, drag: Drag, take changes: List<Change>) -> Response {
+  Response { phase, handle: drag.handle, changes, readout: drag.readout }
+}

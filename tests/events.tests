@@ -1,0 +1,82 @@
+import handles { Event, Handle, Object, Options, Transform }
+import vectors { vec2, vec3 }
+
+import ./editor { Editor }
+import ../src/helpers { camera_at, corner_camera, object_at, scene_of, turn }
+
+const on_arrow = vec2(450.0, 300.0)
+const on_nothing = vec2(100.0, 100.0)
+
+// Two selected objects, whose numbers wouldn't survive a trip through the world's space and back.
+fn awkward_editor(handle: Handle) -> Editor {
+  parent = Transform { rotation: turn(3.0, 5.0, -7.0), scale: vec3(0.9, 1.0, 1.1) }
+  child = Transform { position: vec3(0.1, -0.0, 0.7), rotation: turn(1.0, 2.0, 3.0) }
+  objects = [
+    Object { transform: parent },
+    Object { transform: child, parent: 0 },
+    object_at(-0.0, 0.3, 0.0),
+  ]
+  options = Options { tool: handle.tool, axes: each(:world, :local) }
+  Editor.new(scene_of(objects, [2, 1], corner_camera()), options)
+}
+
+test "grabbing a handle and letting go changes nothing" {
+  handle = each(Handle.all)
+  var editor = awkward_editor(handle)
+  before = editor.bits()
+  pointer = editor.grab(handle)
+  for event in [Event.move(pointer), :release(pointer)] {
+    _ = editor.send(event)
+    expect editor.bits() == before
+  }
+}
+
+test "canceling restores every bit, even after a second press" {
+  handle = each(Handle.all)
+  var editor = awkward_editor(handle)
+  before = editor.bits()
+  pointer = editor.grab(handle) + vec2(31.0, 17.0)
+  _ = editor.send(:move(pointer))
+  expect editor.bits() != before
+  expect editor.send(:press(pointer)).phase == :dragging
+  expect editor.send(:cancel).phase == :canceled
+  expect editor.bits() == before and not editor.gizmo.is_dragging()
+}
+
+test "each event says whether the handles used it" {
+  var editor = Editor.new(scene_of([Object {}], [0]))
+  for event in [Event.move(on_nothing), :press(on_nothing), :release(on_arrow), :cancel] {
+    expect editor.send(event).phase == :ignored
+  }
+
+  expect editor.send(:move(on_arrow)).phase == :hovering
+  expect editor.send(:press(on_arrow)).phase == :grabbed
+  expect editor.send(:move(on_nothing)).phase == :dragging
+  expect editor.send(:release(on_nothing)).phase == :finished
+  expect editor.send(:cancel).phase == :ignored
+}
+
+test "there are no handles with nothing selected, or behind the camera" {
+  camera = camera_at(vec3(0.0, 0.0, 10.0))
+  var editor = Editor.new(scene_of([object_at(0.0, 0.0, 11.0)], each([], [0]), camera))
+  expect editor.gizmo.shapes(editor.scene).is_empty()
+  expect editor.send(:press(vec2(400.0, 300.0))).phase == :ignored
+}
+
+test "a drag keeps the camera and the selection that it began with" {
+  var editor = Editor.new(scene_of([Object {}, Object {}], [0, 1]))
+  _ = editor.send(:press(on_arrow))
+  editor.scene = scene_of([Object {}], [7], corner_camera())
+  _ = editor.send(:move(on_arrow + vec2(100.0, 0.0)))
+  expect editor.origin(0) == vec3(1.0, 0.0, 0.0) and editor.scene.objects.size == 1
+}
+
+test "a pointer that's out of range is refused, and the drag goes on" {
+  camera = camera_at(vec3(0.0, 0.0, 10.0), :orthographic(1e100))
+  var editor = Editor.new(scene_of([Object {}], [0], camera))
+  _ = editor.send(:press(on_arrow))
+  expect editor.send(:move(vec2(F64.nan(), 0.0))) fails :not_finite
+  expect editor.send(:release(vec2(1e300, 0.0))) fails :too_far
+  expect editor.send(:release(on_arrow)).phase == :finished
+  expect editor.transform(0) == Transform {}
+}

@@ -1,0 +1,45 @@
+import handles { Axes, Object, Options, Transform }
+import vectors { vec2, vec3 }
+
+import ./editor { Editor }
+import ../src/helpers { corner_camera, is_near, object_at, scene_of, turn }
+
+test "an arrow moves the object along its axis, and the readout says how far" {
+  var editor = Editor.new(scene_of([object_at(1.0, 0.5, 3.0)], [0]))
+  response = editor.drag(:move_x, -125.0, 40.0)
+  expect editor.transform(0) == Transform { position: vec3(-0.25, 0.5, 3.0) }
+  expect response.readout is some(readout) and "{readout}" == "x -1.25, y 0, z 0"
+}
+
+test "local axes follow the object, and world axes don't" {
+  (axes, expected) = each((Axes.local, vec3(0.0, 1.0, 0.0)), (Axes.world, vec3(2.0, 0.0, 0.0)))
+  object = Object { transform: Transform { rotation: turn(0.0, 0.0, 90.0) } }
+  var editor = Editor.new(scene_of([object], [0]), Options { axes })
+  _ = editor.drag(:move_x, 200.0, 100.0)
+  expect is_near(editor.origin(0), expected)
+}
+
+test "a child moves the same way in the world, whatever its parent's transform" {
+  transform = Transform { rotation: turn(20.0, 50.0, -70.0), scale: vec3(-2.0, 0.1, 5.0) }
+  var editor = Editor.new(scene_of([Object { transform }, object_at(0.1, 0.2, 0.3, 0)], [1]))
+  before = editor.origin(1)
+  _ = editor.drag(:move_xy, 100.0, -50.0)
+  expect is_near(editor.origin(1) - before, vec3(1.0, -0.5, 0.0))
+}
+
+test "a child that's selected with its ancestor is moved once" {
+  objects = [Object {}, object_at(1.0, 0.0, 0.0, 0), object_at(0.0, 1.0, 0.0, 1)]
+  selected: List<Int> = each([0, 1], [2, 0], [2, 1, 0, 0])
+  var editor = Editor.new(scene_of(objects, selected))
+  expect editor.drag(:move_x, 100.0, 0.0).changes.map(change => change.id) == [0]
+  expect editor.origin(2) == vec3(2.0, 1.0, 0.0)
+}
+
+test "the center moves the object across the view" {
+  var editor = Editor.new(scene_of([Object {}], [0], corner_camera()))
+  _ = editor.drag(:move_view, 120.0, 70.0)
+  camera = editor.scene.camera
+  expect camera.project(editor.origin(0)) is some(pixel)
+    and (pixel - vec2(520.0, 230.0)).length() < 1e-9
+  expect editor.origin(0).dot(camera.forward).abs() < 1e-9
+}
