@@ -15,16 +15,6 @@ import ./src/scene
 import ./src/selection
 import ./src/shapes
 
-pub type Grip = handle.Grip
-
-pub type Reach = options.Reach
-
-pub type WithdrawAngle = options.WithdrawAngle
-
-pub type NotNegative = options.NotNegative
-
-pub type Positive = options.Positive
-
 pub type Gizmo = gizmo.Gizmo
 
 // What the caller supplies.
@@ -34,9 +24,15 @@ pub type Transform = scene.Transform
 pub type Camera = camera.Camera
 pub type Lens = camera.Lens
 pub type Event = gizmo.Event
+
+// The settings, and the ranges of their numbers.
 pub type Options = options.Options
 pub type Tool = handle.Tool
 pub type Axes = selection.Axes
+pub type Positive = options.Positive
+pub type NotNegative = options.NotNegative
+pub type WithdrawAngle = options.WithdrawAngle
+pub type Reach = options.Reach
 
 // What comes back.
 pub type Response = gizmo.Response
@@ -44,6 +40,7 @@ pub type Phase = gizmo.Phase
 pub type Change = scene.Change
 pub type Readout = readout.Readout
 pub type Handle = handle.Handle
+pub type Grip = handle.Grip
 pub type Shape = shapes.Shape
 pub type Paint = shapes.Paint
 

@@ -14,6 +14,13 @@ import ./shapes { Shape }
 // A position is in pixels from the viewport's top left, and may be outside it.
 pub type Event = press(Vec2) | move(Vec2) | release(Vec2) | cancel
 
+fn Event.position(self) -> Vec2? {
+  match self {
+    :press(pointer) | :move(pointer) | :release(pointer) => pointer
+    :cancel => none
+  }
+}
+
 // `ignored` means that the event had nothing to do with the handles, so the caller may use it to
 // select something or to turn the camera.
 pub type Phase = ignored | hovering | grabbed | dragging | finished | canceled
@@ -26,7 +33,7 @@ pub data Response {
 }
 
 // The handles for one viewport. Between drags it remembers nothing about the scene.
-pub type Gizmo { pub options: Options, drag: Drag? = none }
+pub type Gizmo { pub options: Options, drag: Drag? = none, pointer: Vec2? = none }
 
 pub fn Gizmo.new(options: Options = Options {}) -> Gizmo { Gizmo { options } }
 
@@ -34,24 +41,27 @@ pub fn Gizmo.is_dragging(self) -> Bool { @drag is not none }
 
 // Handles one event. It's up to the caller to apply the changes, as `Scene.apply` does.
 pub fn Gizmo.send(edit self, scene: Scene, event: Event) -> Response fails BadScene | BadPointer {
-  match event {
-    :press(pointer) => @press(scene, checked(pointer))
-    :move(pointer) => @move(scene, checked(pointer))
-    :release(pointer) => @release(checked(pointer))
+  position = event.position()
+  if position is some(pointer) and not pointer.is_finite() { fail BadPointer.not_finite }
+  response = match event {
+    :press(pointer) => @press(scene, pointer)
+    :move(pointer) => @move(scene, pointer)
+    :release(pointer) => @release(pointer)
     :cancel => @cancel()
   }
+
+  @pointer = position
+  response
 }
 
 // Returns what to draw over the scene, from back to front.
 pub fn Gizmo.shapes(self, scene: Scene) -> List<Shape> fails BadScene {
+  if @drag is some(drag) { return shapes.draw_drag(scene.camera, drag) }
+
   selection = Selection.of(scene, @options.axes) else return []
   layout = Layout.of(scene.camera, selection.frame, @options) else return []
-  shapes.draw_all(layout)
-}
-
-fn checked(pointer: Vec2) -> Vec2 {
-  if not pointer.is_finite() { fail BadPointer.not_finite }
-  pointer
+  pointer = @pointer else return shapes.draw_all(layout)
+  shapes.draw_all(layout, hovered: picking.pick(layout, pointer))
 }
 
 fn Gizmo.press(edit self, scene: Scene, pointer: Vec2) -> Response {
@@ -91,7 +101,7 @@ fn Gizmo.cancel(edit self) -> Response {
 fn grab(scene: Scene, options: Options, pointer: Vec2) -> Drag? {
   Selection { targets, frame } = try Selection.of(scene, options.axes)
   layout = try Layout.of(scene.camera, frame, options)
-  handle = try picking.pick(shapes.draw_all(layout), pointer, options.tolerance)
+  handle = try picking.pick(layout, pointer)
   Drag.new(handle, layout, targets, pointer)
 }
 

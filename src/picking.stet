@@ -3,11 +3,16 @@
 
 import ./geometry { Vec2 }
 import ./handle { Handle }
-import ./shapes { Shape }
+import ./layout { Layout }
+import ./shapes { Shape, draw_all }
+
+pub fn pick(layout: Layout, pointer: Vec2) -> Handle? {
+  nearest_handle(draw_all(layout), pointer, layout.options.tolerance)
+}
 
 // Returns the handle of the nearest shape within `tolerance` pixels. The shapes go from back to
 // front, and a tie goes to the one in front.
-pub fn pick(shapes: [Shape], pointer: Vec2, tolerance: F64) -> Handle? {
+fn nearest_handle(shapes: [Shape], pointer: Vec2, tolerance: F64) -> Handle? {
   var nearest: Handle? = none, least = tolerance
   for shape in shapes {
     gap = distance(shape, pointer)

@@ -3,9 +3,12 @@
 import math { pi, tau }
 import vectors { vec2 }
 
+import ./camera { Camera }
+import ./drag { Drag }
 import ./geometry { Vec2, Vec3 }
 import ./handle { Handle }
 import ./layout { Layout }
+import ./selection { Frame }
 
 // `stroke` joins the points with a line of that many pixels' width. `fill` fills their polygon,
 // which is convex, so it can be drawn as a fan of triangles from its first point.
@@ -13,6 +16,8 @@ pub type Paint = stroke(F64) | fill
 
 // One piece of a handle. The points are in pixels, and the color is 0xRRGGBB.
 pub data Shape { handle: Handle, points: List<Vec2>, paint: Paint, color: Int, opacity: F64 }
+
+pub const highlight_color = 0xffc933
 
 const bold_line = 0.03
 const thin_line = 0.015
@@ -24,14 +29,34 @@ const tint = 0.35
 const segments_per_turn = 64
 
 // Returns every handle on offer, from back to front.
-pub fn draw_all(layout: Layout) -> List<Shape> {
-  layout.handles().flat_map(handle => draw(layout, handle))
+pub fn draw_all(layout: Layout, hovered: Handle? = none) -> List<Shape> {
+  layout.handles().flat_map(handle => draw(layout, Pen.new(layout, handle, handle == hovered)))
 }
 
-fn draw(layout: Layout, handle: Handle) -> List<Shape> {
-  pen = Pen { handle, size: layout.options.size, opacity: layout.opacity(handle) }
-  knob = layout.knob(handle)
-  match handle.grip {
+// Returns the handle that's held, with a guide that shows how far it has come. It's never
+// withdrawn, though the drag may have brought it end-on.
+pub fn draw_drag(camera: Camera, drag: Drag) -> List<Shape> {
+  start = drag.layout.frame
+  frame = match drag.readout {
+    :moved(by) => Frame { ..start, pivot: start.pivot + start.axes.apply(by) }
+  }
+
+  layout = Layout.of(camera, frame, drag.layout.options) else return []
+  pen = Pen.new(layout, drag.handle, true)
+  match drag.readout {
+    :moved(_) => trail(layout, pen, camera.project(start.pivot)) + draw(layout, pen)
+  }
+}
+
+// A line from where the pivot started, if that's still in front of the camera.
+fn trail(layout: Layout, pen: Pen, start: Vec2?) -> List<Shape> {
+  from = start else return []
+  [pen.shape([from, layout.view.center], :stroke(thin_line * pen.size), tint)]
+}
+
+fn draw(layout: Layout, pen: Pen) -> List<Shape> {
+  knob = layout.knob(pen.handle)
+  match pen.handle.grip {
     :line(_) => {
       shaft = [layout.pixel(knob * center_radius), layout.pixel(knob * (1.0 - cone_length))]
       [pen.stroke(shaft, bold_line), pen.fill(cone(layout, knob))]
@@ -45,16 +70,19 @@ fn draw(layout: Layout, handle: Handle) -> List<Shape> {
   }
 }
 
-type Pen { handle: Handle, size: F64, opacity: F64 }
+type Pen { handle: Handle, size: F64, color: Int, opacity: F64 }
+
+fn Pen.new(layout: Layout, handle: Handle, is_highlighted: Bool) -> Pen {
+  size = layout.options.size
+  if is_highlighted {
+    return Pen { handle, size, color: highlight_color, opacity: 1.0 }
+  }
+
+  Pen { handle, size, color: handle.color, opacity: layout.opacity(handle) }
+}
 
 fn Pen.shape(self, points: [Vec2], paint: Paint, strength: F64) -> Shape {
-  Shape {
-    handle: @handle,
-    points: copy points,
-    paint,
-    color: @handle.color,
-    opacity: @opacity * strength,
-  }
+  Shape { handle: @handle, points: copy points, paint, color: @color, opacity: @opacity * strength }
 }
 
 fn Pen.stroke(self, points: [Vec2], width: F64) -> Shape {

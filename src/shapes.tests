@@ -1,7 +1,8 @@
 import ./helpers { corner_camera, front_camera, layout_at }
 
 test "an arrow is a shaft and a head that ends at the full size" {
-  [shaft, head] = draw(layout_at(front_camera()), :move_y) else panic("an arrow has two shapes")
+  drawn = draw_all(layout_at(front_camera())).filter(shape => shape.handle == :move_y)
+  [shaft, head] = drawn else panic("an arrow has two shapes")
   expect shaft.points == [vec2(400.0, 290.0), vec2(400.0, 220.0)] and shaft.paint == :stroke(3.0)
   expect head.points[0] == vec2(400.0, 200.0) and head.paint == :fill
 }

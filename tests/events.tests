@@ -80,3 +80,34 @@ test "a pointer that's out of range is refused, and the drag goes on" {
   expect editor.send(:release(on_arrow)).phase == :finished
   expect editor.transform(0) == Transform {}
 }
+
+fn highlighted(editor: Editor) -> Set<Handle> {
+  shapes = editor.gizmo.shapes(editor.scene)
+  Set.of(shapes.filter(shape => shape.color != shape.handle.color).map(shape => shape.handle))
+}
+
+test "the handle under the pointer is highlighted, until it leaves or there's a cancel" {
+  var editor = Editor.new(scene_of([Object {}], [0]))
+  _ = editor.send(:move(on_arrow))
+  expect highlighted(editor) == Set.of([Handle.move_x])
+
+  if each(true, false) {
+    _ = editor.send(:cancel)
+  } else {
+    editor.scene.objects[0] = object_at(2.0, 2.0, 0.0)
+  }
+
+  expect highlighted(editor).is_empty()
+}
+
+test "only the held handle is drawn, and it stays when the drag brings it end-on" {
+  var editor = Editor.new(scene_of([Object {}], [0], camera_at(vec3(0.0, 2.0, 10.0))))
+  pointer = editor.grab(:move_z) - vec2(0.0, 500.0)
+  _ = editor.send(:move(pointer))
+  shapes = editor.gizmo.shapes(editor.scene)
+  expect not shapes.is_empty() and shapes.all(shape => shape.handle == :move_z)
+  expect editor.scene.camera.project(editor.origin(0)) == shapes[0].points.last()
+
+  _ = editor.send(:release(pointer))
+  expect editor.gizmo.shapes(editor.scene).all(shape => shape.handle != :move_z)
+}
