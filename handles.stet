@@ -29,6 +29,7 @@ pub type Event = gizmo.Event
 pub type Options = options.Options
 pub type Tool = handle.Tool
 pub type Axes = selection.Axes
+pub type Snap = options.Snap
 pub type Positive = options.Positive
 pub type NotNegative = options.NotNegative
 pub type WithdrawAngle = options.WithdrawAngle

@@ -3,10 +3,12 @@
 import ./geometry { Vec2, Vec3 }
 import ./handle { Handle }
 import ./layout { Layout }
+import ./options { Snap }
 import ./readout { Readout }
 import ./scene { Change }
 import ./selection { Target }
 import ./slide
+import ./snap { to_step }
 
 pub type BadPointer = not_finite | too_far
 
@@ -34,8 +36,9 @@ pub fn Drag.new(handle: Handle, layout: Layout, take targets: List<Target>, poin
 }
 
 // Returns each target's new transform. A failure leaves the drag as it was.
-pub fn Drag.follow(edit self, pointer: Vec2) -> List<Change> fails BadPointer {
-  readout = Readout.moved(slide.distances(@layout, @handle.grip, pointer - @grabbed_at))
+pub fn Drag.follow(edit self, pointer: Vec2, snap: Snap) -> List<Change> fails BadPointer {
+  distances = slide.distances(@layout, @handle.grip, pointer - @grabbed_at)
+  readout = Readout.moved(distances.map(distance => to_step(distance, snap.move)))
   changes = @targets.map(target => {
     Change { id: target.id, before: target.before, after: readout.apply(@layout.frame, target) }
   })

@@ -76,7 +76,7 @@ fn Gizmo.press(edit self, scene: Scene, pointer: Vec2) -> Response {
 
 fn Gizmo.move(edit self, scene: Scene, pointer: Vec2) -> Response {
   if edit @drag is some(drag) {
-    changes = drag.follow(pointer)
+    changes = drag.follow(pointer, @options.snap)
     return report(:dragging, drag, changes)
   }
 
@@ -86,7 +86,7 @@ fn Gizmo.move(edit self, scene: Scene, pointer: Vec2) -> Response {
 
 fn Gizmo.release(edit self, pointer: Vec2) -> Response {
   edit drag = @drag else return Response { phase: :ignored }
-  changes = drag.follow(pointer)
+  changes = drag.follow(pointer, @options.snap)
   response = report(:finished, drag, changes)
   @drag = none
   response

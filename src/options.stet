@@ -11,9 +11,14 @@ pub type WithdrawAngle = F64 where 0.0 < it <= 35.0
 
 pub type Reach = F64 where it > 1.0 and it.is_finite()
 
+// The step that each tool snaps to, or none for a smooth drag. `move` is in world units.
+pub data Snap { move: Positive? = none }
+
 pub data Options {
   tool: Tool = :move,
   axes: Axes = :world,
+  // This is the one setting that a drag in progress follows, so it can be tied to a modifier key.
+  snap: Snap = Snap {},
   // The length in pixels of an arrow that's seen from the side, however far away it is.
   size: Positive = 100.0,
   // How many pixels the pointer may miss a handle by.

@@ -1,4 +1,4 @@
-import handles { Axes, Object, Options, Transform }
+import handles { Axes, Object, Options, Snap, Transform }
 import vectors { vec2, vec3 }
 
 import ./editor { Editor }
@@ -42,4 +42,22 @@ test "the center moves the object across the view" {
   expect camera.project(editor.origin(0)) is some(pixel)
     and (pixel - vec2(520.0, 230.0)).length() < 1e-9
   expect editor.origin(0).dot(camera.forward).abs() < 1e-9
+}
+
+test "snapping counts steps from the grab, so an object that's off the grid doesn't jump" {
+  options = Options { snap: Snap { move: 0.5 } }
+  var editor = Editor.new(scene_of([object_at(0.125, 0.125, 0.0)], [0]), options)
+  _ = editor.drag(:move_xy, 24.0, -24.0)
+  expect editor.origin(0) == vec3(0.125, 0.125, 0.0)
+  expect editor.drag(:move_xy, 26.0, -110.0).readout == :moved(vec3(0.5, -1.0, 0.0))
+  expect editor.origin(0) == vec3(0.625, -0.875, 0.0)
+}
+
+test "snapping can be switched during a drag" {
+  var editor = Editor.new(scene_of([Object {}], [0]))
+  pointer = editor.grab(:move_x) + vec2(75.0, 0.0)
+  editor.gizmo.options.snap.move = 1.0
+  expect editor.send(:move(pointer)).readout == :moved(vec3(1.0, 0.0, 0.0))
+  editor.gizmo.options.snap.move = none
+  expect editor.send(:move(pointer)).readout == :moved(vec3(0.75, 0.0, 0.0))
 }
