@@ -1,0 +1,19 @@
+// Counts turns, from bearings that wrap around.
+
+// Degrees from the direction of the grab, the shorter way around.
+pub type Bearing = F64 where -180.0 <= it <= 180.0
+
+// Whole turns are counted apart from the bearing, so coming back to the grab reads exactly 0 or
+// 360, where a sum of small steps would drift.
+pub type Dial { turns: Int = 0, bearing: Bearing = 0.0 }
+
+pub fn Dial.new() -> Dial { Dial {} }
+
+pub fn Dial.degrees(self) -> F64 { F64(@turns) * 360.0 + @bearing }
+
+// Goes to the new bearing the shorter way around, as a pointer that moved in a straight line did.
+pub fn Dial.turned_to(self, bearing: Bearing) -> Dial {
+  jump = bearing - @bearing
+  wraps = if jump < -180.0 { 1 } else if jump > 180.0 { -1 } else { 0 }
+  Dial { turns: @turns + wraps, bearing }
+}
