@@ -1,5 +1,6 @@
 // One drag, from the grab until it's released or canceled.
 
+import ./dial { Bearing, Dial }
 import ./geometry { Vec2, Vec3 }
 import ./handle { Handle }
 import ./layout { Layout }
@@ -28,24 +29,47 @@ pub type Drag {
   pub readonly layout: Layout,
   pub readonly targets: List<Target>,
   pub readonly readout: Readout,
-  grabbed_at: Vec2,
+  pub readonly grabbed_at: Vec2,
+  dial: Dial,
 }
 
 pub fn Drag.new(handle: Handle, layout: Layout, take targets: List<Target>, pointer: Vec2) -> Drag {
-  Drag { handle, layout, targets, readout: :moved(Vec3.zero()), grabbed_at: pointer }
+  readout: Readout = match handle.tool {
+    :move => :moved(Vec3.zero())
+    :rotate => :rotated(0.0, layout.ring_axis(handle))
+  }
+
+  Drag { handle, layout, targets, readout, grabbed_at: pointer, dial: Dial.new() }
 }
 
 // Returns each target's new transform. A failure leaves the drag as it was.
 pub fn Drag.follow(edit self, pointer: Vec2, snap: Snap) -> List<Change> fails BadPointer {
-  distances = slide.distances(@layout, @handle.grip, pointer - @grabbed_at)
-  readout = Readout.moved(distances.map(distance => to_step(distance, snap.move)))
+  var dial = @dial
+  readout: Readout = match @handle.tool {
+    :move => {
+      distances = slide.distances(@layout, @handle.grip, pointer - @grabbed_at)
+      :moved(distances.map(distance => to_step(distance, snap.move)))
+    }
+    :rotate => {
+      if not @layout.is_at_hub(pointer) { dial = dial.turned_to(@bearing(pointer)) }
+      :rotated(to_step(dial.degrees(), snap.rotate), @layout.ring_axis(@handle))
+    }
+  }
+
   changes = @targets.map(target => {
     Change { id: target.id, before: target.before, after: readout.apply(@layout.frame, target) }
   })
 
   if not changes.all(change => change.after.is_finite()) { fail BadPointer.too_far }
   @readout = readout
+  @dial = dial
   changes
+}
+
+fn Drag.bearing(self, pointer: Vec2) -> Bearing {
+  (from, to) = (@layout.spoke(@handle, @grabbed_at), @layout.spoke(@handle, pointer))
+  radians = from.cross(to).dot(@layout.ring_axis(@handle)).atan2(from.dot(to))
+  Bearing.of(radians.to_degrees()) else fail BadPointer.too_far
 }
 
 // Returns the changes that put every target back.

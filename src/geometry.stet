@@ -12,3 +12,10 @@ pub type Affine = space.Affine<F64>
 pub fn unit(axis: Axis) -> Vec3 {
   [vec3(1.0, 0.0, 0.0), vec3(0.0, 1.0, 0.0), vec3(0.0, 0.0, 1.0)][axis]
 }
+
+// Returns two unit vectors at right angles to a unit vector. Seen from its tip, the second is a
+// quarter turn counterclockwise from the first.
+pub fn plane_of(normal: Vec3) -> (Vec3, Vec3) {
+  first = normal.unit_perpendicular() else panic("a unit vector has a perpendicular")
+  (first, normal.cross(first))
+}

@@ -2,10 +2,10 @@
 
 import vectors { Axis }
 
-pub type Tool = move
+pub type Tool = move | rotate
 
 // What a handle lets the pointer do. A plane is named by the axis that it leaves out.
-pub type Grip = line(Axis) | plane(Axis) | center
+pub type Grip = line(Axis) | plane(Axis) | center | ring(Axis) | outer_ring
 
 const red = 0xe5484d
 const green = 0x46b450
@@ -13,12 +13,16 @@ const blue = 0x3e8bf0
 const gray = 0xd0d0d0
 
 // A color is 0xRRGGBB.
-pub table Handle | tool: Tool | grip: Grip | color: Int {
-  move_x         | :move      | :line(0)   | red
-  move_y         | :move      | :line(1)   | green
-  move_z         | :move      | :line(2)   | blue
-  move_yz        | :move      | :plane(0)  | red
-  move_zx        | :move      | :plane(1)  | green
-  move_xy        | :move      | :plane(2)  | blue
-  move_view      | :move      | :center    | gray
+pub table Handle | tool: Tool | grip: Grip  | color: Int {
+  move_x         | :move      | :line(0)    | red
+  move_y         | :move      | :line(1)    | green
+  move_z         | :move      | :line(2)    | blue
+  move_yz        | :move      | :plane(0)   | red
+  move_zx        | :move      | :plane(1)   | green
+  move_xy        | :move      | :plane(2)   | blue
+  move_view      | :move      | :center     | gray
+  rotate_x       | :rotate    | :ring(0)    | red
+  rotate_y       | :rotate    | :ring(1)    | green
+  rotate_z       | :rotate    | :ring(2)    | blue
+  rotate_view    | :rotate    | :outer_ring | gray
 }

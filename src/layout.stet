@@ -3,13 +3,16 @@
 import vectors { Axis, vec2 }
 
 import ./camera { Camera, CloseUp }
-import ./geometry { Vec2, Vec3 }
+import ./geometry { Vec2, Vec3, plane_of }
 import ./handle { Handle }
 import ./options { Options }
 import ./selection { Frame }
 
 // A handle that's about to be withdrawn can still be grabbed, so it has to stay easy to see.
 const faintest = 0.35
+
+// In arrow lengths.
+const hub_radius = 0.05
 
 // `right` and `up` are the camera's.
 pub data Layout { frame: Frame, view: CloseUp, right: Vec3, up: Vec3, options: Options }
@@ -49,8 +52,27 @@ pub fn Layout.knob(self, handle: Handle) -> Vec3 {
       (first, second) = @sides(axis)
       (first + second) * 0.42
     }
-    :center => Vec3.zero()
+    :center | :ring(_) | :outer_ring => Vec3.zero()
   }
+}
+
+// Returns the unit vector that a ring turns about. The outer ring's points at the viewer.
+pub fn Layout.ring_axis(self, handle: Handle) -> Vec3 {
+  if handle.grip is :ring(axis) { @axis(axis) } else { @right.cross(@up) }
+}
+
+// Near the pivot, a tremble of the hand would swing a ring all the way around.
+pub fn Layout.is_at_hub(self, pointer: Vec2) -> Bool {
+  (pointer - @view.center).length() < hub_radius * @options.size
+}
+
+// Returns the direction in a ring's plane that appears to lead from the pivot to the pointer.
+// That's toward where the pointer's ray meets the plane, and it carries on smoothly above the
+// horizon, where the ray misses.
+pub fn Layout.spoke(self, handle: Handle, pointer: Vec2) -> Vec3 {
+  (first, second) = plane_of(@ring_axis(handle))
+  shares = @in_plane(first, second, pointer - @view.center)
+  (first * shares.x + second * shares.y) / shares.x.hypot(shares.y)
 }
 
 // Returns the share of a handle's length or area that the camera sees, which is 0 when it's end-on.
@@ -63,7 +85,8 @@ pub fn Layout.exposure(self, handle: Handle) -> F64 {
       (first, second) = @sides(axis)
       first.cross(second).dot(@view.sight).abs()
     }
-    :center => 1.0
+    :ring(axis) => @axis(axis).dot(@view.sight).abs()
+    :center | :outer_ring => 1.0
   }
 }
 

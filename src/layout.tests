@@ -39,3 +39,10 @@ test "an arrow has the same length in pixels at any distance or zoom" {
   arm = layout_at(camera, Options { size: 80.0 }).arm(vec3(1.0, 0.0, 0.0))
   expect arm.x.is_near(80.0, 1e-9) and arm.y == 0.0
 }
+
+test "a ring is offered face-on, and withdrawn edge-on" {
+  rotate = Options { tool: :rotate }
+  expect layout_at(front_camera(), rotate).handles() == [:rotate_z, :rotate_view]
+  expect not layout_at(swung(9.9), rotate).offers(:rotate_x)
+  expect layout_at(swung(10.1), rotate).offers(:rotate_x)
+}

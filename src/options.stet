@@ -11,8 +11,9 @@ pub type WithdrawAngle = F64 where 0.0 < it <= 35.0
 
 pub type Reach = F64 where it > 1.0 and it.is_finite()
 
-// The step that each tool snaps to, or none for a smooth drag. `move` is in world units.
-pub data Snap { move: Positive? = none }
+// The step that each tool snaps to, or none for a smooth drag. `move` is in world units, and
+// `rotate` in degrees.
+pub data Snap { move: Positive? = none, rotate: Positive? = none }
 
 pub data Options {
   tool: Tool = :move,

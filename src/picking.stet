@@ -7,6 +7,8 @@ import ./layout { Layout }
 import ./shapes { Shape, draw_all }
 
 pub fn pick(layout: Layout, pointer: Vec2) -> Handle? {
+  // A grab there would have no direction to measure a rotation from.
+  if layout.options.tool == :rotate and layout.is_at_hub(pointer) { return none }
   nearest_handle(draw_all(layout), pointer, layout.options.tolerance)
 }
 

@@ -1,16 +1,19 @@
 // What a drag amounts to so far, and what that does to an object.
 
-import ./geometry { Vec3 }
+import ./geometry { Quat, Vec3 }
 import ./scene { Transform }
 import ./selection { Frame, Target }
 
 // Each is the total since the grab. `moved` is in world units along each of the handles' axes.
-pub type Readout = moved(Vec3)
+// `rotated` is in degrees, with whole turns included, counterclockwise about a unit vector in the
+// world.
+pub type Readout = moved(Vec3) | rotated(F64, Vec3)
 
 pub Readout is Shown {
   fn text(self) -> Text {
     match self {
       :moved(by) => "x {number(by.x)}, y {number(by.y)}, z {number(by.z)}"
+      :rotated(degrees, _) => "{number(degrees)}°"
     }
   }
 }
@@ -27,10 +30,26 @@ internal fn Readout.apply(self, frame: Frame, target: Target) -> Transform {
     } else {
       shift(target, frame.axes.apply(by))
     }
+    :rotated(degrees, axis) => {
+      within_a_turn = degrees - (degrees / 360.0).round() * 360.0
+      if within_a_turn == 0.0 { return target.before }
+      rotate(target, frame.pivot, axis, within_a_turn.to_radians())
+    }
   }
 }
 
 // Moves the target by a step in the world.
 fn shift(target: Target, step: Vec3) -> Transform {
   Transform { ..target.before, position: target.before.position + target.to_parent.apply(step) }
+}
+
+fn rotate(target: Target, pivot: Vec3, axis: Vec3, radians: F64) -> Transform {
+  arm = target.origin - pivot
+  orbit = Quat.from_rotation_vector(axis * radians).rotate(arm) - arm
+
+  // In a mirror, a rotation goes the other way.
+  handedness = target.to_parent.determinant().sign()
+  own_axis = target.to_parent.apply(axis)
+  turn = Quat.from_rotation_vector(own_axis * (handedness * radians / own_axis.length()))
+  Transform { ..shift(target, orbit), rotation: turn.times(target.before.rotation) }
 }

@@ -5,13 +5,13 @@ import vectors { vec2 }
 
 import ./camera { Camera }
 import ./drag { Drag }
-import ./geometry { Vec2, Vec3 }
+import ./geometry { Vec2, Vec3, plane_of }
 import ./handle { Handle }
 import ./layout { Layout }
 import ./selection { Frame }
 
 // `stroke` joins the points with a line of that many pixels' width. `fill` fills their polygon,
-// which is convex, so it can be drawn as a fan of triangles from its first point.
+// which can be drawn as a fan of triangles from its first point.
 pub type Paint = stroke(F64) | fill
 
 // One piece of a handle. The points are in pixels, and the color is 0xRRGGBB.
@@ -25,6 +25,7 @@ const center_radius = 0.1
 const cone_length = 0.2
 const cone_radius = 0.065
 const half_square = 0.12
+const ring_overhang = 0.2
 const tint = 0.35
 const segments_per_turn = 64
 
@@ -39,13 +40,34 @@ pub fn draw_drag(camera: Camera, drag: Drag) -> List<Shape> {
   start = drag.layout.frame
   frame = match drag.readout {
     :moved(by) => Frame { ..start, pivot: start.pivot + start.axes.apply(by) }
+    :rotated(_, _) => start
   }
 
   layout = Layout.of(camera, frame, drag.layout.options) else return []
   pen = Pen.new(layout, drag.handle, true)
   match drag.readout {
     :moved(_) => trail(layout, pen, camera.project(start.pivot)) + draw(layout, pen)
+    :rotated(degrees, axis) => {
+      spoke = drag.layout.spoke(drag.handle, drag.grabbed_at) * ring_radius(drag.handle)
+      protractor(layout, pen, spoke, axis.cross(spoke), degrees)
+    }
   }
+}
+
+// The whole ring, with a wedge for the angle. Each whole turn makes the disk a shade darker.
+fn protractor(layout: Layout, pen: Pen, start: Vec3, quarter: Vec3, degrees: F64) -> List<Shape> {
+  (center, first, second) = (layout.view.center, layout.arm(start), layout.arm(quarter))
+  rim = arc(center, first, second, 0.0, tau)
+  turns = (degrees / 360.0).trunc()
+  sweep = (degrees - turns * 360.0).to_radians()
+  wedge = [center] + arc(center, first, second, 0.0, sweep)
+
+  var shapes = List<Shape>()
+  if turns != 0.0 {
+    shapes.push(pen.shape(rim, :fill, 1.0 - (1.0 - tint).pow(turns.abs())))
+  }
+
+  shapes + pen.panel(wedge) + [pen.stroke(rim, bold_line)]
 }
 
 // A line from where the pivot started, if that's still in front of the camera.
@@ -67,7 +89,26 @@ fn draw(layout: Layout, pen: Pen) -> List<Shape> {
       pen.panel(parallelogram(layout.pixel(knob), across, along))
     }
     :center => pen.panel(circle(layout.view.center, center_radius * pen.size))
+    :ring(axis) => [pen.stroke(near_side(layout, layout.axis(axis)), bold_line)]
+    :outer_ring => {
+      [pen.stroke(circle(layout.view.center, ring_radius(pen.handle) * pen.size), thin_line)]
+    }
   }
+}
+
+fn ring_radius(handle: Handle) -> F64 {
+  if handle.grip is :outer_ring { 1.2 } else { 1.0 }
+}
+
+// Returns the part of a ring that's toward the camera, since three whole rings are a tangle. It
+// runs a little past halfway, so that a ring closes smoothly as it turns to face the camera.
+fn near_side(layout: Layout, axis: Vec3) -> List<Vec2> {
+  (first, second) = plane_of(axis)
+  toward_camera = -vec2(first.dot(layout.view.sight), second.dot(layout.view.sight))
+  tilt = toward_camera.length()
+  half = if tilt <= ring_overhang { pi } else { (-ring_overhang / tilt).acos() }
+  nearest = toward_camera.y.atan2(toward_camera.x)
+  arc(layout.view.center, layout.arm(first), layout.arm(second), nearest - half, 2.0 * half)
 }
 
 type Pen { handle: Handle, size: F64, color: Int, opacity: F64 }

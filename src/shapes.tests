@@ -1,4 +1,6 @@
+import ./geometry { unit }
 import ./helpers { corner_camera, front_camera, layout_at }
+import ./options { Options }
 
 test "an arrow is a shaft and a head that ends at the full size" {
   drawn = draw_all(layout_at(front_camera())).filter(shape => shape.handle == :move_y)
@@ -22,4 +24,14 @@ test "every filled polygon is convex" {
 
     expect bends.all(bend => bend > -1e-9) or bends.all(bend => bend < 1e-9)
   }
+}
+
+test "a ring is whole when it's face-on, and shows its near side when it's slanted" {
+  rotate = Options { tool: :rotate }
+  whole = draw_all(layout_at(front_camera(), rotate))[0].points
+  expect (whole[0] - whole[whole.size - 1]).length() < 1e-9
+
+  // From above, the near side of the level ring is below its center on the screen.
+  level = near_side(layout_at(corner_camera(), rotate), unit(1))
+  expect level.any(point => point.y > 344.0) and level.all(point => point.y > 289.0)
 }

@@ -23,6 +23,7 @@ pub fn distances(layout: Layout, grip: Grip, travel: Vec2) -> Vec3 {
       shares = layout.in_plane(layout.right, layout.up, travel)
       layout.frame.to_axes.apply(layout.right * shares.x + layout.up * shares.y)
     }
+    :ring(_) | :outer_ring => panic("a ring doesn't slide")
   }
 
   estimate = arrow_lengths * layout.arrow_length()

@@ -1,0 +1,132 @@
+import handles { Axes, Handle, Object, Options, Response, Snap, Transform }
+import vectors { vec2, vec3 }
+
+import ../src/helpers { camera_at, corner_camera, is_near, object_at, scene_of, turn }
+import ./editor { Editor }
+
+const rotate = Options { tool: :rotate }
+const middle = vec2(400.0, 300.0)
+
+// Moves to the point of the z ring that's this far counterclockwise from its right.
+fn Editor.move_around(edit self, degrees: F64) -> Response {
+  @send(:move(middle + vec2(degrees.to_radians().cos(), -degrees.to_radians().sin()) * 100.0))
+}
+
+fn holding_z_ring(objects: [Object], selected: [Int], options: Options = rotate) -> Editor {
+  var editor = Editor.new(scene_of(objects, selected), options)
+  expect editor.send(:press(middle + vec2(100.0, 0.0))).handle == :rotate_z
+  editor
+}
+
+fn degrees_of(response: Response) -> F64 {
+  some(:rotated(degrees, _)) = response.readout else panic("it's a rotation")
+  degrees
+}
+
+test "a ring turns the object counterclockwise about its axis, where it stands" {
+  var editor = holding_z_ring([object_at(0.0, 0.0, 2.0)], [0])
+  expect editor.move_around(90.0).readout is some(readout) and "{readout}" == "90°"
+  expect is_near(editor.scene.world(0).linear.x, vec3(0.0, 1.0, 0.0))
+  expect editor.origin(0) == vec3(0.0, 0.0, 2.0)
+}
+
+test "whole turns are counted both ways, and unwind again" {
+  var editor = holding_z_ring([Object {}], [0])
+  direction = each(1.0, -1.0)
+  for step in 0..=40 {
+    degrees = direction * 100.0 * F64(20 - (step - 20).abs())
+    expect degrees_of(editor.move_around(degrees)).is_near(degrees, 1e-9)
+  }
+
+  expect editor.transform(0) == Transform {}
+}
+
+test "snapping keeps the turns, and whole turns leave the object exactly as it was" {
+  transform = Transform { rotation: turn(10.0, 20.0, 30.0) }
+  var editor =
+    holding_z_ring([Object { transform }], [0], Options { ..rotate, snap: Snap { rotate: 15.0 } })
+  for (degrees, snapped) in [
+    (7.0, 0.0),
+    (158.0, 165.0),
+    (300.0, 300.0),
+    (452.0, 450.0),
+    (600.0, 600.0),
+    (723.0, 720.0),
+  ] {
+    expect degrees_of(editor.move_around(degrees)) == snapped
+  }
+
+  expect editor.transform(0) == transform
+}
+
+test "trembling over the ring's center doesn't spin the object" {
+  var editor = holding_z_ring([Object {}], [0])
+  degrees = degrees_of(editor.move_around(30.0))
+  for offset in [vec2(0.0, 0.0), vec2(0.0, -2.0), vec2(-2.0, 0.0), vec2(0.0, 2.0), vec2(2.0, 0.0)] {
+    expect degrees_of(editor.send(:move(middle + offset))) == degrees
+  }
+
+  expect degrees_of(editor.move_around(40.0)).is_near(40.0, 1e-9)
+}
+
+test "a ring can't be grabbed at its center, however wide the tolerance" {
+  var editor = Editor.new(scene_of([Object {}], [0]), Options { ..rotate, tolerance: 500.0 })
+  expect editor.send(:press(middle)).phase == :ignored
+}
+
+test "on a slanted ring, the point that was grabbed stays under the pointer" {
+  camera = each(corner_camera(), camera_at(vec3(0.0, 2.0, 10.0)))
+  var editor = Editor.new(scene_of([Object {}], [0], camera), rotate)
+  on_ring = each(vec3(0.0, 0.0, 1.0), vec3(0.8, 0.0, 0.6))
+  toward = (camera.project(on_ring) else panic("it's in front")) - middle
+  var pixels = 1.0
+  while editor.send(:move(middle + toward * (pixels / toward.length()))).handle != :rotate_y {
+    pixels += 1.0
+  }
+
+  _ = editor.send(:press(middle + toward * (pixels / toward.length())))
+
+  for step in 1..30 {
+    degrees = 25.0 * F64(step)
+    pointer = camera.project(turn(0.0, degrees, 0.0).rotate(on_ring)) else panic("it's in front")
+    expect degrees_of(editor.send(:move(pointer))).is_near(degrees, 1e-9)
+  }
+}
+
+test "the outer ring turns the object in the plane of the screen" {
+  camera = corner_camera()
+  var editor = Editor.new(scene_of([Object {}], [0], camera), rotate)
+  expect editor.send(:press(middle + vec2(120.0, 0.0))).handle == :rotate_view
+  _ = editor.move_around(90.0)
+  expect is_near(editor.scene.world(0).transform_vector(camera.right), camera.up)
+}
+
+test "several objects orbit their shared pivot, and a selected child turns once" {
+  objects = [object_at(1.0, 0.0, 0.0), object_at(-1.0, 0.0, 0.0), object_at(1.0, 0.0, 0.0, 0)]
+  var editor = holding_z_ring(objects, [0, 1, 2])
+  _ = editor.move_around(90.0)
+  expect is_near(editor.origin(1), vec3(0.0, -1.0, 0.0))
+  expect is_near(editor.origin(2), vec3(0.0, 2.0, 0.0))
+}
+
+test "a child of a turned or mirrored parent turns the way that the pointer does" {
+  scale = each(vec3(2.0, 2.0, 2.0), vec3(-2.0, 2.0, 2.0), vec3(-1.0, -1.0, 1.0))
+  parent = Object { transform: Transform { rotation: turn(40.0, -20.0, 70.0), scale } }
+  var editor = holding_z_ring([parent, Object { parent: 0 }], [1])
+  before = editor.scene.world(1).linear
+  _ = editor.move_around(50.0)
+  after = editor.scene.world(1).linear
+  expect is_near(after.x, turn(0.0, 0.0, 50.0).rotate(before.x))
+  expect is_near(after.y, turn(0.0, 0.0, 50.0).rotate(before.y))
+}
+
+test "a local ring turns the object about its own axis, even in an unevenly scaled parent" {
+  parent = Object { transform: Transform { scale: vec3(1.0, 2.0, 1.5) } }
+  rotation = turn(25.0, 10.0, 0.0)
+  scene = scene_of([parent, Object { transform: Transform { rotation }, parent: 0 }], [1])
+  var editor = Editor.new(scene, Options { ..rotate, axes: :local })
+  degrees = degrees_of(editor.drag(:rotate_z, 60.0, 60.0))
+  expect degrees.abs() > 1.0
+  expected = rotation.times(turn(0.0, 0.0, degrees))
+  expect editor.transform(1).rotation.times(expected.inverse()).to_rotation_vector().length() < 1e-9
+}
