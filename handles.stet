@@ -33,6 +33,7 @@ pub type Snap = options.Snap
 pub type Positive = options.Positive
 pub type NotNegative = options.NotNegative
 pub type WithdrawAngle = options.WithdrawAngle
+pub type Fraction = options.Fraction
 pub type Reach = options.Reach
 
 // What comes back.

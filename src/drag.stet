@@ -1,5 +1,7 @@
 // One drag, from the grab until it's released or canceled.
 
+import vectors { vec3 }
+
 import ./dial { Bearing, Dial }
 import ./geometry { Vec2, Vec3 }
 import ./handle { Handle }
@@ -10,6 +12,7 @@ import ./scene { Change }
 import ./selection { Target }
 import ./slide
 import ./snap { to_step }
+import ./stretch
 
 pub type BadPointer = not_finite | too_far
 
@@ -37,6 +40,7 @@ pub fn Drag.new(handle: Handle, layout: Layout, take targets: List<Target>, poin
   readout: Readout = match handle.tool {
     :move => :moved(Vec3.zero())
     :rotate => :rotated(0.0, layout.ring_axis(handle))
+    :scale => :scaled(vec3(1.0, 1.0, 1.0))
   }
 
   Drag { handle, layout, targets, readout, grabbed_at: pointer, dial: Dial.new() }
@@ -54,6 +58,7 @@ pub fn Drag.follow(edit self, pointer: Vec2, snap: Snap) -> List<Change> fails B
       if not @layout.is_at_hub(pointer) { dial = dial.turned_to(@bearing(pointer)) }
       :rotated(to_step(dial.degrees(), snap.rotate), @layout.ring_axis(@handle))
     }
+    :scale => :scaled(stretch.factors(@layout, @handle, pointer - @grabbed_at, snap.scale))
   }
 
   changes = @targets.map(target => {

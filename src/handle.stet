@@ -2,7 +2,7 @@
 
 import vectors { Axis }
 
-pub type Tool = move | rotate
+pub type Tool = move | rotate | scale
 
 // What a handle lets the pointer do. A plane is named by the axis that it leaves out.
 pub type Grip = line(Axis) | plane(Axis) | center | ring(Axis) | outer_ring
@@ -25,4 +25,11 @@ pub table Handle | tool: Tool | grip: Grip  | color: Int {
   rotate_y       | :rotate    | :ring(1)    | green
   rotate_z       | :rotate    | :ring(2)    | blue
   rotate_view    | :rotate    | :outer_ring | gray
+  scale_x        | :scale     | :line(0)    | red
+  scale_y        | :scale     | :line(1)    | green
+  scale_z        | :scale     | :line(2)    | blue
+  scale_yz       | :scale     | :plane(0)   | red
+  scale_zx       | :scale     | :plane(1)   | green
+  scale_xy       | :scale     | :plane(2)   | blue
+  scale_all      | :scale     | :center     | gray
 }

@@ -9,11 +9,12 @@ pub type NotNegative = F64 where it >= 0.0 and it.is_finite()
 // Past 35 degrees, some views would have no plane or ring left.
 pub type WithdrawAngle = F64 where 0.0 < it <= 35.0
 
+pub type Fraction = F64 where 0.0 < it <= 1.0
 pub type Reach = F64 where it > 1.0 and it.is_finite()
 
-// The step that each tool snaps to, or none for a smooth drag. `move` is in world units, and
-// `rotate` in degrees.
-pub data Snap { move: Positive? = none, rotate: Positive? = none }
+// The step that each tool snaps to, or none for a smooth drag. `move` is in world units,
+// `rotate` is in degrees, and `scale` is a share of the size at the grab.
+pub data Snap { move: Positive? = none, rotate: Positive? = none, scale: Positive? = none }
 
 pub data Options {
   tool: Tool = :move,
@@ -28,4 +29,7 @@ pub data Options {
   withdraw_degrees: WithdrawAngle = 10.0,
   // With perspective, one drag takes an object to at most this many times its depth at the grab.
   reach: Reach = 20.0,
+  // One drag shrinks an object by no more than this factor, since nothing could scale it back
+  // from 0.
+  least_factor: Fraction = 0.01,
 }

@@ -1,19 +1,22 @@
 // What a drag amounts to so far, and what that does to an object.
 
+import vectors { vec3 }
+
 import ./geometry { Quat, Vec3 }
 import ./scene { Transform }
 import ./selection { Frame, Target }
 
 // Each is the total since the grab. `moved` is in world units along each of the handles' axes.
 // `rotated` is in degrees, with whole turns included, counterclockwise about a unit vector in the
-// world.
-pub type Readout = moved(Vec3) | rotated(F64, Vec3)
+// world. `scaled` is the factor along each of the handles' axes.
+pub type Readout = moved(Vec3) | rotated(F64, Vec3) | scaled(Vec3)
 
 pub Readout is Shown {
   fn text(self) -> Text {
     match self {
       :moved(by) => "x {number(by.x)}, y {number(by.y)}, z {number(by.z)}"
       :rotated(degrees, _) => "{number(degrees)}°"
+      :scaled(by) => "x {number(by.x)}×, y {number(by.y)}×, z {number(by.z)}×"
     }
   }
 }
@@ -35,6 +38,7 @@ internal fn Readout.apply(self, frame: Frame, target: Target) -> Transform {
       if within_a_turn == 0.0 { return target.before }
       rotate(target, frame.pivot, axis, within_a_turn.to_radians())
     }
+    :scaled(by) => if by == vec3(1.0, 1.0, 1.0) { target.before } else { scale(target, frame, by) }
   }
 }
 
@@ -52,4 +56,25 @@ fn rotate(target: Target, pivot: Vec3, axis: Vec3, radians: F64) -> Transform {
   own_axis = target.to_parent.apply(axis)
   turn = Quat.from_rotation_vector(own_axis * (handedness * radians / own_axis.length()))
   Transform { ..shift(target, orbit), rotation: turn.times(target.before.rotation) }
+}
+
+// Each of the target's own axes grows as much as that direction does. That's exact if they lie
+// along the frame's axes. Otherwise the exact result is skewed, which a Transform can't hold.
+fn scale(target: Target, frame: Frame, by: Vec3) -> Transform {
+  own = vec3(
+    factor_along(target.axes.x, frame, by),
+    factor_along(target.axes.y, frame, by),
+    factor_along(target.axes.z, frame, by),
+  )
+
+  spread = frame.growth(target.origin - frame.pivot, by)
+  Transform { ..shift(target, spread), scale: target.before.scale * own }
+}
+
+fn factor_along(direction: Vec3, frame: Frame, by: Vec3) -> F64 {
+  factor = (direction + frame.growth(direction, by)).length()
+
+  // Along one of the frame's axes, rounding mustn't turn a scale of 1 into 0.9999999999999999.
+  rounding = 1e-12 * max(factor, 1.0)
+  [by.x, by.y, by.z].first_where(exact => exact.is_near(factor, rounding)) else factor
 }

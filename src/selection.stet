@@ -21,6 +21,11 @@ pub data Target {
 // mirrored or unevenly scaled they follow the object's edges, so they may be left-handed or skewed.
 pub data Frame { pivot: Vec3, axes: Mat3, to_axes: Mat3 }
 
+// Returns what's added to a vector in the world by scaling along the frame's axes.
+pub fn Frame.growth(self, vector: Vec3, factors: Vec3) -> Vec3 {
+  @axes.apply(@to_axes.apply(vector) * (factors - 1.0))
+}
+
 pub data Selection { targets: List<Target>, frame: Frame }
 
 // Returns none if nothing is selected.

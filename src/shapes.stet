@@ -24,6 +24,7 @@ const thin_line = 0.015
 const center_radius = 0.1
 const cone_length = 0.2
 const cone_radius = 0.065
+const half_block = 0.06
 const half_square = 0.12
 const ring_overhang = 0.2
 const tint = 0.35
@@ -31,7 +32,9 @@ const segments_per_turn = 64
 
 // Returns every handle on offer, from back to front.
 pub fn draw_all(layout: Layout, hovered: Handle? = none) -> List<Shape> {
-  layout.handles().flat_map(handle => draw(layout, Pen.new(layout, handle, handle == hovered)))
+  layout.handles().flat_map(handle => {
+    draw(layout, Pen.new(layout, handle, handle == hovered), layout.knob(handle))
+  })
 }
 
 // Returns the handle that's held, with a guide that shows how far it has come. It's never
@@ -40,17 +43,19 @@ pub fn draw_drag(camera: Camera, drag: Drag) -> List<Shape> {
   start = drag.layout.frame
   frame = match drag.readout {
     :moved(by) => Frame { ..start, pivot: start.pivot + start.axes.apply(by) }
-    :rotated(_, _) => start
+    :rotated(_, _) | :scaled(_) => start
   }
 
   layout = Layout.of(camera, frame, drag.layout.options) else return []
   pen = Pen.new(layout, drag.handle, true)
+  knob = layout.knob(drag.handle)
   match drag.readout {
-    :moved(_) => trail(layout, pen, camera.project(start.pivot)) + draw(layout, pen)
+    :moved(_) => trail(layout, pen, camera.project(start.pivot)) + draw(layout, pen, knob)
     :rotated(degrees, axis) => {
       spoke = drag.layout.spoke(drag.handle, drag.grabbed_at) * ring_radius(drag.handle)
       protractor(layout, pen, spoke, axis.cross(spoke), degrees)
     }
+    :scaled(by) => draw(layout, pen, knob + frame.growth(knob, by))
   }
 }
 
@@ -76,9 +81,13 @@ fn trail(layout: Layout, pen: Pen, start: Vec2?) -> List<Shape> {
   [pen.shape([from, layout.view.center], :stroke(thin_line * pen.size), tint)]
 }
 
-fn draw(layout: Layout, pen: Pen) -> List<Shape> {
-  knob = layout.knob(pen.handle)
+fn draw(layout: Layout, pen: Pen, knob: Vec3) -> List<Shape> {
+  is_scaling = pen.handle.tool == :scale
   match pen.handle.grip {
+    :line(axis) if is_scaling => {
+      (root, tip) = (layout.pixel(layout.axis(axis) * center_radius), layout.pixel(knob))
+      [pen.stroke([root, tip], bold_line), pen.fill(square(tip, half_block * pen.size))]
+    }
     :line(_) => {
       shaft = [layout.pixel(knob * center_radius), layout.pixel(knob * (1.0 - cone_length))]
       [pen.stroke(shaft, bold_line), pen.fill(cone(layout, knob))]
@@ -88,6 +97,7 @@ fn draw(layout: Layout, pen: Pen) -> List<Shape> {
       (across, along) = (layout.arm(first * half_square), layout.arm(second * half_square))
       pen.panel(parallelogram(layout.pixel(knob), across, along))
     }
+    :center if is_scaling => pen.panel(square(layout.view.center, center_radius * pen.size))
     :center => pen.panel(circle(layout.view.center, center_radius * pen.size))
     :ring(axis) => [pen.stroke(near_side(layout, layout.axis(axis)), bold_line)]
     :outer_ring => {
@@ -159,6 +169,10 @@ fn parallelogram(center: Vec2, across: Vec2, along: Vec2) -> List<Vec2> {
     center + across + along,
     center - across + along,
   ]
+}
+
+fn square(center: Vec2, half_side: F64) -> List<Vec2> {
+  parallelogram(center, vec2(half_side, 0.0), vec2(0.0, half_side))
 }
 
 fn circle(center: Vec2, radius: F64) -> List<Vec2> {

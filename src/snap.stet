@@ -1,11 +1,20 @@
 // Rounds a drag to whole steps. They count from the grab and not from the origin, since otherwise
 // grabbing an object that's off the grid would move it.
 
-import ./options { Positive }
+import ./options { Fraction, Positive }
 
 // Returns the nearest multiple of the step, if there's one. A half goes away from 0, so that both
 // directions feel the same.
 pub fn to_step(amount: F64, step: Positive?) -> F64 {
   size = step else return amount
   (amount / size).round() * size
+}
+
+// Returns the nearest factor that's a whole number of steps from 1, and isn't under `least`.
+pub fn to_factor(factor: F64, step: Positive?, least: Fraction) -> F64 {
+  size = step else return max(factor, least)
+  last_step = 1.0 - ((1.0 - least) / size).floor() * size
+
+  // Rounding can leave the last step a hair under `least`, or at 0.
+  max(1.0 + to_step(factor - 1.0, size), max(last_step, least))
 }

@@ -1,0 +1,84 @@
+import handles { Handle, Object, Options, Snap, Transform }
+import vectors { vec2, vec3 }
+
+import ../src/helpers { corner_camera, is_near, object_at, scene_of, turn }
+import ./editor { Editor }
+
+const scale = Options { tool: :scale }
+
+test "pulling a knob twice as far out doubles the object along its axes" {
+  (handle, travel, expected) = each(
+    (Handle.scale_x, vec2(100.0, 30.0), vec3(2.0, 2.0, -3.0)),
+    (Handle.scale_xy, vec2(42.0, 42.0), vec3(2.0, 4.0, -3.0)),
+    (Handle.scale_all, vec2(100.0, 0.0), vec3(2.0, 4.0, -6.0)),
+    (Handle.scale_all, vec2(0.0, 100.0), vec3(2.0, 4.0, -6.0)),
+  )
+
+  transform = Transform { position: vec3(1.0, 1.0, 1.0), scale: vec3(1.0, 2.0, -3.0) }
+  var editor = Editor.new(scene_of([Object { transform }], [0]), scale)
+  _ = editor.drag(handle, travel.x, travel.y)
+  expect is_near(editor.transform(0).scale, expected) and editor.origin(0) == transform.position
+}
+
+test "an arrow is no touchier at its root than at its tip" {
+  var editor = Editor.new(scene_of([Object {}], [0]), scale)
+  start = vec2(each(413.0, 500.0), 300.0)
+  expect editor.send(:press(start)).handle == :scale_x
+  expect editor.send(:move(start + vec2(50.0, 0.0))).readout is some(readout)
+    and "{readout}" == "x 1.5×, y 1×, z 1×"
+}
+
+test "dragging through the pivot doesn't flatten or mirror the object" {
+  var editor = Editor.new(scene_of([Object {}], [0]), scale)
+  _ = editor.drag(:scale_y, 0.0, each(-100.0, -400.0))
+  expect editor.transform(0).scale == vec3(1.0, 0.01, 1.0)
+}
+
+test "snapping steps the factor, and stops at the last step over 0" {
+  (right, expected) = each((12.0, 1.0), (40.0, 1.5), (-400.0, 0.25))
+  var editor =
+    Editor.new(scene_of([Object {}], [0]), Options { ..scale, snap: Snap { scale: 0.25 } })
+  _ = editor.drag(:scale_x, right, 0.0)
+  expect editor.transform(0).scale == vec3(expected, 1.0, 1.0)
+}
+
+test "a world axis stretches whichever of the object's axes lies along it" {
+  transform = Transform { rotation: turn(0.0, 0.0, 90.0) }
+  var editor = Editor.new(scene_of([Object { transform }], [0]), scale)
+  _ = editor.drag(:scale_x, 200.0, 0.0)
+  expect editor.transform(0) == Transform { ..transform, scale: vec3(1.0, 3.0, 1.0) }
+}
+
+test "a world axis between two of the object's axes stretches both, without skewing it" {
+  transform = Transform { rotation: turn(0.0, 0.0, 45.0) }
+  var editor = Editor.new(scene_of([Object { transform }], [0]), scale)
+  _ = editor.drag(:scale_x, 600.0, 0.0)
+
+  // The diagonal (1, 1) becomes (7, 1), which is 5 times as long.
+  expect is_near(editor.transform(0).scale, vec3(5.0, 5.0, 1.0))
+  expect editor.transform(0).rotation == transform.rotation
+}
+
+test "a local arrow changes just its own scale, even in an unevenly scaled parent" {
+  parent = Object { transform: Transform { scale: vec3(1.0, 2.0, -1.5) } }
+  child = Object { transform: Transform { rotation: turn(25.0, 10.0, 30.0) }, parent: 0 }
+  var editor =
+    Editor.new(scene_of([parent, child], [1], corner_camera()), Options { ..scale, axes: :local })
+  some(:scaled(by)) = editor.drag(:scale_y, 10.0, 70.0).readout else panic("it's a scaling")
+  expect by.y != 1.0 and editor.transform(1).scale == vec3(1.0, by.y, 1.0)
+}
+
+test "several objects spread from their shared pivot, and a selected child grows once" {
+  objects = [object_at(1.0, 1.0, 0.0), object_at(-1.0, -1.0, 0.0), object_at(1.0, 0.0, 0.0, 0)]
+  var editor = Editor.new(scene_of(objects, [0, 1, 2]), scale)
+  _ = editor.drag(:scale_x, 100.0, 0.0)
+  expect editor.origin(1) == vec3(-2.0, -1.0, 0.0) and editor.origin(2) == vec3(4.0, 1.0, 0.0)
+  expect editor.scene.world(2).linear.x == vec3(2.0, 0.0, 0.0)
+}
+
+test "the held knob follows the pointer" {
+  var editor = Editor.new(scene_of([Object {}], [0]), scale)
+  _ = editor.send(:press(vec2(500.0, 300.0)))
+  _ = editor.send(:move(vec2(580.0, 300.0)))
+  expect editor.gizmo.shapes(editor.scene)[0].points.last() == vec2(580.0, 300.0)
+}
