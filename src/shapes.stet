@@ -59,7 +59,8 @@ pub fn draw_drag(camera: Camera, drag: Drag) -> List<Shape> {
   }
 }
 
-// The whole ring, with a wedge for the angle. Each whole turn makes the disk a shade darker.
+// The whole ring, with a wedge for the angle. Each whole turn shades the disk a little more, but
+// never so much as to hide the object.
 fn protractor(layout: Layout, pen: Pen, start: Vec3, quarter: Vec3, degrees: F64) -> List<Shape> {
   (center, first, second) = (layout.view.center, layout.arm(start), layout.arm(quarter))
   rim = arc(center, first, second, 0.0, tau)
@@ -69,7 +70,7 @@ fn protractor(layout: Layout, pen: Pen, start: Vec3, quarter: Vec3, degrees: F64
 
   var shapes = List<Shape>()
   if turns != 0.0 {
-    shapes.push(pen.shape(rim, :fill, 1.0 - (1.0 - tint).pow(turns.abs())))
+    shapes.push(pen.shape(rim, :fill, tint * (1.0 - 0.5.pow(turns.abs()))))
   }
 
   shapes + pen.panel(wedge) + [pen.stroke(rim, bold_line)]

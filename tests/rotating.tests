@@ -130,3 +130,10 @@ test "a local ring turns the object about its own axis, even in an unevenly scal
   expected = rotation.times(turn(0.0, 0.0, degrees))
   expect editor.transform(1).rotation.times(expected.inverse()).to_rotation_vector().length() < 1e-9
 }
+
+test "the object still shows through the ring after many turns" {
+  var editor = holding_z_ring([Object {}], [0])
+  for step in 0..100 { _ = editor.move_around(100.0 * F64(step)) }
+  fills = editor.gizmo.shapes(editor.scene).filter(shape => shape.paint == :fill)
+  expect fills.size == 2 and fills.all(shape => shape.opacity < 0.5)
+}
