@@ -1,0 +1,11 @@
+import system { FakeLog, FakeStdout }
+
+test "each gesture finds its handle" {
+  var stdout = FakeStdout.new()
+  code = with Console = edit stdout, Log = FakeLog.new() { main() }
+  expect code == 0
+  picture = stdout.out.utf8_lossy()
+  for readout in ["x 1.5, y 0, z 0", "75°", "480°", "x 1.9×, y 1×, z 1×"] {
+    expect picture.contains(">{readout}<")
+  }
+}
