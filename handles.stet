@@ -32,6 +32,7 @@ pub type Axes = selection.Axes
 pub type Snap = options.Snap
 pub type Positive = options.Positive
 pub type NotNegative = options.NotNegative
+pub type HandleSize = options.HandleSize
 pub type WithdrawAngle = options.WithdrawAngle
 pub type Fraction = options.Fraction
 pub type Reach = options.Reach

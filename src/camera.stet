@@ -84,7 +84,8 @@ pub data CloseUp {
   sight: Vec3,
   pixels_per_unit: F64,
   // The dot product of a step with each of these is how fast it moves the point across the screen,
-  // down the screen, and away from the camera. The last is a share of the point's depth.
+  // down the screen, and away from the camera. The first two are in world units, so that they're
+  // the same at any zoom, and the last is a share of the point's depth.
   across: Vec3,
   down: Vec3,
   away: Vec3,
@@ -99,17 +100,18 @@ internal fn Camera.close_up(self, point: Vec3) -> CloseUp? {
   sideways = vec2(offset.dot(@right), -offset.dot(@up))
   pixels_per_unit = @zoom / depth
   center = @viewport / 2.0 + sideways * pixels_per_unit
-  if not center.is_finite() { return none }
+  if not (center.is_finite() and pixels_per_unit > 0.0) { return none }
 
   CloseUp {
     center,
     sight: if @has_perspective { try offset.normalize() } else { @forward },
     pixels_per_unit,
-    across: (@right - away * sideways.x) * pixels_per_unit,
-    down: (-@up - away * sideways.y) * pixels_per_unit,
+    across: @right - away * sideways.x,
+    down: -@up - away * sideways.y,
     away,
   }
 }
 
-// Returns the pixels that the point would travel for a step, if it kept the pace that it starts at.
+// Returns how a step from the point appears, in world units, if it keeps the pace that it starts
+// at.
 pub fn CloseUp.on_screen(self, step: Vec3) -> Vec2 { vec2(@across.dot(step), @down.dot(step)) }

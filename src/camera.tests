@@ -39,7 +39,7 @@ test "a close-up predicts where a small step lands" {
   (point, step) = (vec3(3.0, -1.0, 1.0), vec3(1e-6, -2e-6, 3e-6))
   view = camera.close_up(point) else panic("it is in front")
   pixel = camera.project(point + step) else panic("it is in front")
-  expect (view.center + view.on_screen(step) - pixel).length() < 1e-9
+  expect (view.center + view.on_screen(step) * view.pixels_per_unit - pixel).length() < 1e-9
 }
 
 test "a camera that can't see is refused" {

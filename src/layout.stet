@@ -11,23 +11,25 @@ import ./selection { Frame }
 // A handle that's about to be withdrawn can still be grabbed, so it has to stay easy to see.
 const faintest = 0.35
 
+// The pivot may be up to about 89.4 degrees from the middle of the view.
+const least_cosine = 0.01
+
 // In arrow lengths.
 const hub_radius = 0.05
 
 // `right` and `up` are the camera's.
 pub data Layout { frame: Frame, view: CloseUp, right: Vec3, up: Vec3, options: Options }
 
-// Returns none if the pivot is behind the camera.
+// Returns none if the pivot is behind the camera, or so nearly level with it that perspective would
+// smear the handles without limit.
 pub fn Layout.of(camera: Camera, frame: Frame, options: Options) -> Layout? {
   view = try camera.close_up(frame.pivot)
+  if view.sight.dot(camera.forward) < least_cosine { return none }
   Layout { frame, view, right: camera.right, up: camera.up, options }
 }
 
-// Returns an arrow's length in world units.
-pub fn Layout.arrow_length(self) -> F64 { @options.size / @view.pixels_per_unit }
-
 // Returns the pixels from the pivot to a place that's given in arrow lengths, in world directions.
-pub fn Layout.arm(self, place: Vec3) -> Vec2 { @view.on_screen(place) * @arrow_length() }
+pub fn Layout.arm(self, place: Vec3) -> Vec2 { @view.on_screen(place) * @options.size }
 
 pub fn Layout.pixel(self, place: Vec3) -> Vec2 { @view.center + @arm(place) }
 

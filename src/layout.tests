@@ -1,6 +1,7 @@
 import vectors { vec3 }
 
 import ./helpers { camera_at, corner_camera, front_camera, layout_at }
+import ./options { HandleSize, WithdrawAngle }
 
 // A camera that has swung this far from the z axis toward the x axis.
 fn swung(degrees: F64) -> Camera {
@@ -46,3 +47,5 @@ test "a ring is offered face-on, and withdrawn edge-on" {
   expect not layout_at(swung(9.9), rotate).offers(:rotate_x)
   expect layout_at(swung(10.1), rotate).offers(:rotate_x)
 }
+
+expect HandleSize.of(1e-282) is none and WithdrawAngle.of(1e-9) is none

@@ -6,8 +6,11 @@ import ./selection { Axes }
 pub type Positive = F64 where it > 0.0 and it.is_finite()
 pub type NotNegative = F64 where it >= 0.0 and it.is_finite()
 
-// Past 35 degrees, some views would have no plane or ring left.
-pub type WithdrawAngle = F64 where 0.0 < it <= 35.0
+// A drag is measured against the handle's length, so that has to make sense on a screen.
+pub type HandleSize = F64 where 1.0 <= it <= 1e6
+
+// Under 1 degree, a pixel could fling an object. Past 35, some views would have no plane left.
+pub type WithdrawAngle = F64 where 1.0 <= it <= 35.0
 
 pub type Fraction = F64 where 0.0 < it <= 1.0
 pub type Reach = F64 where it > 1.0 and it.is_finite()
@@ -22,7 +25,7 @@ pub data Options {
   // This is the one setting that a drag in progress follows, so it can be tied to a modifier key.
   snap: Snap = Snap {},
   // The length in pixels of an arrow that's seen from the side, however far away it is.
-  size: Positive = 100.0,
+  size: HandleSize = 100.0,
   // How many pixels the pointer may miss a handle by.
   tolerance: NotNegative = 8.0,
   // A handle is withdrawn when it's within this many degrees of end-on or edge-on.

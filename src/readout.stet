@@ -75,6 +75,6 @@ fn factor_along(direction: Vec3, frame: Frame, by: Vec3) -> F64 {
   factor = (direction + frame.growth(direction, by)).length()
 
   // Along one of the frame's axes, rounding mustn't turn a scale of 1 into 0.9999999999999999.
-  rounding = 1e-12 * max(factor, 1.0)
-  [by.x, by.y, by.z].first_where(exact => exact.is_near(factor, rounding)) else factor
+  [by.x, by.y, by.z].first_where(exact => factor.is_near(exact, 1e-12 * max(exact, 1.0)))
+    else factor
 }

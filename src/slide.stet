@@ -26,7 +26,7 @@ pub fn distances(layout: Layout, grip: Grip, travel: Vec2) -> Vec3 {
     :ring(_) | :outer_ring => panic("a ring doesn't slide")
   }
 
-  estimate = arrow_lengths * layout.arrow_length()
+  estimate = arrow_lengths * layout.options.size / layout.view.pixels_per_unit
   toward_horizon = layout.view.away.dot(layout.frame.axes.apply(estimate))
   estimate * perspective_gain(toward_horizon, layout.options.reach)
 }

@@ -63,6 +63,18 @@ test "there are no handles with nothing selected, or behind the camera" {
   expect editor.send(:press(vec2(400.0, 300.0))).phase == :ignored
 }
 
+test "there are no handles on an object that's all but level with the camera" {
+  camera = camera_at(vec3(0.0, 0.0, 10.0), :perspective(170.0))
+  editor = Editor.new(scene_of([object_at(5.0, 0.0, 10.0 - 1e-12)], [0], camera))
+  expect editor.gizmo.shapes(editor.scene).is_empty()
+}
+
+test "the handles keep their shape at a zoom where their length in the world would overflow" {
+  camera = camera_at(vec3(0.0, 0.0, 10.0), :orthographic(F64.max_value()))
+  editor = Editor.new(scene_of([Object {}], [0], camera), Options { size: 1000.0 })
+  expect editor.gizmo.shapes(editor.scene)[1].points[0] == vec2(1400.0, 300.0)
+}
+
 test "a drag keeps the camera and the selection that it began with" {
   var editor = Editor.new(scene_of([Object {}, Object {}], [0, 1]))
   _ = editor.send(:press(on_arrow))

@@ -82,3 +82,8 @@ test "the held knob follows the pointer" {
   _ = editor.send(:move(vec2(580.0, 300.0)))
   expect editor.gizmo.shapes(editor.scene)[0].points.last() == vec2(580.0, 300.0)
 }
+
+test "a factor that's too large to apply is refused" {
+  var editor = Editor.new(scene_of([Object {}], [0]), scale)
+  expect editor.drag(:scale_y, 0.0, 1e200) fails :too_far
+}

@@ -1,0 +1,216 @@
+// The rules in NOTES.md, tried on random scenes, cameras and gestures.
+
+import handles {
+  Axes, Camera, Event, Handle, Lens, Object, Options, Quat, Readout, Scene, Snap, Tool,
+}
+import handles { Transform, Vec2, Vec3 }
+import random { Rng }
+import vectors { vec2, vec3 }
+
+import ../src/helpers { camera_at, scene_of }
+import ./editor { Editor }
+
+const object_count = 6
+
+fn between(edit rng: Rng, low: F64, high: F64) -> F64 { low + (high - low) * rng.float() }
+
+fn in_cube(edit rng: Rng, half: F64) -> Vec3 {
+  Vec3.zero().map(_ => between(edit rng, -half, half))
+}
+
+// Every scale is the same size on each axis unless `is_uneven`, and any of them may mirror.
+fn random_scene(edit rng: Rng, is_uneven: Bool) -> Scene {
+  objects = List.filled_by(object_count, id => {
+    size = between(edit rng, 0.6, 1.5)
+    scale = in_cube(edit rng, 1.0).map(sign => {
+      sign.sign() * if is_uneven { between(edit rng, 0.6, 1.5) } else { size }
+    })
+
+    rotation = Quat.from_rotation_vector(in_cube(edit rng, 3.0))
+    parent = rng.below(id + 1)
+    transform = Transform { position: in_cube(edit rng, 1.0), rotation, scale }
+    Object { transform, parent: if parent < id { parent } else { none } }
+  })
+
+  selected = List.filled_by(1 + rng.below(4), _ => rng.below(object_count))
+  eye = in_cube(edit rng, 1.0).normalize_or_zero() * 60.0
+  lens: Lens = if rng.below(2) == 0 { :perspective(50.0) } else { :orthographic(40.0) }
+  scene_of(objects, selected, camera_at(eye, lens))
+}
+
+// Presses on some point of some handle.
+fn Editor.grab_any(edit self, edit rng: Rng) -> Vec2 {
+  shapes = @gizmo.shapes(@scene)
+  shape = shapes[rng.below(shapes.size)]
+  pointer = shape.points[rng.below(shape.points.size)]
+  expect @send(:press(pointer)).phase == :grabbed
+  pointer
+}
+
+// Lists the object and then its ancestors.
+fn line_of(scene: Scene, id: Int) -> List<Int> {
+  var line: List<Int> = [id]
+  while scene.objects[line[line.size - 1]].parent is some(parent) { line.push(parent) }
+  line
+}
+
+fn selected_in_line(scene: Scene, id: Int) -> Int {
+  line_of(scene, id).count(other => scene.selected.has(other))
+}
+
+// Where a drag along the world's axes should take a point, according to its readout.
+fn expected_point(readout: Readout, pivot: Vec3, point: Vec3) -> Vec3 {
+  arm = point - pivot
+  match readout {
+    :moved(by) => point + by
+    :scaled(by) => pivot + arm * by
+    :rotated(degrees, axis) => {
+      (cos, sin) = (degrees.to_radians().cos(), degrees.to_radians().sin())
+      pivot + arm * cos + axis.cross(arm) * sin + axis * (axis.dot(arm) * (1.0 - cos))
+    }
+  }
+}
+
+test "whatever is selected, or under it, does once what the readout says, and the rest stays" (
+  seed: u32,
+  tool: Tool,
+  is_uneven: Bool,
+) {
+  var rng = random.new(seed)
+  start = random_scene(edit rng, is_uneven)
+  tops = Set.of(start.selected.filter(id => selected_in_line(start, id) == 1)).keys()
+  var pivot = Vec3.zero()
+  for id in tops { pivot += start.world(id).at / F64(tops.size) }
+
+  var editor = Editor.new(start, Options { tool })
+  pointer = editor.grab_any(edit rng)
+  for _ in 0..5 {
+    response = editor.send(:move(pointer + in_cube(edit rng, 300.0).xy()))
+    readout = response.readout else panic("a drag has a readout")
+
+    // Where the exact result would be skewed, only the topmost objects' origins have to match it.
+    is_exact = tool == :move or response.handle == :scale_all or (tool == :rotate and not is_uneven)
+    for id in 0..object_count {
+      expect tops.has(id) or editor.transform(id) == start.objects[id].transform
+      if selected_in_line(start, id) == 0 or not (is_exact or tops.has(id)) { continue }
+      point = if is_exact { in_cube(edit rng, 1.0) } else { Vec3.zero() }
+      expected = expected_point(readout, pivot, start.world(id).transform_point(point))
+      expect (editor.scene.world(id).transform_point(point) - expected).length() < 1e-8
+    }
+  }
+}
+
+test "a handle changes only the axes that it's named for" (seed: u32, tool: Tool, axes: Axes) {
+  var rng = random.new(seed)
+  var editor = Editor.new(random_scene(edit rng, true), Options { tool, axes })
+  pointer = editor.grab_any(edit rng)
+  response = editor.send(:release(pointer + in_cube(edit rng, 300.0).xy()))
+  named = response.handle?.name.cut('_').1 else panic("a handle's name has two words")
+  if named is "view" | "all" { return }
+
+  for index, letter in ["x", "y", "z"] {
+    if named.contains(letter) { continue }
+    match response.readout else panic("a drag has a readout") {
+      :moved(by) => expect by.component(index) == 0.0
+      :scaled(by) => expect by.component(index) == 1.0
+      :rotated(_, axis) => expect axes == :local or axis.component(index) == 0.0
+    }
+  }
+}
+
+test "near end-on, a pixel of travel is a small change on every handle that can be grabbed" (
+  seed: u32,
+  tool: Tool,
+  has_perspective: Bool,
+) {
+  var rng = random.new(seed)
+
+  // A pixel is 0.01 units wide, and the z axis is up to 20 degrees from pointing at the camera.
+  eye = Vec3.of(in_cube(edit rng, 0.25).xy(), 1.0).normalize_or_zero() * 3.0.sqrt() * 3.0
+  camera = camera_at(eye, if has_perspective { :perspective(60.0) } else { :orthographic(6.0) })
+  var editor = Editor.new(scene_of([Object {}], [0], camera), Options { tool })
+  for _ in 0..20 {
+    pointer = editor.grab_any(edit rng)
+    nudge = in_cube(edit rng, 1.0).xy().normalize_or_zero()
+
+    // At 10 degrees, a handle is a sixth as long on the screen as it is from the side.
+    match editor.send(:move(pointer + nudge)).readout else panic("a drag has a readout") {
+      :moved(by) => expect by.length() < 0.06
+      :rotated(degrees, _) => expect degrees.abs() < 3.6
+      :scaled(by) => expect (by - 1.0).max_abs_component() < 0.1
+    }
+
+    _ = editor.send(:cancel)
+  }
+}
+
+// Mostly ordinary, but now and then 0, tiny, huge or not a number.
+fn wild(edit rng: Rng, ordinary: F64) -> F64 {
+  match rng.below(40) {
+    0 => [0.0, -0.0, F64.nan(), F64.infinity(), F64.max_value(), 5e-324][rng.below(6)]
+    1 | 2 => ordinary * 10.0.pow(between(edit rng, -300.0, 300.0))
+    else => ordinary
+  }
+}
+
+fn wild_scene(edit rng: Rng) -> Scene {
+  var scene = random_scene(edit rng, true)
+  edit transform = scene.objects[rng.below(object_count)].transform
+  transform.position = transform.position.map(number => wild(edit rng, number))
+  transform.scale = transform.scale.map(number => wild(edit rng, number))
+  transform.rotation.parts[0] = wild(edit rng, transform.rotation.parts[0])
+
+  eye = scene.camera.eye.map(number => wild(edit rng, number))
+  size = wild(edit rng, 50.0)
+  lens: Lens = if rng.below(2) == 0 { :perspective(size) } else { :orthographic(size) }
+  viewport = vec2(800.0, 600.0).map(number => wild(edit rng, number))
+  scene.camera = Camera.look_at(eye, Vec3.zero(), lens, viewport) catch _ { scene.camera }
+  scene
+}
+
+fn wild_options(edit rng: Rng) -> Options {
+  step = if rng.below(2) == 0 { handles.Positive.of(wild(edit rng, 0.5)) } else { none }
+  Options {
+    tool: Tool.all[rng.below(3)],
+    axes: Axes.all[rng.below(2)],
+    snap: Snap { move: step, rotate: step, scale: step },
+    size: handles.HandleSize.of(wild(edit rng, 100.0)) else 100.0,
+    withdraw_degrees: handles.WithdrawAngle.of(wild(edit rng, 10.0)) else 10.0,
+  }
+}
+
+fn is_finite(transform: Transform) -> Bool {
+  Transform { position, rotation, scale } = transform
+  position.is_finite() and scale.is_finite() and rotation.parts.all(part => part.is_finite())
+}
+
+test "with wild numbers, nothing panics or comes back broken, and a cancel is exact" (seed: u32) {
+  var rng = random.new(seed)
+  for _ in 0..20 {
+    var editor = Editor.new(wild_scene(edit rng), wild_options(edit rng))
+    var at_rest = editor.bits()
+    for _ in 0..12 {
+      shapes = editor.gizmo.shapes(editor.scene) catch _ { break }
+      expect shapes.all(shape => 0.0 <= shape.opacity <= 1.0)
+      expect shapes.all(shape => shape.points.all(point => point.is_finite()))
+
+      on_handle = rng.choice(shapes)?.points.first() else vec2(400.0, 300.0)
+      anywhere = (on_handle + in_cube(edit rng, 300.0).xy()).map(number => wild(edit rng, number))
+      event: Event = match rng.below(8) {
+        0 | 1 | 2 => :press(on_handle)
+        3 => :release(anywhere)
+        4 => :cancel
+        else => :move(anywhere)
+      }
+
+      response = editor.send(event) catch _ { continue }
+      expect response.changes.all(change => is_finite(change.after))
+      if response.phase == :finished { at_rest = editor.bits() }
+      expect response.phase == :dragging or editor.bits() == at_rest
+      if response.phase == :grabbed {
+        _ = editor.send(:move(on_handle))
+        expect editor.bits() == at_rest
+      }
+    }
+  }
+}
