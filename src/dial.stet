@@ -13,6 +13,11 @@ pub fn Dial.degrees(self) -> F64 { F64(@turns) * 360.0 + @bearing }
 
 // Goes to the new bearing the shorter way around, as a pointer that moved in a straight line did.
 pub fn Dial.turned_to(self, bearing: Bearing) -> Dial {
+  claim result.bearing == bearing
+
+  // The reading never jumps, as it would if it wrapped around.
+  claim if -1_000_000 <= @turns <= 1_000_000 { (result.degrees() - @degrees()).abs() <= 180.001 }
+
   jump = bearing - @bearing
   wraps = if jump < -180.0 { 1 } else if jump > 180.0 { -1 } else { 0 }
   Dial { turns: @turns + wraps, bearing }

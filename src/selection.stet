@@ -30,6 +30,8 @@ pub data Selection { targets: List<Target>, frame: Frame }
 
 // Returns none if nothing is selected.
 pub fn Selection.of(scene: Scene, axes: Axes) -> Selection? fails BadScene {
+  claim if succeeds and result is some(selection) { are_targets(scene, selection.targets) }
+
   targets = find_targets(scene)
   last = try targets.last()
 
@@ -48,10 +50,20 @@ pub fn Selection.of(scene: Scene, axes: Axes) -> Selection? fails BadScene {
 
 // Lists the selected objects, apart from those that a selected ancestor will carry along.
 fn find_targets(scene: Scene) -> List<Target> fails BadScene {
+  claim if succeeds { are_targets(scene, result) }
+
   selected = Set.of(scene.selected)
   placed = place_lineage(scene, selected)
   var targets = List<Target>()
   for id in selected {
+    invariant every target in targets { is_target(scene, target) and not _rest.has(target.id) }
+    invariant every done in selected {
+      _rest.has(done) or is_carried(scene, done) or has_id(targets, done)
+    }
+
+    invariant has_no_repeats(targets)
+
+    proof carried_by_parent(scene, id)
     object = scene.objects[id]
     parent = parent_of(object, placed)
     if not parent.moves { targets.push(Target.new(id, object.transform, parent.world)) }
@@ -64,8 +76,15 @@ fn find_targets(scene: Scene) -> List<Target> fails BadScene {
 type Placed { world: Affine, moves: Bool }
 
 fn place_lineage(scene: Scene, selected: Set<Int>) -> Map<Int, Placed> fails BadScene {
+  proved require every id: Int { selected.has(id) == scene.selected.has(id) }
+
+  claim if succeeds { is_sound(scene, result) }
+
   var placed = Map<Int, Placed>()
   for id in scene.lineage(scene.selected) {
+    invariant is_sound(scene, placed)
+
+    proof carried_by_parent(scene, id)
     parent = parent_of(scene.objects[id], placed)
     world = scene.place(id, parent.world)
     placed[id] = Placed { world, moves: parent.moves or selected.has(id) }
@@ -92,4 +111,80 @@ fn Target.new(id: Int, before: Transform, parent: Affine) -> Target fails BadSce
   }
 
   Target { id, before, origin: parent.transform_point(before.position), axes, to_parent }
+}
+
+// The claims above are written in terms of these definitions.
+
+// Whether one of the object's nearest `levels` ancestors is selected.
+pub spec fn is_carried_within(scene: Scene, id: Int, levels: Int) -> Bool {
+  if levels <= 0 { return false }
+  parent = scene.objects.get(id)?.parent else return false
+  scene.selected.has(parent) or is_carried_within(scene, parent, levels - 1)
+}
+
+// This has no limit, where `any levels: Int` would stop at 64 bits.
+pub spec data Levels { count: Int }
+
+pub spec fn is_carried(scene: Scene, id: Int) -> Bool {
+  any levels: Levels { is_carried_within(scene, id, levels.count) }
+}
+
+// The targets are exactly the selected objects that have no selected ancestor, once each.
+pub spec fn are_targets(scene: Scene, targets: [Target]) -> Bool {
+  (every target in targets { is_target(scene, target) })
+    and (every id in scene.selected { is_carried(scene, id) or has_id(targets, id) })
+    and has_no_repeats(targets)
+}
+
+pub spec fn is_target(scene: Scene, target: Target) -> Bool {
+  scene.selected.has(target.id)
+    and not is_carried(scene, target.id)
+    and scene.objects.get(target.id) is some(object)
+    and identical(object.transform, target.before)
+}
+
+pub spec fn has_id(targets: [Target], id: Int) -> Bool {
+  any target in targets { target.id == id }
+}
+
+pub spec fn has_no_repeats(targets: [Target]) -> Bool {
+  every i in 0..targets.size {
+    every j in 0..i { targets[i].id != targets[j].id }
+  }
+}
+
+spec fn is_sound(scene: Scene, placed: Map<Int, Placed>) -> Bool {
+  every id, place in placed {
+    place.moves == (scene.selected.has(id) or is_carried(scene, id))
+  }
+}
+
+// An object is carried just when its parent is selected or carried.
+proof fn carried_by_parent(scene: Scene, id: Int) {
+  claim is_carried(scene, id)
+    == (scene.objects.get(id)?.parent is some(parent)
+      and (scene.selected.has(parent) or is_carried(scene, parent)))
+
+  if scene.objects.get(id)?.parent is some(parent) {
+    if scene.selected.has(parent) { carried_from(scene, id, Levels { count: 1 }) }
+    prove every levels: Levels {
+      if is_carried_within(scene, parent, levels.count) { is_carried(scene, id) }
+    } by {
+      carried_from(scene, id, Levels { count: levels.count + 1 })
+    }
+
+    prove every levels: Levels {
+      if is_carried_within(scene, id, levels.count) and not scene.selected.has(parent) {
+        is_carried(scene, parent)
+      }
+    } by {
+      carried_from(scene, parent, Levels { count: levels.count - 1 })
+    }
+  }
+}
+
+proof fn carried_from(scene: Scene, id: Int, levels: Levels) {
+  require is_carried_within(scene, id, levels.count)
+
+  claim is_carried(scene, id)
 }
