@@ -35,8 +35,12 @@ pub type Drag {
   pub readonly grabbed_at: Vec2,
   dial: Dial,
 }
+  // A handle that's withdrawn is never grabbed.
+  claim @layout.offers(@handle)
 
 pub fn Drag.new(handle: Handle, layout: Layout, take targets: List<Target>, pointer: Vec2) -> Drag {
+  proved require layout.offers(handle)
+
   readout: Readout = match handle.tool {
     :move => :moved(Vec3.zero())
     :rotate => :rotated(0.0, layout.ring_axis(handle))
@@ -48,6 +52,12 @@ pub fn Drag.new(handle: Handle, layout: Layout, take targets: List<Target>, poin
 
 // Returns each target's new transform. A failure leaves the drag as it was.
 pub fn Drag.follow(edit self, pointer: Vec2, snap: Snap) -> List<Change> fails BadPointer {
+  claim identical(@targets, old @targets)
+  claim if fails { identical(self, old self) }
+  claim if succeeds {
+    is_one_each(@targets, result) and every change in result { change.after.is_finite() }
+  }
+
   var dial = @dial
   readout: Readout = match @handle.tool {
     :move => {
@@ -79,5 +89,15 @@ fn Drag.bearing(self, pointer: Vec2) -> Bearing {
 
 // Returns the changes that put every target back.
 pub fn Drag.undo(self) -> List<Change> {
+  claim is_one_each(@targets, result)
+    and every change in result { identical(change.after, change.before) }
+
   @targets.map(target => Change { id: target.id, before: target.before, after: target.before })
+}
+
+// There's one change for each target, and no other.
+pub spec fn is_one_each(targets: [Target], changes: [Change]) -> Bool {
+  changes.size == targets.size and every i, target in targets {
+    changes[i].id == target.id and identical(changes[i].before, target.before)
+  }
 }

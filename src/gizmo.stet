@@ -1,6 +1,6 @@
 // Takes pointer events, and answers with new transforms and the shapes to draw.
 
-import ./drag { BadPointer, Drag }
+import ./drag { BadPointer, Drag, is_one_each }
 import ./geometry { Vec2 }
 import ./handle { Handle }
 import ./layout { Layout }
@@ -8,7 +8,7 @@ import ./options { Options }
 import ./picking
 import ./readout { Readout }
 import ./scene { BadScene, Change, Scene }
-import ./selection { Selection }
+import ./selection { Selection, Target, are_targets }
 import ./shapes { Shape }
 
 // A position is in pixels from the viewport's top left, and may be outside it.
@@ -41,6 +41,33 @@ pub fn Gizmo.is_dragging(self) -> Bool { @drag is not none }
 
 // Handles one event. It's up to the caller to apply the changes, as `Scene.apply` does.
 pub fn Gizmo.send(edit self, scene: Scene, event: Event) -> Response fails BadScene | BadPointer {
+  spec was_dragging = (old self).is_dragging()
+  spec was_held = (old self).held()
+
+  claim if fails { identical(self, old self) }
+
+  // Grabbing moves nothing, and only a drag does.
+  claim if succeeds and (event is :press(_) or not was_dragging) { result.changes.is_empty() }
+
+  // A drag holds each selected object that has no selected ancestor, and changes each just once.
+  claim if not was_dragging and @is_dragging() {
+    event is :press(_) and are_targets(scene, @held())
+  }
+
+  claim if was_dragging and event is :press(_) | :move(_) {
+    @is_dragging() and identical(@held(), was_held)
+  }
+
+  claim if succeeds and event is not :press(_) { is_one_each(was_held, result.changes) }
+
+  claim if event is :cancel {
+    succeeds
+      and not @is_dragging()
+      and every change in result.changes { identical(change.after, change.before) }
+  } else if succeeds {
+    every change in result.changes { change.after.is_finite() }
+  }
+
   position = event.position()
   if position is some(pointer) and not pointer.is_finite() { fail BadPointer.not_finite }
   response = match event {
@@ -99,6 +126,8 @@ fn Gizmo.cancel(edit self) -> Response {
 
 // Returns the drag that a press here would start.
 fn grab(scene: Scene, options: Options, pointer: Vec2) -> Drag? {
+  claim if succeeds and result is some(drag) { are_targets(scene, drag.targets) }
+
   Selection { targets, frame } = try Selection.of(scene, options.axes)
   layout = try Layout.of(scene.camera, frame, options)
   handle = try picking.pick(layout, pointer)
@@ -107,4 +136,9 @@ fn grab(scene: Scene, options: Options, pointer: Vec2) -> Drag? {
 
 fn report(phase: Phase, drag: Drag, take changes: List<Change>) -> Response {
   Response { phase, handle: drag.handle, changes, readout: drag.readout }
+}
+
+// The objects that the drag is changing, as they were at the grab.
+internal spec fn Gizmo.held(self) -> [Target] {
+  if @drag is some(drag) { drag.targets } else { [] }
 }

@@ -7,6 +7,8 @@ import ./layout { Layout }
 import ./shapes { Shape, draw_all }
 
 pub fn pick(layout: Layout, pointer: Vec2) -> Handle? {
+  claim if result is some(handle) { layout.offers(handle) }
+
   // A grab there would have no direction to measure a rotation from.
   if layout.options.tool == :rotate and layout.is_at_hub(pointer) { return none }
   nearest_handle(draw_all(layout), pointer, layout.options.tolerance)
@@ -15,6 +17,10 @@ pub fn pick(layout: Layout, pointer: Vec2) -> Handle? {
 // Returns the handle of the nearest shape within `tolerance` pixels. The shapes go from back to
 // front, and a tie goes to the one in front.
 fn nearest_handle(shapes: [Shape], pointer: Vec2, tolerance: F64) -> Handle? {
+  claim if result is some(handle) {
+    any shape in shapes { shape.handle == handle }
+  }
+
   var nearest: Handle? = none, least = tolerance
   for shape in shapes {
     gap = distance(shape, pointer)

@@ -43,7 +43,11 @@ pub BadScene is Shown {
 
 // Gives each object its new transform. One that was deleted during the drag stays deleted.
 pub fn Scene.apply(edit self, changes: [Change]) {
-  for change in changes {
+  claim is_applied(old @objects, changes, @objects)
+
+  for at, change in changes {
+    invariant is_applied(old @objects, changes[..at], @objects)
+
     if edit @objects.get(change.id) is some(object) { object.transform = change.after }
   }
 }
@@ -87,4 +91,21 @@ internal fn Scene.lineage(self, ids: [Int]) -> List<Int> fails BadScene {
   }
 
   ordered.keys()
+}
+
+// Each object that a change names has a change's transform, and nothing else is different.
+pub spec fn is_applied(
+  before: Map<Int, Object>,
+  changes: [Change],
+  after: Map<Int, Object>,
+) -> Bool {
+  every id: Int {
+    if before.get(id) is some(was) and any change in changes { change.id == id } {
+      after.get(id) is some(now)
+        and now.parent == was.parent
+        and any change in changes { change.id == id and identical(change.after, now.transform) }
+    } else {
+      identical(after.get(id), before.get(id))
+    }
+  }
 }

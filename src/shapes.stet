@@ -32,6 +32,8 @@ const segments_per_turn = 64
 
 // Returns every handle on offer, from back to front.
 pub fn draw_all(layout: Layout, hovered: Handle? = none) -> List<Shape> {
+  claim every shape in result { layout.offers(shape.handle) }
+
   layout.handles().flat_map(handle => {
     draw(layout, Pen.new(layout, handle, handle == hovered), layout.knob(handle))
   })
@@ -83,6 +85,8 @@ fn trail(layout: Layout, pen: Pen, start: Vec2?) -> List<Shape> {
 }
 
 fn draw(layout: Layout, pen: Pen, knob: Vec3) -> List<Shape> {
+  claim every shape in result { shape.handle == pen.handle }
+
   is_scaling = pen.handle.tool == :scale
   match pen.handle.grip {
     :line(axis) if is_scaling => {
