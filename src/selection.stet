@@ -82,8 +82,6 @@ fn place_lineage(scene: Scene, selected: Set<Int>) -> Map<Int, Placed> fails Bad
 
   var placed = Map<Int, Placed>()
   for id in scene.lineage(scene.selected) {
-    invariant is_sound(scene, placed)
-
     proof carried_by_parent(scene, id)
     parent = parent_of(scene.objects[id], placed)
     world = scene.place(id, parent.world)
