@@ -61,3 +61,19 @@ test "snapping can be switched during a drag" {
   editor.gizmo.options.snap.move = none
   expect editor.send(:move(pointer)).readout == :moved(vec3(0.75, 0.0, 0.0))
 }
+
+test "a long chain of selected objects is moved once, by its top" {
+  count = 20_000
+  objects =
+    List.filled_by(count, id => Object { parent: if id + 1 < count { id + 1 } else { none } })
+  var editor = Editor.new(scene_of(objects, List.filled_by(count, id => id)))
+  expect editor.drag(:move_x, 100.0, 0.0).changes.map(change => change.id) == [count - 1]
+  expect editor.origin(0) == vec3(1.0, 0.0, 0.0)
+}
+
+test "a snapped drag of the center lands on whole steps along all three axes" {
+  options = Options { snap: Snap { move: 1.0 } }
+  var editor = Editor.new(scene_of([Object {}], [0], corner_camera()), options)
+  _ = editor.drag(:move_view, 120.0, 70.0)
+  expect editor.origin(0) == vec3(2.0, 1.0, -2.0)
+}
