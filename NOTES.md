@@ -18,3 +18,21 @@
 5. No drag flings an object away or ruins its transform. A handle that's seen nearly end-on can't be
    grabbed, and no pointer position yields a NaN or an infinity.
 6. An object moves only in the way that its handle allows, and by the amount in the readout.
+
+## Other rules
+- With several objects selected, the handles sit at the mean of their origins, and local axes are those
+  of the one selected last. An object that has a selected ancestor counts for neither.
+- Local axes follow the object's edges as its parents mirror or skew them, and ignore its own scale.
+- Snapping counts steps from the grab, and not from the world's origin. It comes after the `reach`
+  limit. A snapped drag of the center steps along all three axes, so it may leave the view's plane.
+- A drag keeps the camera, the selection and the options that it began with, apart from `snap`.
+- A press during a drag changes nothing, and the drag goes on. So does a release that fails.
+- An object that's deleted during a drag stays deleted.
+- A ring follows the pointer's angle about the pivot, and holds still while the pointer is within a
+  twentieth of an arrow's length of it. Only a slanted ring's near side is drawn or grabbed.
+- Scaling never flattens or mirrors an object. The center grows it when dragged right or up, and a
+  plane scales its two axes by the same factor.
+- Handles fade before they're withdrawn. During a drag only the held one is drawn, even if it's end-on.
+- With perspective, there are no handles if the pivot is behind the camera or within 0.6° of level
+  with it. Without perspective, depth doesn't hide them.
+- A cancel with nothing held clears the highlight.
