@@ -1,9 +1,8 @@
 // Maps the world to pixels. Space is right-handed, and pixels count from the viewport's top left.
 
-import arrays
 import vectors { vec2, vec3 }
 import extra/space
-import ./geometry { Mat3, Quat, Vec2, Vec3 }
+import ./geometry { Mat3, Quat, Vec2, Vec3, unit }
 
 // `perspective` holds the angle from the bottom of the view to its top, in degrees. `orthographic`
 // holds the height of the view, in world units.
@@ -35,8 +34,8 @@ pub type Camera {
 
 // Makes a camera that looks down the -z axis of `rotation`, with y up. The viewport is in pixels.
 pub fn Camera.new(eye: Vec3, rotation: Quat, lens: Lens, viewport: Vec2) -> Camera fails BadCamera {
-  unit = rotation.normalize() else fail BadCamera.direction
-  with_axes(eye, Mat3.from_quat(unit), lens, viewport)
+  turn = rotation.normalize() else fail BadCamera.direction
+  with_axes(eye, Mat3.from_quat(turn), lens, viewport)
 }
 
 pub fn Camera.look_at(
@@ -48,9 +47,13 @@ pub fn Camera.look_at(
 ) -> Camera fails BadCamera {
   if not eye.is_finite() { fail BadCamera.position }
   view = space.Mat4.look_at(eye, target, up) else fail BadCamera.direction
-  world_axes = arrays.map(view.columns, column => vec3(column[0], column[1], column[2]))
-  axes = Mat3 { x: world_axes[0], y: world_axes[1], z: world_axes[2] }.transpose()
-  with_axes(eye, axes, lens, viewport)
+  to_view = Mat3 {
+    x: view.transform_vector(unit(0)),
+    y: view.transform_vector(unit(1)),
+    z: view.transform_vector(unit(2)),
+  }
+
+  with_axes(eye, to_view.transpose(), lens, viewport)
 }
 
 fn with_axes(eye: Vec3, axes: Mat3, lens: Lens, viewport: Vec2) -> Camera fails BadCamera {

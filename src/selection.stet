@@ -3,7 +3,8 @@
 import ./geometry { Affine, Mat3, Vec3 }
 import ./scene { BadScene, Object, Scene, Transform }
 
-// Whether the handles follow the world's axes, or those of the object that was selected last.
+// Whether the handles follow the world's axes, or those of the last selected object that has no
+// selected ancestor.
 pub type Axes = world | local
 
 // An object that a drag changes, as it was before the drag.
