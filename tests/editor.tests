@@ -1,7 +1,10 @@
 // A stand-in for a scene editor, which uses the package as a caller would.
 
 import handles { Event, Gizmo, Handle, Options, Response, Scene, Transform, Vec2, Vec3 }
+import random { Rng }
 import vectors { vec2 }
+
+import ./model { pivot_of, pixel_of }
 
 pub data Editor { scene: Scene, gizmo: Gizmo }
 
@@ -27,6 +30,18 @@ pub fn Editor.grab(edit self, handle: Handle) -> Vec2 {
   }
 
   panic("{handle} can't be grabbed")
+}
+
+// Presses on some point of some handle, and returns that pixel. A ring that's all but edge-on runs
+// through the pivot, and can't be grabbed there.
+pub fn Editor.grab_any(edit self, edit rng: Rng) -> Vec2 {
+  shapes = @gizmo.shapes(@scene)
+  center = pixel_of(@scene.camera, pivot_of(@scene))
+  hub = if @gizmo.options.tool == :rotate { @gizmo.options.size / 20.0 } else { 0.0 }
+  points = shapes[rng.below(shapes.size)].points.filter(point => (point - center).length() >= hub)
+  pointer = points[rng.below(points.size)]
+  expect @send(:press(pointer)).phase == :grabbed
+  pointer
 }
 
 // Makes a whole drag, by this many pixels right and up.

@@ -1,73 +1,22 @@
 // The rules in NOTES.md, tried on random scenes, cameras and gestures.
 
-import handles {
-  Axes, Camera, Event, Handle, Lens, Object, Options, Quat, Readout, Scene, Snap, Tool,
-}
-import handles { Transform, Vec2, Vec3 }
+import handles { Axes, Camera, Event, Lens, Object, Options, Readout, Scene, Snap, Tool }
+import handles { Transform, Vec3 }
 import random { Rng }
 import vectors { vec2, vec3 }
 
 import ../src/helpers { camera_at, scene_of }
 import ./editor { Editor }
+import ./model { directions_of, pivot_of, selected_in_line, tops_of, turned, undo }
+import ./scenes { between, in_cube, object_count, random_options, random_scene, random_snap }
 
-const object_count = 6
-
-fn between(edit rng: Rng, low: F64, high: F64) -> F64 { low + (high - low) * rng.float() }
-
-fn in_cube(edit rng: Rng, half: F64) -> Vec3 {
-  Vec3.zero().map(_ => between(edit rng, -half, half))
-}
-
-// Every scale is the same size on each axis unless `is_uneven`, and any of them may mirror.
-fn random_scene(edit rng: Rng, is_uneven: Bool) -> Scene {
-  objects = List.filled_by(object_count, id => {
-    size = between(edit rng, 0.6, 1.5)
-    scale = in_cube(edit rng, 1.0).map(sign => {
-      sign.sign() * if is_uneven { between(edit rng, 0.6, 1.5) } else { size }
-    })
-
-    rotation = Quat.from_rotation_vector(in_cube(edit rng, 3.0))
-    parent = rng.below(id + 1)
-    transform = Transform { position: in_cube(edit rng, 1.0), rotation, scale }
-    Object { transform, parent: if parent < id { parent } else { none } }
-  })
-
-  selected = List.filled_by(1 + rng.below(4), _ => rng.below(object_count))
-  eye = in_cube(edit rng, 1.0).normalize_or_zero() * 60.0
-  lens: Lens = if rng.below(2) == 0 { :perspective(50.0) } else { :orthographic(40.0) }
-  scene_of(objects, selected, camera_at(eye, lens))
-}
-
-// Presses on some point of some handle.
-fn Editor.grab_any(edit self, edit rng: Rng) -> Vec2 {
-  shapes = @gizmo.shapes(@scene)
-  shape = shapes[rng.below(shapes.size)]
-  pointer = shape.points[rng.below(shape.points.size)]
-  expect @send(:press(pointer)).phase == :grabbed
-  pointer
-}
-
-// Lists the object and then its ancestors.
-fn line_of(scene: Scene, id: Int) -> List<Int> {
-  var line: List<Int> = [id]
-  while scene.objects[line[line.size - 1]].parent is some(parent) { line.push(parent) }
-  line
-}
-
-fn selected_in_line(scene: Scene, id: Int) -> Int {
-  line_of(scene, id).count(other => scene.selected.has(other))
-}
-
-// Where a drag along the world's axes should take a point, according to its readout.
-fn expected_point(readout: Readout, pivot: Vec3, point: Vec3) -> Vec3 {
-  arm = point - pivot
+// Where a drag should take a point, according to its readout.
+fn expected_point(readout: Readout, start: Scene, axes: Axes, point: Vec3) -> Vec3 {
+  (pivot, directions) = (pivot_of(start), directions_of(start, axes))
   match readout {
-    :moved(by) => point + by
-    :scaled(by) => pivot + arm * by
-    :rotated(degrees, axis) => {
-      (cos, sin) = (degrees.to_radians().cos(), degrees.to_radians().sin())
-      pivot + arm * cos + axis.cross(arm) * sin + axis * (axis.dot(arm) * (1.0 - cos))
-    }
+    :moved(by) => point + directions.apply(by)
+    :scaled(by) => pivot + directions.apply(undo(directions, point - pivot) * by)
+    :rotated(degrees, axis) => pivot + turned(point - pivot, axis, degrees)
   }
 }
 
@@ -78,23 +27,27 @@ test "whatever is selected, or under it, does once what the readout says, and th
 ) {
   var rng = random.new(seed)
   start = random_scene(edit rng, is_uneven)
-  tops = Set.of(start.selected.filter(id => selected_in_line(start, id) == 1)).keys()
-  var pivot = Vec3.zero()
-  for id in tops { pivot += start.world(id).at / F64(tops.size) }
-
-  var editor = Editor.new(start, Options { tool })
+  tops = tops_of(start)
+  options = Options { ..random_options(edit rng, tool), snap: random_snap(edit rng) }
+  var editor = Editor.new(start, options)
   pointer = editor.grab_any(edit rng)
   for _ in 0..5 {
     response = editor.send(:move(pointer + in_cube(edit rng, 300.0).xy()))
     readout = response.readout else panic("a drag has a readout")
 
     // Where the exact result would be skewed, only the topmost objects' origins have to match it.
-    is_exact = tool == :move or response.handle == :scale_all or (tool == :rotate and not is_uneven)
+    is_exact = match tool {
+      :move => true
+      :rotate => not is_uneven
+      :scale => response.handle == :scale_all or (options.axes == :local and tops.size == 1)
+    }
+
     for id in 0..object_count {
       expect tops.has(id) or editor.transform(id) == start.objects[id].transform
       if selected_in_line(start, id) == 0 or not (is_exact or tops.has(id)) { continue }
       point = if is_exact { in_cube(edit rng, 1.0) } else { Vec3.zero() }
-      expected = expected_point(readout, pivot, start.world(id).transform_point(point))
+      was = start.world(id).transform_point(point)
+      expected = expected_point(readout, start, options.axes, was)
       expect (editor.scene.world(id).transform_point(point) - expected).length() < 1e-8
     }
   }

@@ -1,0 +1,53 @@
+// Says where the handles belong, from README.md and NOTES.md alone. It uses just what a caller can,
+// so that a slip in the package's geometry isn't repeated here.
+
+import handles { Axes, Camera, Scene, Vec2, Vec3 }
+import extra/space
+
+pub type Mat3 = space.Mat3<F64>
+
+// Counts how many are selected among the object and its ancestors.
+pub fn selected_in_line(scene: Scene, id: Int) -> Int {
+  var line: List<Int> = [id]
+  while scene.objects[line[line.size - 1]].parent is some(parent) { line.push(parent) }
+  line.count(other => scene.selected.has(other))
+}
+
+// Lists the selected objects that have no selected ancestor.
+pub fn tops_of(scene: Scene) -> List<Int> {
+  Set.of(scene.selected.filter(id => selected_in_line(scene, id) == 1)).keys()
+}
+
+pub fn pivot_of(scene: Scene) -> Vec3 {
+  tops = tops_of(scene)
+  var pivot = Vec3.zero()
+  for id in tops { pivot += scene.world(id).at / F64(tops.size) }
+  pivot
+}
+
+// Returns a unit vector along each of the handles' axes.
+pub fn directions_of(scene: Scene, axes: Axes) -> Mat3 {
+  if axes == :world { return Mat3.identity() }
+  last = tops_of(scene).last() else panic("something is selected")
+  (edges, scale) = (scene.world(last).linear, scene.objects[last].transform.scale)
+  Mat3 {
+    x: (edges.x / scale.x).normalize_or_zero(),
+    y: (edges.y / scale.y).normalize_or_zero(),
+    z: (edges.z / scale.z).normalize_or_zero(),
+  }
+}
+
+// Returns the vector that the matrix would take to this one.
+pub fn undo(matrix: Mat3, vector: Vec3) -> Vec3 {
+  (matrix.inverse() else panic("the matrix isn't flat")).apply(vector)
+}
+
+// Turns a vector counterclockwise about a unit vector.
+pub fn turned(vector: Vec3, axis: Vec3, degrees: F64) -> Vec3 {
+  (cos, sin) = (degrees.to_radians().cos(), degrees.to_radians().sin())
+  vector * cos + axis.cross(vector) * sin + axis * (axis.dot(vector) * (1.0 - cos))
+}
+
+pub fn pixel_of(camera: Camera, point: Vec3) -> Vec2 {
+  camera.project(point) else panic("the point is in front")
+}
