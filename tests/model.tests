@@ -51,3 +51,28 @@ pub fn turned(vector: Vec3, axis: Vec3, degrees: F64) -> Vec3 {
 pub fn pixel_of(camera: Camera, point: Vec3) -> Vec2 {
   camera.project(point) else panic("the point is in front")
 }
+
+fn has_perspective(camera: Camera) -> Bool { camera.project(camera.eye - camera.forward) is none }
+
+// Without perspective, every point counts as being at the same depth.
+pub fn depth_of(camera: Camera, point: Vec3) -> F64 {
+  if has_perspective(camera) { (point - camera.eye).dot(camera.forward) } else { 1.0 }
+}
+
+// Returns the unit vector along which the camera sees a point.
+pub fn sight_of(camera: Camera, point: Vec3) -> Vec3 {
+  if has_perspective(camera) { (point - camera.eye).normalize_or_zero() } else { camera.forward }
+}
+
+// Returns the way that a line from the point runs on the screen, as a unit vector.
+pub fn heading_of(camera: Camera, point: Vec3, direction: Vec3) -> Vec2 {
+  nearby = point + direction * (depth_of(camera, point) / 2.0)
+  (pixel_of(camera, nearby) - pixel_of(camera, point)).normalize_or_zero()
+}
+
+// Returns the unit vector at right angles to `axis` that appears to lead from the point to a pixel.
+pub fn spoke_to(camera: Camera, point: Vec3, axis: Vec3, pixel: Vec2) -> Vec3 {
+  (offset, sight) = (pixel - pixel_of(camera, point), sight_of(camera, point))
+  across_view = camera.right * offset.x - camera.up * offset.y
+  (across_view - sight * (axis.dot(across_view) / axis.dot(sight))).normalize_or_zero()
+}

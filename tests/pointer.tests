@@ -1,0 +1,148 @@
+// Checks the readout against the pointer, on random scenes, cameras and options.
+
+import handles { Event, Options, Readout, Response, Tool, Vec2, Vec3 }
+import random { Rng }
+import vectors { vec2, vec3 }
+
+import ./editor { Editor }
+import ./model { depth_of, directions_of, heading_of, pivot_of, pixel_of, spoke_to, turned }
+import ./scenes { between, in_cube, random_options, random_scene, random_snap }
+
+fn random_editor(edit rng: Rng, tool: Tool) -> Editor {
+  Editor.new(random_scene(edit rng, true), random_options(edit rng, tool))
+}
+
+fn readout_of(response: Response) -> Readout { response.readout else panic("a drag has a readout") }
+
+// From a pixel or so to a few screens.
+fn random_travel(edit rng: Rng) -> Vec2 {
+  in_cube(edit rng, 2000.0.pow(between(edit rng, 0.0, 1.0))).xy()
+}
+
+test "a moved pivot keeps pace with the pointer, until it's at its reach" (seed: u32) {
+  var rng = random.new(seed)
+  var editor = random_editor(edit rng, :move)
+  (camera, pivot, options) = (editor.scene.camera, pivot_of(editor.scene), editor.gizmo.options)
+  directions = directions_of(editor.scene, options.axes)
+  pointer = editor.grab_any(edit rng)
+  for _ in 0..10 {
+    travel = random_travel(edit rng)
+    response = editor.send(:move(pointer + travel))
+    :moved(by) = readout_of(response) else panic("it's a move")
+    moved = pivot + directions.apply(by)
+
+    // An arrow follows just the part of the travel that's along it.
+    var pace = travel
+    if response.handle?.grip is some(:line(axis)) {
+      along = heading_of(camera, pivot, [directions.x, directions.y, directions.z][axis])
+      pace = along * along.dot(travel)
+    }
+
+    seen = pixel_of(camera, moved) - pixel_of(camera, pivot)
+    depth = depth_of(camera, moved) / depth_of(camera, pivot)
+    expect response.handle != :move_view or (moved - pivot).dot(camera.forward).abs() < 1e-8
+    if depth.is_near(options.reach, 1e-9) {
+      share = seen.dot(pace) / pace.length_squared()
+      expect 0.0 < share <= 1.0 and (seen - pace * share).length() < 1e-6
+    } else {
+      expect depth < options.reach and (seen - pace).length() < 1e-6
+    }
+  }
+}
+
+test "a scaled knob keeps pace with the pointer, until it's at the least factor" (seed: u32) {
+  var rng = random.new(seed)
+  var editor = random_editor(edit rng, :scale)
+  options = editor.gizmo.options
+  center = pixel_of(editor.scene.camera, pivot_of(editor.scene))
+  shapes = editor.gizmo.shapes(editor.scene)
+  pointer = editor.grab_any(edit rng)
+  for _ in 0..10 {
+    travel = random_travel(edit rng)
+    response = editor.send(:move(pointer + travel))
+    :scaled(by) = readout_of(response) else panic("it's a scaling")
+
+    var factor = 1.0 + (travel.x - travel.y) / options.size
+    if response.handle != :scale_all {
+      drawn = shapes.first_where(shape => shape.handle == response.handle and shape.paint == :fill)
+      corners = drawn?.points else panic("a knob is a filled shape")
+      knob = (corners[0] + corners[2]) / 2.0 - center
+      factor = 1.0 + travel.dot(knob) / knob.length_squared()
+    }
+
+    named = response.handle?.name.cut('_').1 else panic("a handle's name has two words")
+    for axis, letter in ["x", "y", "z"] {
+      is_stretched = named == "all" or named.contains(letter)
+      expected = if is_stretched { max(factor, options.least_factor) } else { 1.0 }
+      expect by.component(axis).is_near(expected, 1e-8)
+    }
+  }
+}
+
+test "a ring reads the angle that the pointer has gone around it, over many turns" (seed: u32) {
+  var rng = random.new(seed)
+  var editor = random_editor(edit rng, :rotate)
+  (camera, pivot, options) = (editor.scene.camera, pivot_of(editor.scene), editor.gizmo.options)
+  directions = directions_of(editor.scene, options.axes)
+  pointer = editor.grab_any(edit rng)
+  expected_axis = match editor.send(:move(pointer)).handle?.grip {
+    some(:ring(axis)) => [directions.x, directions.y, directions.z][axis]
+    else => -camera.forward
+  }
+
+  spoke = spoke_to(camera, pivot, expected_axis, pointer)
+  way = if rng.below(2) == 0 { 1.0 } else { -1.0 }
+  var total = 0.0
+  for step in 0..30 {
+    total += way * between(edit rng, -60.0, 175.0)
+
+    // The pointer swings out and in, since its distance from the pivot shouldn't matter.
+    radius = if step % 2 == 0 { between(edit rng, 3.0, 5.0) } else { between(edit rng, 0.06, 1.5) }
+    heading = heading_of(camera, pivot, turned(spoke, expected_axis, total))
+    response = editor.send(:move(pixel_of(camera, pivot) + heading * (radius * options.size)))
+    :rotated(degrees, axis) = readout_of(response) else panic("it's a rotation")
+    expect degrees.is_near(total, 1e-6) and (axis - expected_axis).length() < 1e-9
+  }
+}
+
+// Returns how far each of the readout's numbers has come since the grab.
+fn progress_of(readout: Readout) -> Vec3 {
+  match readout {
+    :moved(by) => by
+    :rotated(degrees, _) => vec3(degrees, 0.0, 0.0)
+    :scaled(by) => by - 1.0
+  }
+}
+
+test "each move and release snaps to the step that's set then, and follows no other new option" (
+  seed: u32,
+  tool: Tool,
+) {
+  var rng = random.new(seed)
+  var smooth = random_editor(edit rng, tool)
+  least_factor = smooth.gizmo.options.least_factor
+  smooth.gizmo.options.snap = random_snap(edit rng)
+  pointer = smooth.grab_any(edit rng)
+  var snapping = copy smooth
+  smooth.gizmo.options.snap = handles.Snap {}
+
+  for left in reverse 0..4 {
+    snap = random_snap(edit rng)
+    snapping.gizmo.options = Options { ..random_options(edit rng, Tool.all[rng.below(3)]), snap }
+    position = pointer + random_travel(edit rng)
+    event: Event = if left == 0 { :release(position) } else { :move(position) }
+    exact = progress_of(readout_of(smooth.send(event)))
+    snapped = progress_of(readout_of(snapping.send(event)))
+
+    step = [snap.move, snap.rotate, snap.scale][Int(tool)] else {
+      expect snapped == exact
+      continue
+    }
+
+    for axis in 0..3 {
+      var expected = (exact.component(axis) / step).round() * step
+      if tool == :scale and 1.0 + expected < least_factor { expected += step }
+      expect snapped.component(axis).is_near(expected, 1e-9)
+    }
+  }
+}
