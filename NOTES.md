@@ -5,10 +5,11 @@
   means an arrow that points at the camera, and also a plane or a ring that's seen from its edge,
   since a pixel of pointer travel means too much on any of them.
 - **What should a drag do when the exact result would be skewed?** A transform here is a position, a
-  rotation and a scale, as editors store it, and can't hold a skew. So an object that's scaled along
-  an axis that isn't one of its own has each of its own axes stretched by as much as the drag
-  stretches that direction. One that's rotated inside an unevenly scaled parent turns in the parent's
-  space. Its position is exact in both cases.
+  rotation and a scale, as editors store it, and can't hold a skew. The drag is allowed, and rule 6
+  says what it does, but the readout then isn't what the eye sees. A cube that's turned 45° about z
+  and scaled on world x reads "x 2×, y 1×", and grows by 1.58 on both. A child of a parent that's
+  scaled (1, 3, 1) reads 45° when its x edge has turned 71.6° in the world. The alternatives are to
+  withdraw those handles, or to give `Transform` a skew.
 
 ## Rules that must always hold
 1. Grabbing a handle never moves the object.
@@ -17,7 +18,13 @@
 4. When a parent and its child are both selected, the child is moved only once.
 5. No drag flings an object away or ruins its transform. A handle that's seen nearly end-on can't be
    grabbed, and no pointer position yields a NaN or an infinity.
-6. An object moves only in the way that its handle allows, and by the amount in the readout.
+6. An object moves only in the way that its handle allows, and by the amount in the readout. That always
+   holds for the origin of an object that the drag changes. It holds for the rest of it, and for its
+   children, except in two cases where that would take a skew:
+   - Scaled along an axis that isn't one of its own, each of its edges keeps its direction, and gets
+     the length that the exact stretch would give it.
+   - Rotated inside an unevenly scaled parent, it turns about the ring's axis by the readout's angle
+     as that's measured in the parent's space.
 
 ## Other rules
 - With several objects selected, the handles sit at the mean of their origins, and local axes are those

@@ -1,7 +1,7 @@
 // The rules in NOTES.md, tried on random scenes, cameras and gestures.
 
-import handles { Axes, Camera, Event, Lens, Object, Options, Readout, Scene, Snap, Tool }
-import handles { Transform, Vec3 }
+import handles { Axes, Camera, Event, Lens, Object, Options, Readout, Response, Scene, Snap }
+import handles { Tool, Transform, Vec3 }
 import random { Rng }
 import vectors { vec2, vec3 }
 
@@ -9,6 +9,12 @@ import ../src/helpers { camera_at, scene_of }
 import ./editor { Editor }
 import ./model { directions_of, pivot_of, selected_in_line, tops_of, turned, undo }
 import ./scenes { between, in_cube, object_count, random_options, random_scene, random_snap }
+
+// Makes a whole drag of some handle.
+fn Editor.drag_any(edit self, edit rng: Rng) -> Response {
+  pointer = @grab_any(edit rng)
+  @send(:release(pointer + in_cube(edit rng, 300.0).xy()))
+}
 
 // Where a drag should take a point, according to its readout.
 fn expected_point(readout: Readout, start: Scene, axes: Axes, point: Vec3) -> Vec3 {
@@ -53,11 +59,48 @@ test "whatever is selected, or under it, does once what the readout says, and th
   }
 }
 
+test "where a scaling would skew an object, its edges get the lengths and keep their directions" (
+  seed: u32,
+) {
+  var rng = random.new(seed)
+  start = random_scene(edit rng, true)
+  options = random_options(edit rng, :scale)
+  var editor = Editor.new(start, options)
+  readout = editor.drag_any(edit rng).readout else panic("a drag has a readout")
+  for id in tops_of(start) {
+    (was, now) = (start.world(id), editor.scene.world(id))
+    for corner in [vec3(1.0, 0.0, 0.0), vec3(0.0, 1.0, 0.0), vec3(0.0, 0.0, 1.0)] {
+      exact = expected_point(readout, start, options.axes, was.transform_point(corner)) - now.at
+      expected = was.transform_vector(corner).normalize_or_zero() * exact.length()
+      expect (now.transform_vector(corner) - expected).length() < 1e-8
+    }
+  }
+}
+
+test "where a rotation would skew an object, it turns by the readout in its parent's space" (
+  seed: u32,
+) {
+  var rng = random.new(seed)
+  start = random_scene(edit rng, true)
+  var editor = Editor.new(start, random_options(edit rng, :rotate))
+  some(:rotated(degrees, axis)) = editor.drag_any(edit rng).readout else panic("it's a rotation")
+  for id in tops_of(start) {
+    parent = start.objects[id].parent else continue
+    to_world = start.world(parent).linear
+
+    // The axis still points along the ring's in the world, and the turn still goes the same way.
+    own_axis = undo(to_world, axis).normalize_or_zero() * to_world.determinant().sign()
+    edge = in_cube(edit rng, 1.0)
+    expected = turned(undo(to_world, start.world(id).transform_vector(edge)), own_axis, degrees)
+    expect (undo(to_world, editor.scene.world(id).transform_vector(edge)) - expected).length()
+      < 1e-8
+  }
+}
+
 test "a handle changes only the axes that it's named for" (seed: u32, tool: Tool, axes: Axes) {
   var rng = random.new(seed)
   var editor = Editor.new(random_scene(edit rng, true), Options { tool, axes })
-  pointer = editor.grab_any(edit rng)
-  response = editor.send(:release(pointer + in_cube(edit rng, 300.0).xy()))
+  response = editor.drag_any(edit rng)
   named = response.handle?.name.cut('_').1 else panic("a handle's name has two words")
   if named is "view" | "all" { return }
 

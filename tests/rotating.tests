@@ -131,6 +131,15 @@ test "a local ring turns the object about its own axis, even in an unevenly scal
   expect editor.transform(1).rotation.times(expected.inverse()).to_rotation_vector().length() < 1e-9
 }
 
+test "in an unevenly scaled parent, the readout is the angle in the parent's space" {
+  parent = Object { transform: Transform { scale: vec3(1.0, 3.0, 1.0) } }
+  var editor = holding_z_ring([parent, Object { parent: 0 }], [1])
+  expect degrees_of(editor.move_around(45.0)).is_near(45.0, 1e-9)
+
+  // The parent stretches the diagonal (1, 1) to (1, 3), which is 71.6 degrees from the x axis.
+  expect is_near(editor.scene.world(1).linear.x, vec3(1.0, 3.0, 0.0) / 2.0.sqrt())
+}
+
 test "the object still shows through the ring after many turns" {
   var editor = holding_z_ring([Object {}], [0])
   for step in 0..100 { _ = editor.move_around(100.0 * F64(step)) }
