@@ -32,6 +32,8 @@
 - Local axes follow the object's edges as its parents mirror or skew them, and ignore its own scale.
 - Snapping counts steps from the grab, and not from the world's origin. It comes after the `reach`
   limit. A snapped drag of the center steps along all three axes, so it may leave the view's plane.
+- A move never takes the pivot behind the camera. If the nearest step would, it snaps to the nearest
+  one that's in front.
 - A drag keeps the camera, the selection and the options that it began with, apart from `snap`.
 - A press during a drag changes nothing, and the drag goes on. So does a release that fails.
 - An object that's deleted during a drag stays deleted.

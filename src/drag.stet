@@ -20,7 +20,7 @@ pub BadPointer is Shown {
   fn text(self) -> Text {
     match self {
       :not_finite => "the pointer's position isn't finite"
-      :too_far => "the drag would overflow an object's transform"
+      :too_far => "the drag would take an object's transform past what its numbers can hold"
     }
   }
 }
@@ -62,7 +62,7 @@ pub fn Drag.follow(edit self, pointer: Vec2, snap: Snap) -> List<Change> fails B
   readout: Readout = match @handle.tool {
     :move => {
       distances = slide.distances(@layout, @handle.grip, pointer - @grabbed_at)
-      :moved(distances.map(distance => to_step(distance, snap.move)))
+      :moved(slide.snapped(@layout, distances, snap.move) else fail BadPointer.too_far)
     }
     :rotate => {
       if not @layout.is_at_hub(pointer) { dial = dial.turned_to(@bearing(pointer)) }

@@ -3,9 +3,16 @@
 // The pivot keeps pace with the pointer on the screen, wherever on the handle it was grabbed. So no
 // travel means no movement, and the pivot can't pass behind the camera.
 
+import vectors { vec3 }
+
 import ./geometry { Vec2, Vec3, unit }
 import ./handle { Grip }
 import ./layout { Layout }
+import ./options { Positive }
+import ./snap { to_step }
+
+// A share of the pivot's depth at the grab. Any nearer, and rounding could hide which side it's on.
+const least_depth = 1e-9
 
 // Returns how far to move along each of the frame's axes, for a travel in pixels since the grab.
 pub fn distances(layout: Layout, grip: Grip, travel: Vec2) -> Vec3 {
@@ -27,8 +34,33 @@ pub fn distances(layout: Layout, grip: Grip, travel: Vec2) -> Vec3 {
   }
 
   estimate = arrow_lengths * layout.options.size / layout.view.pixels_per_unit
-  toward_horizon = layout.view.away.dot(layout.frame.axes.apply(estimate))
-  estimate * perspective_gain(toward_horizon, layout.options.reach)
+  estimate * perspective_gain(depth_gained(layout, estimate), layout.options.reach)
+}
+
+// Rounds the distances to the nearest whole steps that leave the pivot in front of the camera.
+// Returns none if there are none, which takes a pointer that's far beyond any screen.
+pub fn snapped(layout: Layout, smooth: Vec3, step: Positive?) -> Vec3? {
+  nearest = smooth.map(distance => to_step(distance, step))
+  if is_in_front(layout, nearest) { return nearest }
+
+  // One of the corners around the smooth place is at least as far from the camera as that is.
+  size = try step
+  (low, high) = ((smooth / size).map(F64.floor) * size, (smooth / size).map(F64.ceil) * size)
+  corners = List.filled_by(8, at => {
+    vec3([low.x, high.x][at % 2], [low.y, high.y][at / 2 % 2], [low.z, high.z][at / 4])
+  })
+
+  in_front = corners.filter(corner => is_in_front(layout, corner))
+  in_front.min_by(corner => (corner - smooth).length_squared())
+}
+
+fn is_in_front(layout: Layout, moved: Vec3) -> Bool {
+  1.0 + depth_gained(layout, moved) > least_depth
+}
+
+// Returns how much a move along the frame's axes adds to the pivot's depth, as a share of it.
+fn depth_gained(layout: Layout, moved: Vec3) -> F64 {
+  layout.view.away.dot(layout.frame.axes.apply(moved))
 }
 
 // An object that recedes covers fewer pixels for each unit, so it has to go farther than an

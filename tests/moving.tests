@@ -2,7 +2,7 @@ import handles { Axes, Object, Options, Snap, Transform }
 import vectors { vec2, vec3 }
 
 import ./editor { Editor }
-import ../src/helpers { corner_camera, is_near, object_at, scene_of, turn }
+import ../src/helpers { camera_at, corner_camera, is_near, object_at, scene_of, turn }
 
 test "an arrow moves the object along its axis, and the readout says how far" {
   var editor = Editor.new(scene_of([object_at(1.0, 0.5, 3.0)], [0]))
@@ -76,4 +76,24 @@ test "a snapped drag of the center lands on whole steps along all three axes" {
   var editor = Editor.new(scene_of([Object {}], [0], corner_camera()), options)
   _ = editor.drag(:move_view, 120.0, 70.0)
   expect editor.origin(0) == vec3(2.0, 1.0, -2.0)
+}
+
+test "a step that would land behind the camera isn't taken" {
+  (step, expected) = each((1.0, 0.0), (0.45, 0.45), (0.7, 0.7))
+  scene = scene_of([Object {}], [0], camera_at(vec3(0.0, 0.3, 0.7)))
+  var editor = Editor.new(scene, Options { snap: Snap { move: step } })
+  expect editor.drag(:move_z, 0.0, each(-900.0, -2000.0)).readout
+    == :moved(vec3(0.0, 0.0, expected))
+  expect editor.origin(0) == vec3(0.0, 0.0, expected)
+}
+
+test "nor is a step that would land level with the camera" {
+  scene = scene_of([object_at(0.0, -0.1, 0.0)], [0], camera_at(vec3(0.0, 0.0, 0.3)))
+  var editor = Editor.new(scene, Options { snap: Snap { move: 0.1 } })
+  expect editor.drag(:move_z, 0.0, -2000.0).readout == :moved(vec3(0.0, 0.0, 0.2))
+}
+
+test "a pointer so far off that rounding could take the pivot past the camera is refused" {
+  var editor = Editor.new(scene_of([Object {}], [0], camera_at(vec3(0.0, 0.3, 0.7))))
+  expect editor.drag(:move_z, 0.0, -1e20) fails :too_far
 }

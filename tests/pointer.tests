@@ -1,6 +1,6 @@
 // Checks the readout against the pointer, on random scenes, cameras and options.
 
-import handles { Event, Options, Readout, Response, Tool, Vec2, Vec3 }
+import handles { Axes, Event, Options, Readout, Response, Scene, Tool, Vec2, Vec3 }
 import random { Rng }
 import vectors { vec2, vec3 }
 
@@ -114,13 +114,45 @@ fn progress_of(readout: Readout) -> Vec3 {
   }
 }
 
+// Tries every place that's within a step of these distances along each axis.
+fn nearest_in_front(scene: Scene, axes: Axes, distances: Vec3, step: F64) -> Vec3 {
+  (pivot, directions) = (pivot_of(scene), directions_of(scene, axes))
+  middle = (distances / step).map(F64.round)
+  around = List.filled_by(27, at => middle + vec3(F64(at % 3), F64(at / 3 % 3), F64(at / 9)) - 1.0)
+  places = around.map(steps => steps * step).filter(place => {
+    (place - distances).max_abs_component() < step
+      and scene.camera.project(pivot + directions.apply(place)) is not none
+  })
+
+  places.min_by(place => (place - distances).length()) else panic("one is farther from the camera")
+}
+
+test "a snapped move never leaves the pivot behind the camera, however coarse the step" (
+  seed: u32,
+) {
+  var rng = random.new(seed)
+  var smooth = random_editor(edit rng, :move)
+  (start, axes) = (smooth.scene, smooth.gizmo.options.axes)
+  step = (pivot_of(start) - start.camera.eye).length() * between(edit rng, 0.1, 3.0)
+  pointer = smooth.grab_any(edit rng)
+  var snapping = copy smooth
+  snapping.gizmo.options.snap.move = step
+  for _ in 0..20 {
+    event = Event.move(pointer + in_cube(edit rng, 2000.0).xy())
+    exact = progress_of(readout_of(smooth.send(event)))
+    snapped = progress_of(readout_of(snapping.send(event)))
+    expect start.camera.project(pivot_of(snapping.scene)) is not none
+    expect (snapped - nearest_in_front(start, axes, exact, step)).length() < 1e-9
+  }
+}
+
 test "each move and release snaps to the step that's set then, and follows no other new option" (
   seed: u32,
   tool: Tool,
 ) {
   var rng = random.new(seed)
   var smooth = random_editor(edit rng, tool)
-  least_factor = smooth.gizmo.options.least_factor
+  (start, options) = (smooth.scene, smooth.gizmo.options)
   smooth.gizmo.options.snap = random_snap(edit rng)
   pointer = smooth.grab_any(edit rng)
   var snapping = copy smooth
@@ -139,9 +171,14 @@ test "each move and release snaps to the step that's set then, and follows no ot
       continue
     }
 
+    if tool == :move {
+      expect (snapped - nearest_in_front(start, options.axes, exact, step)).length() < 1e-9
+      continue
+    }
+
     for axis in 0..3 {
       var expected = (exact.component(axis) / step).round() * step
-      if tool == :scale and 1.0 + expected < least_factor { expected += step }
+      if tool == :scale and 1.0 + expected < options.least_factor { expected += step }
       expect snapped.component(axis).is_near(expected, 1e-9)
     }
   }
