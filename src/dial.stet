@@ -3,22 +3,29 @@
 // Degrees from the direction of the grab, the shorter way around.
 pub type Bearing = F64 where -180.0 <= it <= 180.0
 
+// The most degrees that the reading may change by at once.
+pub type Sweep = F64 where 0.0 <= it <= 180.0
+
 // Whole turns are counted apart from the bearing, so coming back to the grab reads exactly 0 or
-// 360, where a sum of small steps would drift.
-pub type Dial { turns: Int = 0, bearing: Bearing = 0.0 }
+// 360, where a sum of small steps would drift. The reading follows that count, and trails it while
+// it changes too fast.
+pub type Dial { turns: Int = 0, bearing: Bearing = 0.0, reading: F64 = 0.0 }
 
 pub fn Dial.new() -> Dial { Dial {} }
 
-pub fn Dial.degrees(self) -> F64 { F64(@turns) * 360.0 + @bearing }
+pub fn Dial.degrees(self) -> F64 { @reading }
+
+fn Dial.count(self) -> F64 { F64(@turns) * 360.0 + @bearing }
 
 // Goes to the new bearing the shorter way around, as a pointer that moved in a straight line did.
-pub fn Dial.turned_to(self, bearing: Bearing) -> Dial {
+pub fn Dial.turned_to(self, bearing: Bearing, most: Sweep = 180.0) -> Dial {
   claim result.bearing == bearing
 
-  // The reading never jumps, as it would if it wrapped around.
-  claim if -1_000_000 <= @turns <= 1_000_000 { (result.degrees() - @degrees()).abs() <= 180.001 }
+  // The count never jumps, as it would if it wrapped around.
+  claim if -1_000_000 <= @turns <= 1_000_000 { (result.count() - @count()).abs() <= 180.001 }
 
   jump = bearing - @bearing
   wraps = if jump < -180.0 { 1 } else if jump > 180.0 { -1 } else { 0 }
-  Dial { turns: @turns + wraps, bearing }
+  counted = Dial { ..self, turns: @turns + wraps, bearing }
+  Dial { ..counted, reading: counted.count().clamp(@reading - most, @reading + most) }
 }

@@ -2,7 +2,7 @@
 
 import vectors { vec3 }
 
-import ./dial { Bearing, Dial }
+import ./dial { Bearing, Dial, Sweep }
 import ./geometry { Vec2, Vec3 }
 import ./handle { Handle }
 import ./layout { Layout }
@@ -13,6 +13,10 @@ import ./selection { Target }
 import ./slide
 import ./snap { to_step }
 import ./stretch
+
+// How many degrees a ring may turn while the pointer travels an arrow's length. That's 6 a pixel at
+// the default size, which is enough to follow the rim of a ring that's 10 degrees from edge-on.
+const fastest_turn = 600.0
 
 pub type BadPointer = not_finite | too_far
 
@@ -33,6 +37,7 @@ pub type Drag {
   pub readonly targets: List<Target>,
   pub readonly readout: Readout,
   pub readonly grabbed_at: Vec2,
+  pointer: Vec2,
   dial: Dial,
 }
   // A handle that's withdrawn is never grabbed.
@@ -47,7 +52,7 @@ pub fn Drag.new(handle: Handle, layout: Layout, take targets: List<Target>, poin
     :scale => :scaled(vec3(1.0, 1.0, 1.0))
   }
 
-  Drag { handle, layout, targets, readout, grabbed_at: pointer, dial: Dial.new() }
+  Drag { handle, layout, targets, readout, grabbed_at: pointer, pointer, dial: Dial.new() }
 }
 
 // Returns each target's new transform. A failure leaves the drag as it was.
@@ -65,7 +70,10 @@ pub fn Drag.follow(edit self, pointer: Vec2, snap: Snap) -> List<Change> fails B
       :moved(slide.snapped(@layout, distances, snap.move) else fail BadPointer.too_far)
     }
     :rotate => {
-      if not @layout.is_at_hub(pointer) { dial = dial.turned_to(@bearing(pointer)) }
+      if not @layout.is_at_hub(pointer) {
+        dial = dial.turned_to(@bearing(pointer), @sweep(pointer))
+      }
+
       :rotated(to_step(dial.degrees(), snap.rotate), @layout.ring_axis(@handle))
     }
     :scale => :scaled(stretch.factors(@layout, @handle, pointer - @grabbed_at, snap.scale))
@@ -77,6 +85,7 @@ pub fn Drag.follow(edit self, pointer: Vec2, snap: Snap) -> List<Change> fails B
 
   if not changes.all(change => change.after.is_finite()) { fail BadPointer.too_far }
   @readout = readout
+  @pointer = pointer
   @dial = dial
   changes
 }
@@ -85,6 +94,12 @@ fn Drag.bearing(self, pointer: Vec2) -> Bearing {
   (from, to) = (@layout.spoke(@handle, @grabbed_at), @layout.spoke(@handle, pointer))
   radians = from.cross(to).dot(@layout.ring_axis(@handle)).atan2(from.dot(to))
   Bearing.of(radians.to_degrees()) else fail BadPointer.too_far
+}
+
+// Near the pivot, and more so on a slanted ring, a pixel can swing the bearing by half a turn. So
+// the ring turns only as far as the pointer's travel allows, and makes up the rest as that goes on.
+fn Drag.sweep(self, pointer: Vec2) -> Sweep {
+  min((pointer - @pointer).length() / @layout.options.size * fastest_turn, 180.0)
 }
 
 // Returns the changes that put every target back.

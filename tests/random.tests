@@ -7,7 +7,7 @@ import vectors { vec2, vec3 }
 
 import ../src/helpers { camera_at, scene_of }
 import ./editor { Editor }
-import ./model { directions_of, pivot_of, selected_in_line, tops_of, turned, undo }
+import ./model { depth_of, directions_of, pivot_of, selected_in_line, tops_of, turned, undo }
 import ./scenes { between, in_cube, object_count, random_options, random_scene, random_snap }
 
 // Makes a whole drag of some handle.
@@ -114,17 +114,20 @@ test "a handle changes only the axes that it's named for" (seed: u32, tool: Tool
   }
 }
 
+// A pixel is 0.01 units wide, and the z axis is up to 20 degrees from pointing at the camera.
+fn nearly_end_on(edit rng: Rng, tool: Tool, has_perspective: Bool) -> Editor {
+  eye = Vec3.of(in_cube(edit rng, 0.25).xy(), 1.0).normalize_or_zero() * 3.0.sqrt() * 3.0
+  camera = camera_at(eye, if has_perspective { :perspective(60.0) } else { :orthographic(6.0) })
+  Editor.new(scene_of([Object {}], [0], camera), Options { tool })
+}
+
 test "near end-on, a pixel of travel is a small change on every handle that can be grabbed" (
   seed: u32,
   tool: Tool,
   has_perspective: Bool,
 ) {
   var rng = random.new(seed)
-
-  // A pixel is 0.01 units wide, and the z axis is up to 20 degrees from pointing at the camera.
-  eye = Vec3.of(in_cube(edit rng, 0.25).xy(), 1.0).normalize_or_zero() * 3.0.sqrt() * 3.0
-  camera = camera_at(eye, if has_perspective { :perspective(60.0) } else { :orthographic(6.0) })
-  var editor = Editor.new(scene_of([Object {}], [0], camera), Options { tool })
+  var editor = nearly_end_on(edit rng, tool, has_perspective)
   for _ in 0..20 {
     pointer = editor.grab_any(edit rng)
     nudge = in_cube(edit rng, 1.0).xy().normalize_or_zero()
@@ -137,6 +140,36 @@ test "near end-on, a pixel of travel is a small change on every handle that can 
     }
 
     _ = editor.send(:cancel)
+  }
+}
+
+test "near end-on, every later pixel of a long drag is a small change too" (
+  seed: u32,
+  tool: Tool,
+  has_perspective: Bool,
+) {
+  var rng = random.new(seed)
+  var editor = nearly_end_on(edit rng, tool, has_perspective)
+  camera = editor.scene.camera
+  var pointer = editor.grab_any(edit rng)
+  var readout = editor.send(:move(pointer)).readout
+
+  // The pointer heads for somewhere near the pivot, and carries on past it.
+  heading = (vec2(400.0, 300.0) + in_cube(edit rng, 20.0).xy() - pointer).normalize_or_zero()
+  for _ in 0..300 {
+    previous = readout
+    pointer += heading
+    readout = editor.send(:move(pointer)).readout
+    match (previous, readout) {
+      (some(:moved(from)), some(:moved(to))) => {
+        // With perspective, a pixel covers more of a line or a plane as that recedes.
+        depth = max(depth_of(camera, from), depth_of(camera, to)) / depth_of(camera, Vec3.zero())
+        expect depth <= 20.0 + 1e-9 and (to - from).length() < 0.06 * max(depth * depth, 1.0)
+      }
+      (some(:rotated(from, _)), some(:rotated(to, _))) => expect (to - from).abs() <= 6.0 + 1e-9
+      (some(:scaled(from)), some(:scaled(to))) => expect (to - from).max_abs_component() < 0.1
+      else => panic("a drag keeps its kind of readout")
+    }
   }
 }
 

@@ -1,4 +1,4 @@
-import handles { Axes, Handle, Object, Options, Response, Snap, Transform }
+import handles { Axes, Handle, Object, Options, Response, Snap, Transform, Vec2 }
 import vectors { vec2, vec3 }
 
 import ../src/helpers { camera_at, corner_camera, is_near, object_at, scene_of, turn }
@@ -91,6 +91,54 @@ test "on a slanted ring, the point that was grabbed stays under the pointer" {
     pointer = camera.project(turn(0.0, degrees, 0.0).rotate(on_ring)) else panic("it's in front")
     expect degrees_of(editor.send(:move(pointer))).is_near(degrees, 1e-9)
   }
+}
+
+// Holds the y ring by the middle of its near side, or this many pixels right of that. The ring is
+// seen from some degrees above its plane.
+fn holding_y_ring(elevation: F64, right: F64 = 0.0) -> (Editor, Vec2) {
+  (cos, sin) = (elevation.to_radians().cos(), elevation.to_radians().sin())
+  var editor = Editor.new(scene_of([Object {}], [0], camera_at(vec3(0.0, sin, cos) * 10.0)), rotate)
+  pointer = middle + vec2(right, 100.0 * sin)
+  expect editor.send(:press(pointer)).handle == :rotate_y
+  (editor, pointer)
+}
+
+test "pushing across a ring, near its center or through it, turns at most 6 degrees a pixel" {
+  right = each(0.0, 4.0, 5.0, 8.0, 20.0)
+  (held, start) = holding_y_ring(each(12.0, 45.0), right)
+  var editor = copy held, degrees = 0.0
+  for pixels in 1..=150 {
+    previous = degrees
+    degrees = degrees_of(editor.send(:move(start - vec2(0.0, F64(pixels)))))
+    expect (degrees - previous).abs() <= 6.0 + 1e-9
+  }
+
+  // It has caught up with the pointer by then, so it reads what one long move does.
+  var direct = copy held
+  expected = degrees_of(direct.send(:move(start - vec2(0.0, 150.0))))
+  expect degrees.abs().is_near(expected.abs(), 1e-9) and expected.abs() > 150.0
+}
+
+test "a pointer that follows a ring's rim is never lagged, even as the ring is all but withdrawn" {
+  elevation = each(10.1, 30.0, 80.0)
+  var editor = holding_y_ring(elevation).0
+  stride = each(0.5, 45.0, 179.0)
+  for step in 1..=(800.0 / stride).to_int_clamped(1, 1600) {
+    angle = (stride * F64(step)).to_radians()
+    pointer = middle + vec2(angle.sin(), angle.cos() * elevation.to_radians().sin()) * 100.0
+    expect degrees_of(editor.send(:move(pointer))).is_near(stride * F64(step), 1e-9)
+  }
+}
+
+test "turns that are made too tightly to keep up with are still counted" {
+  var editor = holding_z_ring([Object {}], [0])
+  for step in 0..=360 {
+    angle = (10.0 * F64(step)).to_radians()
+    _ = editor.send(:move(middle + vec2(angle.cos(), -angle.sin()) * 6.0))
+  }
+
+  for pixels in 7..300 { _ = editor.send(:move(middle + vec2(F64(pixels), 0.0))) }
+  expect degrees_of(editor.move_around(0.0)) == 3600.0
 }
 
 test "the outer ring turns the object in the plane of the screen" {
