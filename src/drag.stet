@@ -37,11 +37,12 @@ pub type Drag {
   pub readonly targets: List<Target>,
   pub readonly readout: Readout,
   pub readonly grabbed_at: Vec2,
-  pointer: Vec2,
-  dial: Dial,
+  pub readonly pointer: Vec2,
+  pub readonly dial: Dial,
 }
   // A handle that's withdrawn is never grabbed.
   claim @layout.offers(@handle)
+  claim (@readout is :rotated(_, _)) == (@handle.tool == :rotate)
 
 pub fn Drag.new(handle: Handle, layout: Layout, take targets: List<Target>, pointer: Vec2) -> Drag {
   proved require layout.offers(handle)
@@ -62,6 +63,8 @@ pub fn Drag.follow(edit self, pointer: Vec2, snap: Snap) -> List<Change> fails B
   claim if succeeds {
     is_one_each(@targets, result) and every change in result { change.after.is_finite() }
   }
+
+  claim if succeeds and @handle.tool == :rotate { @has_turned(old self, pointer, snap) }
 
   var dial = @dial
   readout: Readout = match @handle.tool {
@@ -108,6 +111,33 @@ pub fn Drag.undo(self) -> List<Change> {
     and every change in result { identical(change.after, change.before) }
 
   @targets.map(target => Change { id: target.id, before: target.before, after: target.before })
+}
+
+// The drag was grabbed at this pixel, and amounts to nothing so far.
+pub spec fn Drag.is_at_grab(self, pixel: Vec2) -> Bool {
+  @grabbed_at == pixel and @pointer == pixel and @dial.degrees() == 0.0 and match @readout {
+    :moved(by) => @handle.tool == :move and by == Vec3.zero()
+    :rotated(degrees, _) => @handle.tool == :rotate and degrees == 0.0
+    :scaled(by) => @handle.tool == :scale and by == vec3(1.0, 1.0, 1.0)
+  }
+}
+
+// That's 6 degrees for each hundredth of an arrow's length that the pointer travels, up to 180.
+pub spec fn Drag.sweep_allowed(self, pointer: Vec2) -> F64 {
+  min((pointer - @pointer).length() / @layout.options.size * 600.0, 180.0)
+}
+
+// The dial holds still at the hub, and follows the pointer elsewhere. The readout is its reading,
+// snapped.
+pub spec fn Drag.has_turned(self, earlier: Drag, pointer: Vec2, snap: Snap) -> Bool {
+  identical(@pointer, pointer)
+    and @readout is :rotated(degrees, _)
+    and identical(degrees, to_step(@dial.degrees(), snap.rotate))
+    and if earlier.layout.is_at_hub(pointer) {
+      identical(@dial, earlier.dial)
+    } else {
+      @dial.follows(earlier.dial, earlier.sweep_allowed(pointer))
+    }
 }
 
 // There's one change for each target, and no other.

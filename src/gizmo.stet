@@ -45,6 +45,7 @@ pub fn Gizmo.send(edit self, scene: Scene, event: Event) -> Response fails BadSc
   spec was_held = (old self).held()
 
   claim if fails { identical(self, old self) }
+  claim identical(@options, old @options)
 
   // Grabbing moves nothing, and only a drag does.
   claim if succeeds and (event is :press(_) or not was_dragging) { result.changes.is_empty() }
@@ -58,6 +59,13 @@ pub fn Gizmo.send(edit self, scene: Scene, event: Event) -> Response fails BadSc
     @is_dragging() and identical(@held(), was_held)
   }
 
+  // A drag keeps the handle, the camera and the options that it began with, and a release ends it.
+  claim if (old @drag) is some(was) and @drag is some(drag) {
+    drag.handle == was.handle and identical(drag.layout, was.layout)
+  }
+
+  claim if succeeds and event is :release(_) { not @is_dragging() }
+
   claim if succeeds and event is not :press(_) { is_one_each(was_held, result.changes) }
 
   claim if event is :cancel {
@@ -66,6 +74,20 @@ pub fn Gizmo.send(edit self, scene: Scene, event: Event) -> Response fails BadSc
       and every change in result.changes { identical(change.after, change.before) }
   } else if succeeds {
     every change in result.changes { change.after.is_finite() }
+  }
+
+  // The readout is the drag's own, and a ring's comes from a dial that starts at 0 and never wraps.
+  claim if succeeds and event is not :release(_) { identical(result.readout, @drag?.readout) }
+  claim if not was_dragging and @drag is some(drag) {
+    event is :press(pointer) and drag.is_at_grab(pointer)
+  }
+
+  claim if event is :press(_) and was_dragging { identical(@drag, old @drag) }
+  claim if succeeds
+      and event is :move(pointer)
+      and (old @drag) is some(was)
+      and was.handle.tool == :rotate {
+    @drag is some(drag) and drag.has_turned(was, pointer, @options.snap)
   }
 
   position = event.position()
@@ -142,3 +164,5 @@ fn report(phase: Phase, drag: Drag, take changes: List<Change>) -> Response {
 internal spec fn Gizmo.held(self) -> [Target] {
   if @drag is some(drag) { drag.targets } else { [] }
 }
+
+internal spec fn Gizmo.current(self) -> Drag? { @drag }

@@ -1,11 +1,13 @@
-// This file is only here for its proof, which is about a whole gesture. Callers can't import it.
+// This file is only here for its proofs, which are about several events. Callers can't import it.
 
 import ./camera { Camera }
+import ./dial { Dial }
 import ./geometry { Vec2 }
-import ./gizmo { Event, Gizmo }
-import ./options { Options }
+import ./gizmo { Event, Gizmo, Response }
+import ./options { Options, Positive }
 import ./scene { Object, Scene }
 import ./selection { Target, has_id }
+import ./snap { to_step }
 
 // All that may happen before a cancel, short of a release or the caller's own edit of an object.
 pub type Step =
@@ -51,4 +53,58 @@ spec fn can_restore(start: Map<Int, Object>, now: Map<Int, Object>, targets: [Ta
       and now.get(target.id) is some(object)
       and object.parent == was.parent
   }) and every id: Int { has_id(targets, id) or identical(now.get(id), start.get(id)) }
+}
+
+// Returns the responses at two pixels in a row. The first is a press, unless a handle is held.
+pub fn two_in_a_row(
+  edit gizmo: Gizmo,
+  scene: Scene,
+  first: Vec2,
+  second: Vec2,
+) -> (Response, Response) {
+  spec step = (old gizmo).options.snap.rotate
+
+  // A ring's readout never jumps by more than half a turn and a step, for up to a million turns.
+  claim if succeeds and result.0.readout is some(:rotated(from, _)) and from.abs() <= 360e6 {
+    result.1.readout is some(:rotated(to, _)) and is_no_jump(from, to, step)
+  }
+
+  event: Event = if gizmo.is_dragging() { :move(first) } else { :press(first) }
+  response = gizmo.send(scene, event)
+  spec before = gizmo.current()
+  next = gizmo.send(scene, :move(second))
+  proof if before is some(was)
+      and gizmo.current() is some(now)
+      and was.readout is :rotated(from, _)
+      and from.abs() <= 360e6 {
+    prove from == to_step(was.dial.degrees(), step)
+    no_jump(from, was.dial, now.dial, was.sweep_allowed(second), step)
+  }
+
+  (response, next)
+}
+
+spec fn is_no_jump(from: F64, to: F64, step: Positive?) -> Bool {
+  size = step else return (to - from).abs() <= 180.001
+  if 0.001 <= size <= 360.0 { (to - from).abs() <= 180.001 + size } else { true }
+}
+
+proof fn no_jump(from: F64, earlier: Dial, later: Dial, most: F64, step: Positive?) {
+  require from.abs() <= 360e6, from == to_step(earlier.degrees(), step)
+
+  claim if identical(later, earlier) or later.follows(earlier, most) {
+    is_no_jump(from, to_step(later.degrees(), step), step)
+  }
+}
+
+// Returns the responses to a move and to a release, each in place of the other.
+pub fn move_or_release(gizmo: Gizmo, scene: Scene, pointer: Vec2) -> (Response, Response) {
+  require gizmo.is_dragging()
+
+  claim if succeeds {
+    identical(result.0.readout, result.1.readout) and identical(result.0.changes, result.1.changes)
+  }
+
+  var moving = copy gizmo, releasing = copy gizmo
+  (moving.send(scene, :move(pointer)), releasing.send(scene, :release(pointer)))
 }

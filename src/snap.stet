@@ -6,6 +6,11 @@ import ./options { Fraction, Positive }
 // Returns the nearest multiple of the step, if there's one. A half goes away from 0, so that both
 // directions feel the same.
 pub fn to_step(amount: F64, step: Positive?) -> F64 {
+  claim if amount == 0.0 { result == 0.0 }
+  claim if step is some(size) and 0.001 <= size <= 360.0 and amount.abs() <= 1e22 {
+    (result - amount).abs() <= size / 2.0 + 1e-9 + amount.abs() * 1e-14
+  }
+
   size = step else return amount
   (amount / size).round() * size
 }
