@@ -23,6 +23,7 @@ pub fn Dial.count(self) -> F64 { F64(@turns) * 360.0 + @bearing }
 pub fn Dial.turned_to(self, bearing: Bearing, most: Sweep = 180.0) -> Dial {
   claim result.bearing == bearing
   claim result.follows(self, most)
+  claim if most == 0.0 { result.reading == @reading }
 
   jump = bearing - @bearing
   wraps = if jump < -180.0 { 1 } else if jump > 180.0 { -1 } else { 0 }

@@ -65,6 +65,9 @@ pub fn Drag.follow(edit self, pointer: Vec2, snap: Snap) -> List<Change> fails B
   }
 
   claim if succeeds and @handle.tool == :rotate { @has_turned(old self, pointer, snap) }
+  claim if succeeds and (old self).is_at_grab(pointer) {
+    @is_at_grab(pointer) and changes_nothing(result)
+  }
 
   var dial = @dial
   readout: Readout = match @handle.tool {
@@ -102,24 +105,25 @@ fn Drag.bearing(self, pointer: Vec2) -> Bearing {
 // Near the pivot, and more so on a slanted ring, a pixel can swing the bearing by half a turn. So
 // the ring turns only as far as the pointer's travel allows, and makes up the rest as that goes on.
 fn Drag.sweep(self, pointer: Vec2) -> Sweep {
+  claim if pointer.is_finite() and pointer == @pointer { result == 0.0 }
+
   min((pointer - @pointer).length() / @layout.options.size * fastest_turn, 180.0)
 }
 
 // Returns the changes that put every target back.
 pub fn Drag.undo(self) -> List<Change> {
-  claim is_one_each(@targets, result)
-    and every change in result { identical(change.after, change.before) }
+  claim is_one_each(@targets, result) and changes_nothing(result)
 
   @targets.map(target => Change { id: target.id, before: target.before, after: target.before })
 }
 
 // The drag was grabbed at this pixel, and amounts to nothing so far.
 pub spec fn Drag.is_at_grab(self, pixel: Vec2) -> Bool {
-  @grabbed_at == pixel and @pointer == pixel and @dial.degrees() == 0.0 and match @readout {
-    :moved(by) => @handle.tool == :move and by == Vec3.zero()
-    :rotated(degrees, _) => @handle.tool == :rotate and degrees == 0.0
-    :scaled(by) => @handle.tool == :scale and by == vec3(1.0, 1.0, 1.0)
-  }
+  pixel.is_finite()
+    and @grabbed_at == pixel
+    and @pointer == pixel
+    and @dial.degrees() == 0.0
+    and @readout.is_nothing()
 }
 
 // That's 6 degrees for each hundredth of an arrow's length that the pointer travels, up to 180.
@@ -145,4 +149,8 @@ pub spec fn is_one_each(targets: [Target], changes: [Change]) -> Bool {
   changes.size == targets.size and every i, target in targets {
     changes[i].id == target.id and identical(changes[i].before, target.before)
   }
+}
+
+pub spec fn changes_nothing(changes: [Change]) -> Bool {
+  every change in changes { identical(change.after, change.before) }
 }

@@ -1,6 +1,6 @@
 // Takes pointer events, and answers with new transforms and the shapes to draw.
 
-import ./drag { BadPointer, Drag, is_one_each }
+import ./drag { BadPointer, Drag, changes_nothing, is_one_each }
 import ./geometry { Vec2 }
 import ./handle { Handle }
 import ./layout { Layout }
@@ -49,6 +49,12 @@ pub fn Gizmo.send(edit self, scene: Scene, event: Event) -> Response fails BadSc
 
   // Grabbing moves nothing, and only a drag does.
   claim if succeeds and (event is :press(_) or not was_dragging) { result.changes.is_empty() }
+  claim if succeeds
+      and (old @drag) is some(was)
+      and event.position() is some(pointer)
+      and was.is_at_grab(pointer) {
+    changes_nothing(result.changes) and if @drag is some(drag) { drag.is_at_grab(pointer) }
+  }
 
   // A drag holds each selected object that has no selected ancestor, and changes each just once.
   claim if not was_dragging and @is_dragging() {
@@ -69,9 +75,7 @@ pub fn Gizmo.send(edit self, scene: Scene, event: Event) -> Response fails BadSc
   claim if succeeds and event is not :press(_) { is_one_each(was_held, result.changes) }
 
   claim if event is :cancel {
-    succeeds
-      and not @is_dragging()
-      and every change in result.changes { identical(change.after, change.before) }
+    succeeds and not @is_dragging() and changes_nothing(result.changes)
   } else if succeeds {
     every change in result.changes { change.after.is_finite() }
   }

@@ -55,6 +55,56 @@ spec fn can_restore(start: Map<Int, Object>, now: Map<Int, Object>, targets: [Ta
   }) and every id: Int { has_id(targets, id) or identical(now.get(id), start.get(id)) }
 }
 
+// All that may happen while the pointer stays on one pixel, short of the caller's own edits.
+pub type StillStep =
+  | press
+  | move
+  | release
+  | cancel
+  | set_options(Options)
+  | set_camera(Camera)
+  | select(List<Int>)
+
+// However a handle is grabbed, held and let go, no object moves unless the pointer does.
+pub fn hold_still(edit gizmo: Gizmo, edit scene: Scene, pointer: Vec2, steps: [StillStep]) {
+  require not gizmo.is_dragging()
+
+  claim every id: Int {
+    identical(scene.objects.get(id), (old scene.objects).get(id))
+  }
+
+  for step in steps {
+    invariant every id: Int {
+      identical(scene.objects.get(id), (old scene.objects).get(id))
+    }
+
+    invariant can_restore(old scene.objects, scene.objects, gizmo.held())
+    invariant if gizmo.current() is some(drag) { drag.is_at_grab(pointer) }
+
+    event: Event = match step {
+      :press => :press(pointer)
+      :move => :move(pointer)
+      :release => :release(pointer)
+      :cancel => :cancel
+      :set_options(options) => {
+        gizmo.options = options
+        continue
+      }
+      :set_camera(camera) => {
+        scene.camera = camera
+        continue
+      }
+      :select(ids) => {
+        scene.selected = ids
+        continue
+      }
+    }
+
+    response = gizmo.send(scene, event) catch _ { continue }
+    scene.apply(response.changes)
+  }
+}
+
 // Returns the responses at two pixels in a row. The first is a press, unless a handle is held.
 pub fn two_in_a_row(
   edit gizmo: Gizmo,

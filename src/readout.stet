@@ -27,6 +27,8 @@ fn number(value: F64) -> Text { (value.round_to(3) + 0.0).without_exponent() }
 // Returns the target's new transform. It's worked out from the one at the grab, so errors don't
 // build up over a drag, and a drag that amounts to nothing leaves every bit as it was.
 internal fn Readout.apply(self, frame: Frame, target: Target) -> Transform {
+  claim if @is_nothing() { identical(result, target.before) }
+
   match self {
     :moved(by) => if by == Vec3.zero() {
       target.before
@@ -77,4 +79,12 @@ fn factor_along(direction: Vec3, frame: Frame, by: Vec3) -> F64 {
   // Along one of the frame's axes, rounding mustn't turn a scale of 1 into 0.9999999999999999.
   [by.x, by.y, by.z].first_where(exact => factor.is_near(exact, 1e-12 * max(exact, 1.0)))
     else factor
+}
+
+pub spec fn Readout.is_nothing(self) -> Bool {
+  match self {
+    :moved(by) => by == Vec3.zero()
+    :rotated(degrees, _) => degrees == 0.0
+    :scaled(by) => by == vec3(1.0, 1.0, 1.0)
+  }
 }

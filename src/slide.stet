@@ -16,6 +16,9 @@ const least_depth = 1e-9
 
 // Returns how far to move along each of the frame's axes, for a travel in pixels since the grab.
 pub fn distances(layout: Layout, grip: Grip, travel: Vec2) -> Vec3 {
+  claim if travel == Vec2.zero() { result == Vec3.zero() }
+
+  if travel == Vec2.zero() { return Vec3.zero() }
   arrow_lengths = match grip {
     :line(axis) => {
       arm = layout.arm(layout.axis(axis))
@@ -40,8 +43,10 @@ pub fn distances(layout: Layout, grip: Grip, travel: Vec2) -> Vec3 {
 // Rounds the distances to the nearest whole steps that leave the pivot in front of the camera.
 // Returns none if there are none, which takes a pointer that's far beyond any screen.
 pub fn snapped(layout: Layout, smooth: Vec3, step: Positive?) -> Vec3? {
+  claim if smooth == Vec3.zero() { result is some(moved) and moved == Vec3.zero() }
+
   nearest = smooth.map(distance => to_step(distance, step))
-  if is_in_front(layout, nearest) { return nearest }
+  if nearest == Vec3.zero() or is_in_front(layout, nearest) { return nearest }
 
   // One of the corners around the smooth place is at least as far from the camera as that is.
   size = try step

@@ -13,6 +13,9 @@ import ./snap
 // Pulling a knob twice as far from the pivot doubles the size. That's measured against the knob's
 // distance and not the pointer's, which is nearly 0 if an arrow is grabbed by its root.
 pub fn factors(layout: Layout, handle: Handle, travel: Vec2, step: Positive?) -> Vec3 {
+  claim if travel == Vec2.zero() { result == vec3(1.0, 1.0, 1.0) }
+
+  if travel == Vec2.zero() { return vec3(1.0, 1.0, 1.0) }
   (doubling, stretched) = match handle.grip {
     :line(axis) => (layout.arm(layout.knob(handle)), unit(axis))
     :plane(axis) => (layout.arm(layout.knob(handle)), 1.0 - unit(axis))
