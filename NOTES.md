@@ -42,8 +42,8 @@
 - A ring turns by at most 6° for each hundredth of an arrow's length that the pointer travels, which
   is a pixel at the default size, and by at most 180° in one event. Where the pointer's angle changes
   faster, as it does near the pivot, the ring trails it and catches up as the pointer moves on.
-- Scaling never flattens or mirrors an object. The center grows it when dragged right or up, and a
-  plane scales its two axes by the same factor.
+- Scaling never flattens or mirrors an object, and is refused if a scale would round to 0. The center
+  grows it when dragged right or up, and a plane scales its two axes by the same factor.
 - Handles fade before they're withdrawn. During a drag only the held one is drawn, even if it's end-on.
 - With perspective, there are no handles if the pivot is behind the camera or within 0.6° of level
   with it. Without perspective, depth doesn't hide them.

@@ -61,7 +61,7 @@ pub fn Drag.follow(edit self, pointer: Vec2, snap: Snap) -> List<Change> fails B
   claim identical(@targets, old @targets)
   claim if fails { identical(self, old self) }
   claim if succeeds {
-    is_one_each(@targets, result) and every change in result { change.after.is_finite() }
+    is_one_each(@targets, result) and every change in result { change.is_harmless() }
   }
 
   claim if succeeds and @handle.tool == :rotate { @has_turned(old self, pointer, snap) }
@@ -89,7 +89,7 @@ pub fn Drag.follow(edit self, pointer: Vec2, snap: Snap) -> List<Change> fails B
     Change { id: target.id, before: target.before, after: readout.apply(@layout.frame, target) }
   })
 
-  if not changes.all(change => change.after.is_finite()) { fail BadPointer.too_far }
+  if not changes.all(change => change.is_harmless()) { fail BadPointer.too_far }
   @readout = readout
   @pointer = pointer
   @dial = dial

@@ -77,7 +77,7 @@ pub fn Gizmo.send(edit self, scene: Scene, event: Event) -> Response fails BadSc
   claim if event is :cancel {
     succeeds and not @is_dragging() and changes_nothing(result.changes)
   } else if succeeds {
-    every change in result.changes { change.after.is_finite() }
+    every change in result.changes { change.is_harmless() }
   }
 
   // The readout is the drag's own, and a ring's comes from a dial that starts at 0 and never wraps.

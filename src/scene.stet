@@ -26,6 +26,17 @@ pub data Scene { camera: Camera, objects: Map<Int, Object> = Map(), selected: Li
 // the handle was grabbed, which is what an undo would need.
 pub data Change { id: Int, before: Transform, after: Transform }
 
+// Whether the new transform is finite, and hasn't flattened or mirrored the object.
+internal fn Change.is_harmless(self) -> Bool {
+  (from, to) = (@before.scale, @after.scale)
+  @after.is_finite()
+    and has_same_sign(from.x, to.x)
+    and has_same_sign(from.y, to.y)
+    and has_same_sign(from.z, to.z)
+}
+
+fn has_same_sign(a: F64, b: F64) -> Bool { (a > 0.0) == (b > 0.0) and (a < 0.0) == (b < 0.0) }
+
 // Each case holds the id of the object that's at fault.
 pub type BadScene = unknown_object(Int) | parent_cycle(Int) | bad_transform(Int) | flat_parent(Int)
 

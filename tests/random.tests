@@ -205,12 +205,18 @@ fn wild_options(edit rng: Rng) -> Options {
     snap: Snap { move: step, rotate: step, scale: step },
     size: handles.HandleSize.of(wild(edit rng, 100.0)) else 100.0,
     withdraw_degrees: handles.WithdrawAngle.of(wild(edit rng, 10.0)) else 10.0,
+    reach: handles.Reach.of(wild(edit rng, 20.0)) else 20.0,
+    least_factor: handles.Fraction.of(wild(edit rng, 0.01)) else 0.01,
   }
 }
 
 fn is_finite(transform: Transform) -> Bool {
   Transform { position, rotation, scale } = transform
   position.is_finite() and scale.is_finite() and rotation.parts.all(part => part.is_finite())
+}
+
+fn signs_of(transform: Transform) -> Vec3 {
+  transform.scale.map(number => if number == 0.0 { 0.0 } else { number.sign() })
 }
 
 test "with wild numbers, nothing panics or comes back broken, and a cancel is exact" (seed: u32) {
@@ -234,6 +240,13 @@ test "with wild numbers, nothing panics or comes back broken, and a cancel is ex
 
       response = editor.send(event) catch _ { continue }
       expect response.changes.all(change => is_finite(change.after))
+      expect response.changes.all(change => signs_of(change.after) == signs_of(change.before))
+      match response.readout {
+        some(:moved(by)) | some(:scaled(by)) => expect by.is_finite()
+        some(:rotated(degrees, axis)) => expect degrees.is_finite() and axis.is_finite()
+        none => {}
+      }
+
       if response.phase == :finished { at_rest = editor.bits() }
       expect response.phase == :dragging or editor.bits() == at_rest
       if response.phase == :grabbed {

@@ -87,3 +87,11 @@ test "a factor that's too large to apply is refused" {
   var editor = Editor.new(scene_of([Object {}], [0]), scale)
   expect editor.drag(:scale_y, 0.0, 1e200) fails :too_far
 }
+
+test "shrinking again and again is refused before it would flatten the object" {
+  transform = Transform { scale: vec3(1.0, each(1.0, -1.0), 0.0) }
+  var editor = Editor.new(scene_of([Object { transform }], [0]), scale)
+  for _ in 0..161 { _ = editor.drag(:scale_y, 0.0, -400.0) }
+  expect editor.drag(:scale_y, 0.0, -400.0) fails :too_far
+  expect editor.transform(0).scale.y * transform.scale.y > 0.0
+}
