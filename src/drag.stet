@@ -4,7 +4,7 @@ import vectors { vec3 }
 
 import ./dial { Bearing, Dial, Sweep }
 import ./geometry { Vec2, Vec3 }
-import ./handle { Handle }
+import ./handle { Handle, Tool }
 import ./layout { Layout }
 import ./options { Snap }
 import ./readout { Readout }
@@ -64,6 +64,7 @@ pub fn Drag.follow(edit self, pointer: Vec2, snap: Snap) -> List<Change> fails B
     is_one_each(@targets, result) and every change in result { change.is_harmless() }
   }
 
+  claim if succeeds { stays_within(@handle.tool, result) }
   claim if succeeds and @handle.tool == :rotate { @has_turned(old self, pointer, snap) }
   claim if succeeds and (old self).is_at_grab(pointer) {
     @is_at_grab(pointer) and changes_nothing(result)
@@ -153,4 +154,12 @@ pub spec fn is_one_each(targets: [Target], changes: [Change]) -> Bool {
 
 pub spec fn changes_nothing(changes: [Change]) -> Bool {
   every change in changes { identical(change.after, change.before) }
+}
+
+// Only a rotation turns an object, and only a scaling resizes it.
+pub spec fn stays_within(tool: Tool, changes: [Change]) -> Bool {
+  every change in changes {
+    (tool == :rotate or identical(change.after.rotation, change.before.rotation))
+      and (tool == :scale or identical(change.after.scale, change.before.scale))
+  }
 }

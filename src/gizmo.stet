@@ -1,6 +1,6 @@
 // Takes pointer events, and answers with new transforms and the shapes to draw.
 
-import ./drag { BadPointer, Drag, changes_nothing, is_one_each }
+import ./drag { BadPointer, Drag, changes_nothing, is_one_each, stays_within }
 import ./geometry { Vec2 }
 import ./handle { Handle }
 import ./layout { Layout }
@@ -73,6 +73,9 @@ pub fn Gizmo.send(edit self, scene: Scene, event: Event) -> Response fails BadSc
   claim if succeeds and event is :release(_) { not @is_dragging() }
 
   claim if succeeds and event is not :press(_) { is_one_each(was_held, result.changes) }
+  claim if succeeds and (old @drag) is some(was) {
+    result.handle == was.handle and stays_within(was.handle.tool, result.changes)
+  }
 
   claim if event is :cancel {
     succeeds and not @is_dragging() and changes_nothing(result.changes)
