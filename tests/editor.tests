@@ -1,15 +1,20 @@
 // A stand-in for a scene editor, which uses the package as a caller would.
 
-import handles { Event, Gizmo, Handle, Options, Response, Scene, Transform, Vec2, Vec3 }
+import handles { Event, Gizmo, Handle, Options, Response, Scene, Tool, Transform, Vec2, Vec3 }
 import random { Rng }
 import vectors { vec2 }
 
 import ./model { pivot_of, pixel_of }
+import ./scenes { random_options, random_scene }
 
 pub data Editor { scene: Scene, gizmo: Gizmo }
 
 pub fn Editor.new(scene: Scene, options: Options = Options {}) -> Editor {
   Editor { scene, gizmo: Gizmo.new(options) }
+}
+
+pub fn random_editor(edit rng: Rng, tool: Tool) -> Editor {
+  Editor.new(random_scene(edit rng, true), random_options(edit rng, tool))
 }
 
 pub fn Editor.send(edit self, event: Event) -> Response {

@@ -4,13 +4,9 @@ import handles { Axes, Event, Options, Readout, Response, Scene, Tool, Vec2, Vec
 import random { Rng }
 import vectors { vec2, vec3 }
 
-import ./editor { Editor }
+import ./editor { random_editor }
 import ./model { depth_of, directions_of, heading_of, pivot_of, pixel_of, spoke_to, turned }
-import ./scenes { between, in_cube, random_options, random_scene, random_snap }
-
-fn random_editor(edit rng: Rng, tool: Tool) -> Editor {
-  Editor.new(random_scene(edit rng, true), random_options(edit rng, tool))
-}
+import ./scenes { between, in_cube, random_options, random_snap }
 
 fn readout_of(response: Response) -> Readout { response.readout else panic("a drag has a readout") }
 
