@@ -88,7 +88,8 @@ test "a step that would land behind the camera isn't taken" {
 }
 
 test "nor is a step that would land level with the camera" {
-  scene = scene_of([object_at(0.0, -0.1, 0.0)], [0], camera_at(vec3(0.0, 0.0, 0.3)))
+  camera = camera_at(vec3(0.0, 0.0, 0.3 + each(0.0, 1e-12)))
+  scene = scene_of([object_at(0.0, -0.1, 0.0)], [0], camera)
   var editor = Editor.new(scene, Options { snap: Snap { move: 0.1 } })
   expect editor.drag(:move_z, 0.0, -2000.0).readout == :moved(vec3(0.0, 0.0, 0.2))
 }

@@ -119,6 +119,14 @@ test "pushing across a ring, near its center or through it, turns at most 6 degr
   expect degrees.abs().is_near(expected.abs(), 1e-9) and expected.abs() > 150.0
 }
 
+test "a ring that's twice the size turns half as far for a pixel" {
+  (size, expected) = each((100.0, 6.0), (200.0, 3.0))
+  var editor = Editor.new(scene_of([Object {}], [0]), Options { ..rotate, size })
+  _ = editor.send(:press(middle + vec2(size, 0.0)))
+  _ = editor.send(:move(middle + vec2(0.0, 0.5 - size / 20.0)))
+  expect degrees_of(editor.send(:move(middle + vec2(0.0, -0.5 - size / 20.0)))) == expected
+}
+
 test "a pointer that follows a ring's rim is never lagged, even as the ring is all but withdrawn" {
   elevation = each(10.1, 30.0, 80.0)
   var editor = holding_y_ring(elevation).0

@@ -24,7 +24,11 @@ pub fn random_scene(edit rng: Rng, is_uneven: Bool) -> Scene {
       sign.sign() * if is_uneven { between(edit rng, 0.6, 1.5) } else { size }
     })
 
-    rotation = Quat.from_rotation_vector(in_cube(edit rng, 3.0))
+    // A rotation's length means nothing, and a caller's needn't be 1.
+    var rotation = Quat.from_rotation_vector(in_cube(edit rng, 3.0))
+    length = between(edit rng, 0.5, 2.0)
+    for edit part in rotation.parts { part *= length }
+
     parent = rng.below(id + 1)
     transform = Transform { position: in_cube(edit rng, 1.0), rotation, scale }
     Object { transform, parent: if parent < id { parent } else { none } }
