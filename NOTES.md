@@ -28,7 +28,8 @@
 
 ## Other rules
 - With several objects selected, the handles sit at the mean of their origins, and local axes are those
-  of the one selected last. An object that has a selected ancestor counts for neither.
+  of the one selected last. An object that has a selected ancestor counts for neither, and one that's
+  listed twice counts where it's first listed.
 - Local axes follow the object's edges as its parents mirror or skew them, and ignore its own scale.
 - Snapping counts steps from the grab, and not from the world's origin. It comes after the `reach`
   limit. A snapped drag of the center steps along all three axes, so it may leave the view's plane.

@@ -73,29 +73,51 @@ the scene in the order given.
 | `size` | 100 | An arrow's length in pixels, at any distance |
 | `tolerance` | 8 | How many pixels the pointer may miss a handle by |
 | `withdraw_degrees` | 10 | How near to end-on or edge-on a handle is withdrawn |
-| `reach` | 20 | A drag toward the horizon stops at this many times the depth where it began |
+| `reach` | 20 | A drag toward the horizon stops at this many times the depth where it began, before snapping |
 | `least_factor` | 0.01 | The smallest factor that one drag can scale by |
 
 **Failures** leave the gizmo as it was. They are `BadCamera`, `BadScene` (an unknown id, a cycle of
 parents, a broken transform or a parent that's scaled flat) and `BadPointer` (a position that isn't
-finite, or a drag that would overflow). A cancel never fails.
+finite, or a drag so extreme that a transform's numbers couldn't hold it). A cancel never fails.
 
 A transform can't hold a skew, so two cases are approximate: scaling along an axis that isn't one of
-the object's own, and rotating inside an unevenly scaled parent. [NOTES.md](NOTES.md) says what they do.
+the object's own, and rotating inside an unevenly scaled parent. The readout then differs from what
+the eye sees, and [NOTES.md](NOTES.md) says how.
 
 ## What's proved, and what's tested
 
 Proved, for calls that return:
-- A press returns no changes, and nor does any event when nothing is held.
-- After any presses, moves, and changes of camera, options or selection, a cancel leaves every object
-  exactly as it was, if each response was passed to `Scene.apply`.
-- A drag changes exactly the selected objects that have no selected ancestor, with one change for each.
-- A handle that's been withdrawn can't be grabbed. Working out its angle is only tested.
-- The count of degrees never jumps by more than half a turn (give or take 0.001°), for up to a million
-  turns. Finding the pointer's angle, and snapping it, are only tested.
+- **Grabbing moves nothing.** A press returns no changes, and nor does any event when nothing is held.
+  No presses, moves or releases change an object while the pointer stays on one pixel, whatever
+  happens to the camera, the options or the selection. That those calls succeed is only tested.
+- **A cancel is exact.** After any presses, moves, and changes of camera, options or selection, it
+  leaves every object as it was, if each response was passed to `Scene.apply`.
+- **A child is moved once.** A drag changes exactly the selected objects that have no selected
+  ancestor, with one change for each.
+- **A ring's readout never wraps.** From the grab or a move to the next move or release, it changes by
+  at most half a turn (give or take 0.001°), for up to a million turns. Snapping adds at most one
+  step, if that's from 0.001° to 360° and is the same for both events. Before snapping, the readout
+  heads for a count of turns that never jumps either, by up to 6° for each hundredth of an arrow's
+  length that the pointer travels, and holds still near the pivot. Finding the pointer's angle, and
+  whether it's near the pivot, are only tested.
+- **A handle keeps to its tool.** Only a ring changes an object's rotation, and only a scale handle
+  changes its scale. Keeping to the handle's axes is only tested.
+- **A release is a last move.** If both would succeed, it gives the changes and the readout that a
+  move to that pixel would.
+- **A withdrawn handle can't be grabbed.** Working out its angle is only tested.
 
-Checked on every call: a drag fails if it would give a transform a NaN or an infinity.
+Checked on every call: a drag fails if it would give a transform a NaN or an infinity, turn a scale
+to 0 or change its sign, or move the pivot to a depth that it works out to be behind the camera.
 
-Only tested, with examples and with random scenes: that handles can be grabbed where they're drawn,
-that letting go without moving changes nothing, that objects move as far as the readout says, that a
-pixel of travel stays a small change near end-on, that nothing panics, and all the geometry.
+Only tested, with examples and with random scenes, cameras and options:
+- The readout follows the pointer, and snaps to the nearest step that's allowed.
+- Objects move as far as the readout says. In the two approximate cases their origins do, and the
+  rest of them does what rule 6 in NOTES.md says.
+- Handles are withdrawn at the set angle, are drawn at the set size, and can be grabbed where they're
+  drawn.
+- Near end-on, with the default options, each pixel of a long drag is a small change. That's at most
+  6° on a ring, under 0.1 on a scale factor, and under 0.06 of an arrow's length on a move. With
+  perspective, that last limit grows with the square of the pivot's depth as it recedes, so a pixel
+  near the horizon is a long way. `reach` is what stops it there.
+- Nothing panics, even on huge, tiny or broken numbers.
+- All the rest of the geometry.

@@ -31,6 +31,7 @@ pub data Options {
   // A handle is withdrawn when it's within this many degrees of end-on or edge-on.
   withdraw_degrees: WithdrawAngle = 10.0,
   // With perspective, one drag takes an object to at most this many times its depth at the grab.
+  // Snapping may round past that.
   reach: Reach = 20.0,
   // One drag shrinks an object by no more than this factor, since nothing could scale it back
   // from 0.
