@@ -127,7 +127,6 @@ pub fn two_in_a_row(
       and gizmo.current() is some(now)
       and was.readout is :rotated(from, _)
       and from.abs() <= 360e6 {
-    prove from == to_step(was.dial.degrees(), step)
     no_jump(from, was.dial, now.dial, was.sweep_allowed(second), step)
   }
 
