@@ -39,7 +39,8 @@
 - A press during a drag changes nothing, and the drag goes on. So does a release that fails.
 - An object that's deleted during a drag stays deleted.
 - A ring follows the pointer's angle about the pivot, and holds still while the pointer is within a
-  twentieth of an arrow's length of it. Only a slanted ring's near side is drawn or grabbed.
+  twentieth of an arrow's length of it, where it can't be grabbed either. Only a slanted ring's near
+  side is drawn or grabbed.
 - A ring turns by at most 6° for each hundredth of an arrow's length that the pointer travels, which
   is a pixel at the default size, and by at most 180° in one event. Where the pointer's angle changes
   faster, as it does near the pivot, the ring trails it and catches up as the pointer moves on.

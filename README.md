@@ -96,14 +96,15 @@ Proved, for calls that return:
   ancestor, with one change for each.
 - **A ring's readout never wraps.** From the grab or a move to the next move or release, it changes by
   at most half a turn (give or take 0.001°), for up to a million turns. Snapping adds at most one
-  step, if that's from 0.001° to 360° and is the same for both events. Before snapping, the readout
-  heads for a count of turns that never jumps either, by up to 6° for each hundredth of an arrow's
-  length that the pointer travels, and holds still near the pivot. Finding the pointer's angle, and
-  whether it's near the pivot, are only tested.
+  step, if that's from 0.001° to 360° and is the same for both events.
+- **A ring never outruns the pointer.** Before snapping, its readout goes toward the pointer's count of
+  degrees, which never wraps either. It stops there, or after 6° for each hundredth of an arrow's
+  length that the pointer traveled, or after half a turn. It holds still near the pivot. Finding the
+  pointer's angle, and whether it's near the pivot, are only tested.
 - **A handle keeps to its tool.** Only a ring changes an object's rotation, and only a scale handle
   changes its scale. Keeping to the handle's axes is only tested.
-- **A release is a last move.** If both would succeed, it gives the changes and the readout that a
-  move to that pixel would.
+- **A release is a last move.** It gives the changes and the readout that a move to that pixel would,
+  and fails just when that would.
 - **A withdrawn handle can't be grabbed.** Working out its angle is only tested.
 
 Checked on every call: a drag fails if it would give a transform a NaN or an infinity, turn a scale
@@ -115,9 +116,9 @@ Only tested, with examples and with random scenes, cameras and options:
   rest of them does what rule 6 in NOTES.md says.
 - Handles are withdrawn at the set angle, are drawn at the set size, and can be grabbed where they're
   drawn.
-- Near end-on, with the default options, each pixel of a long drag is a small change. That's at most
-  6° on a ring, under 0.1 on a scale factor, and under 0.06 of an arrow's length on a move. With
-  perspective, that last limit grows with the square of the pivot's depth as it recedes, so a pixel
-  near the horizon is a long way. `reach` is what stops it there.
+- Near end-on, each pixel of a long drag is a small change. With the default options, in the middle
+  of a 60° or an orthographic view, that's at most 6° on a ring, under 0.1 on a scale factor, and
+  under 0.06 of an arrow's length on a move. With perspective, that last limit grows with the square
+  of the pivot's depth as it recedes, so a pixel near the horizon is a long way. `reach` stops it there.
 - Nothing panics, even on huge, tiny or broken numbers.
 - All the rest of the geometry.

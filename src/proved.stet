@@ -146,14 +146,22 @@ proof fn no_jump(from: F64, earlier: Dial, later: Dial, most: F64, step: Positiv
   }
 }
 
-// Returns the responses to a move and to a release, each in place of the other.
-pub fn move_or_release(gizmo: Gizmo, scene: Scene, pointer: Vec2) -> (Response, Response) {
+// Returns the responses to a move and to a release, each in place of the other, or none for one
+// that fails.
+pub fn move_or_release(gizmo: Gizmo, scene: Scene, pointer: Vec2) -> (Response?, Response?) {
   require gizmo.is_dragging()
 
-  claim if succeeds {
-    identical(result.0.readout, result.1.readout) and identical(result.0.changes, result.1.changes)
+  claim match result {
+    (some(moved), some(released)) =>
+      identical(moved.readout, released.readout) and identical(moved.changes, released.changes)
+    (none, none) => true
+    else => false
   }
 
-  var moving = copy gizmo, releasing = copy gizmo
-  (moving.send(scene, :move(pointer)), releasing.send(scene, :release(pointer)))
+  (response_to(gizmo, scene, :move(pointer)), response_to(gizmo, scene, :release(pointer)))
+}
+
+fn response_to(gizmo: Gizmo, scene: Scene, event: Event) -> Response? {
+  var trial = copy gizmo
+  trial.send(scene, event) catch _ { return none }
 }
