@@ -27,7 +27,7 @@ pub data Scene { camera: Camera, objects: Map<Int, Object> = Map(), selected: Li
 pub data Change { id: Int, before: Transform, after: Transform }
 
 // Whether the new transform is finite, and hasn't flattened or mirrored the object.
-internal fn Change.is_harmless(self) -> Bool {
+internal inline fn Change.is_harmless(self) -> Bool {
   (from, to) = (@before.scale, @after.scale)
   @after.is_finite()
     and has_same_sign(from.x, to.x)
@@ -35,7 +35,9 @@ internal fn Change.is_harmless(self) -> Bool {
     and has_same_sign(from.z, to.z)
 }
 
-fn has_same_sign(a: F64, b: F64) -> Bool { (a > 0.0) == (b > 0.0) and (a < 0.0) == (b < 0.0) }
+fn has_same_sign(a: F64, b: F64) -> Bool {
+  if a > 0.0 { b > 0.0 } else if a < 0.0 { b < 0.0 } else { b == 0.0 }
+}
 
 // Each case holds the id of the object that's at fault.
 pub type BadScene = unknown_object(Int) | parent_cycle(Int) | bad_transform(Int) | flat_parent(Int)
