@@ -41,9 +41,8 @@
 - A ring follows the pointer's angle about the pivot, and holds still while the pointer is within a
   twentieth of an arrow's length of it, where it can't be grabbed either. Only a slanted ring's near
   side is drawn or grabbed.
-- A ring turns by at most 6° for each hundredth of an arrow's length that the pointer travels, which
-  is a pixel at the default size, and by at most 180° in one event. Where the pointer's angle changes
-  faster, as it does near the pivot, the ring trails it and catches up as the pointer moves on.
+- Where the pointer's angle changes faster than a ring may turn, which is 6° a pixel at the default
+  size, the ring trails it and catches up as the pointer moves on. No turn is lost meanwhile.
 - Scaling never flattens or mirrors an object, and is refused if a scale would round to 0. The center
   grows it when dragged right or up, and a plane scales its two axes by the same factor.
 - A plane is withdrawn by how much of its area is seen, so one whose axes are skewed goes sooner.
