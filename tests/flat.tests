@@ -1,10 +1,12 @@
 // Checks that an object in a flattened space is refused, and isn't moved to somewhere wrong.
 
-import handles { Object, Transform }
+import handles { Axes, BadScene, Object, Options, Quat, Scene, Tool, Transform, Vec3 }
+import random { Rng }
 import vectors { vec2, vec3 }
 
 import ../src/helpers { object_at, scene_of, turn }
 import ./editor { Editor }
+import ./scenes { between, in_cube }
 
 const on_y_arrow = vec2(400.0, 250.0)
 
@@ -30,4 +32,77 @@ test "an ancestor that's too thin for a position to hold the move is refused" {
 
   var editor = Editor.new(scene_of(objects, [2]))
   expect editor.send(:press(on_y_arrow)) fails :flat_parent(2)
+}
+
+// Returns a chain of ancestors, with a selected object at its end. One ancestor's scale is
+// multiplied by `squeeze` on one or two axes. A turn is often none, a right angle, or the undoing
+// of the one above it, as in real scenes.
+fn squeezed_chain(edit rng: Rng, squeeze: F64) -> Scene {
+  depth = 1 + rng.below(6)
+  squeezed = rng.below(depth)
+  var objects = List<Object>(), rotation = Quat.identity()
+  for id in 0..=depth {
+    rotation = match rng.below(4) {
+      0 => Quat.identity()
+      1 => turn(0.0, 0.0, 90.0)
+      2 => rotation.inverse()
+      else => Quat.from_rotation_vector(in_cube(edit rng, 3.0))
+    }
+
+    var scale = vec3(1.0, 1.0, 1.0) * 1000.0.pow(between(edit rng, -1.0, 1.0))
+    if id == squeezed {
+      scale = scale * [vec3(1.0, squeeze, 1.0), vec3(squeeze, -1.0, squeeze)][rng.below(2)]
+    }
+
+    parent = if id > 0 { id - 1 } else { none }
+    objects.push(Object { transform: Transform { rotation, scale }, parent })
+  }
+
+  scene_of(objects, [depth])
+}
+
+// Goes up through the ancestors one at a time, so it rounds differently from `Scene.world`.
+fn origin_by_steps(scene: Scene, id: Int) -> Vec3 {
+  var point = Vec3.zero(), next: Int? = id
+  while next is some(at) {
+    Transform { position, rotation, scale } = scene.objects[at].transform
+    point = position + rotation.rotate(point * scale)
+    next = scene.objects[at].parent
+  }
+
+  point
+}
+
+test "an ancestor with a scale of 0 is refused by every tool, whatever lies between" (
+  seed: u32,
+  tool: Tool,
+  axes: Axes,
+) {
+  var rng = random.new(seed)
+  for _ in 0..20 {
+    var editor = Editor.new(squeezed_chain(edit rng, 0.0), Options { tool, axes })
+    id = editor.scene.selected[0]
+    expect editor.gizmo.shapes(editor.scene) fails :flat_parent(id)
+    expect editor.send(:press(on_y_arrow)) fails :flat_parent(id)
+  }
+}
+
+test "however thin an ancestor is, the object goes where the readout says or is refused" (
+  seed: u32,
+) {
+  var rng = random.new(seed)
+  for _ in 0..20 {
+    squeeze = 1e-24.pow(rng.float())
+    var editor = Editor.new(squeezed_chain(edit rng, squeeze))
+    _ = editor.send(:press(vec2(400.0, 300.0))) catch BadScene(reason) {
+      // A sheet or a wire that's a millionth as thick as it's long is still of use.
+      expect reason is :flat_parent(_) and squeeze < 1e-6
+      continue
+    }
+
+    release = editor.send(:release(in_cube(edit rng, 1000.0).xy()))
+    some(:moved(by)) = release.readout else panic("it's a move")
+    origin = origin_by_steps(editor.scene, editor.scene.selected[0])
+    expect (origin - by).length() <= 0.01 * by.length()
+  }
 }
