@@ -31,6 +31,8 @@
   of the one selected last. An object that has a selected ancestor counts for neither, and one that's
   listed twice counts where it's first listed.
 - Local axes follow the object's edges as its parents mirror or skew them, and ignore its own scale.
+- An ancestor counts as flat if, in the world, it has under 5e-13 of the volume of a cube on its
+  longest edge. So a scale of (1, 1e-12, 1) or (1, 1e-6, 1e-6) is allowed, and (1, 1e-13, 1) isn't.
 - Snapping counts steps from the grab, and not from the world's origin. It comes after the `reach`
   limit. A snapped drag of the center steps along all three axes, so it may leave the view's plane.
 - A move never takes the pivot behind the camera. If the nearest step would, it snaps to the nearest

@@ -77,7 +77,7 @@ the scene in the order given.
 | `least_factor` | 0.01 | The smallest factor that one drag can scale by |
 
 **Failures** leave the gizmo as it was. They are `BadCamera`, `BadScene` (an unknown id, a cycle of
-parents, a broken transform or a parent that's scaled flat) and `BadPointer` (a position that isn't
+parents, a broken transform or an ancestor that's scaled flat) and `BadPointer` (a position that isn't
 finite, or a drag so extreme that a transform's numbers couldn't hold it). A cancel never fails.
 
 A transform can't hold a skew, so two cases are approximate: scaling along an axis that isn't one of
@@ -114,6 +114,7 @@ Only tested, with examples and with random scenes, cameras and options:
 - The readout follows the pointer, and snaps to the nearest step that's allowed.
 - Objects move as far as the readout says. In the two approximate cases their origins do, and the
   rest of them does what rule 6 in NOTES.md says.
+- An object under a flat ancestor is refused. Under a very thin one, a move is right to within 1%.
 - Handles are withdrawn at the set angle, are drawn at the set size, and can be grabbed where they're
   drawn.
 - Near end-on, each pixel of a long drag is a small change. With the default options, in the middle

@@ -3,6 +3,10 @@
 import ./geometry { Affine, Mat3, Vec3 }
 import ./scene { BadScene, Object, Scene, Transform }
 
+// A step that's taken into a squeezed space comes back out wrong by up to about 2e-15 of its
+// length, divided by the share of its volume that the space keeps. At this share, that's under 1%.
+const least_volume = 5e-13
+
 // Whether the handles follow the world's axes, or those of the last selected object that has no
 // selected ancestor.
 pub type Axes = world | local
@@ -67,14 +71,16 @@ fn find_targets(scene: Scene) -> List<Target> fails BadScene {
     proof carried_by_parent(scene, id)
     object = scene.objects[id]
     parent = parent_of(object, placed)
-    if not parent.moves { targets.push(Target.new(id, object.transform, parent.world)) }
+    if not parent.moves { targets.push(Target.new(id, object.transform, parent)) }
   }
 
   targets
 }
 
-// `moves` says that the object or one of its ancestors is selected.
-type Placed { world: Affine, moves: Bool }
+// `moves` says that the object or one of its ancestors is selected, and `is_flat` that one of them
+// is flat in the world. That's passed down, since rounding can leave a flat object's descendants a
+// sliver of volume, which their own scales may enlarge.
+type Placed { world: Affine, moves: Bool = false, is_flat: Bool = false }
 
 fn place_lineage(scene: Scene, selected: Set<Int>) -> Map<Int, Placed> fails BadScene {
   proved require every id: Int { selected.has(id) == scene.selected.has(id) }
@@ -86,30 +92,38 @@ fn place_lineage(scene: Scene, selected: Set<Int>) -> Map<Int, Placed> fails Bad
     proof carried_by_parent(scene, id)
     parent = parent_of(scene.objects[id], placed)
     world = scene.place(id, parent.world)
-    placed[id] = Placed { world, moves: parent.moves or selected.has(id) }
+    moves = parent.moves or selected.has(id)
+    placed[id] = Placed { world, moves, is_flat: parent.is_flat or flattens(world.linear) }
   }
 
   placed
 }
 
+// Compares the volume with that of a cube on the longest edge, so that size alone doesn't count.
+fn flattens(edges: Mat3) -> Bool {
+  longest = max(edges.x.length(), max(edges.y.length(), edges.z.length()))
+  not (edges / longest).determinant().abs() >= least_volume
+}
+
 fn parent_of(object: Object, placed: Map<Int, Placed>) -> Placed {
-  parent = object.parent else return Placed { world: Affine.identity(), moves: false }
+  parent = object.parent else return Placed { world: Affine.identity() }
   placed.get(parent) else panic("a lineage has parents before their children")
 }
 
-fn Target.new(id: Int, before: Transform, parent: Affine) -> Target fails BadScene {
-  to_parent = parent.linear.inverse() else fail BadScene.flat_parent(id)
+fn Target.new(id: Int, before: Transform, parent: Placed) -> Target fails BadScene {
+  if parent.is_flat { fail BadScene.flat_parent(id) }
+  to_parent = parent.world.linear.inverse() else fail BadScene.flat_parent(id)
   rotation = before.rotation.normalize() else fail BadScene.bad_transform(id)
 
   // The object's own scale is left out, so that one with a scale of 0 still has three axes.
-  edges = parent.linear.times(Mat3.from_quat(rotation))
+  edges = parent.world.linear.times(Mat3.from_quat(rotation))
   axes = Mat3 {
     x: edges.x.normalize() else fail BadScene.flat_parent(id),
     y: edges.y.normalize() else fail BadScene.flat_parent(id),
     z: edges.z.normalize() else fail BadScene.flat_parent(id),
   }
 
-  Target { id, before, origin: parent.transform_point(before.position), axes, to_parent }
+  Target { id, before, origin: parent.world.transform_point(before.position), axes, to_parent }
 }
 
 // The claims above are written in terms of these definitions.

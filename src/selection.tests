@@ -53,3 +53,21 @@ test "a cycle is refused even if all of it is selected" {
   scene = scene_of([Object { parent: 1 }, Object { parent: 0 }], [0, 1])
   expect Selection.of(scene, :world) fails :parent_cycle(_)
 }
+
+test "a parent is flat by its proportions, whatever its size" {
+  size = each(1e-50, 1.0, 1e50)
+  (shape, is_flat) = each(
+    (vec3(1.0, 1e-12, 1.0), false),
+    (vec3(1e-6, 1e-6, -1.0), false),
+    (vec3(1e-13, 1.0, 1.0), true),
+    (vec3(1e-7, 1.0, 1e-7), true),
+    (Vec3.zero(), true),
+  )
+
+  objects = [Object { transform: Transform { scale: shape * size } }, Object { parent: 0 }]
+  if is_flat {
+    expect Selection.of(scene_of(objects, [1]), :world) fails :flat_parent(1)
+  } else {
+    expect Selection.of(scene_of(objects, [1]), :world) succeeds
+  }
+}
