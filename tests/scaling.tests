@@ -95,3 +95,11 @@ test "shrinking again and again is refused before it would flatten the object" {
   expect editor.drag(:scale_y, 0.0, -400.0) fails :too_far
   expect editor.transform(0).scale.y * transform.scale.y > 0.0
 }
+
+test "snapping reaches the least factor when that's a whole step, and stays on a step when it isn't" {
+  (least_factor, step, expected) = each((0.05, 0.05, 0.05), (0.8, 0.2, 0.8), (1e-20, 0.25, 0.25))
+  options = Options { ..scale, least_factor, snap: Snap { scale: step } }
+  var editor = Editor.new(scene_of([Object {}], [0]), options)
+  _ = editor.drag(:scale_x, -400.0, 0.0)
+  expect editor.transform(0).scale.x.is_near(expected, 1e-12)
+}
