@@ -47,6 +47,7 @@
   size, the ring trails it and catches up as the pointer moves on. No turn is lost meanwhile.
 - Scaling never flattens or mirrors an object, and is refused if a scale would round to 0. The center
   grows it when dragged right or up, and a plane scales its two axes by the same factor.
+- A snapped scaling stops at the last step that's over 0 and isn't under `least_factor`.
 - A plane is withdrawn by how much of its area is seen, so one whose axes are skewed goes sooner.
 - Handles fade before they're withdrawn. During a drag only the held one is drawn, even if it's end-on.
 - With perspective, there are no handles if the pivot is behind the camera or within 0.6° of level

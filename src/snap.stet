@@ -3,6 +3,9 @@
 
 import ./options { Fraction, Positive }
 
+// Steps such as 0.05 aren't exact, so one that lands this near to a limit or to 0 counts as on it.
+const slack = 1e-12
+
 // Returns the nearest multiple of the step, if there's one. A half goes away from 0, so that both
 // directions feel the same.
 pub fn to_step(amount: F64, step: Positive?) -> F64 {
@@ -15,11 +18,13 @@ pub fn to_step(amount: F64, step: Positive?) -> F64 {
   (amount / size).round() * size
 }
 
-// Returns the nearest factor that's a whole number of steps from 1, and isn't under `least`.
+// Returns the nearest factor that's a whole number of steps from 1, is over 0, and isn't under
+// `least`.
 pub fn to_factor(factor: F64, step: Positive?, least: Fraction) -> F64 {
   size = step else return max(factor, least)
-  last_step = 1.0 - ((1.0 - least) / size).floor() * size
+  lowest = max(least - slack, slack)
+  last_step = 1.0 - ((1.0 - lowest) / size).floor() * size
 
-  // Rounding can leave the last step a hair under `least`, or at 0.
+  // Rounding can leave the last step a hair under `least`.
   max(1.0 + to_step(factor - 1.0, size), max(last_step, least))
 }
