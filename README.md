@@ -58,27 +58,34 @@ and their ancestors.
 | `phase` | `:hovering`, `:grabbed`, `:dragging`, `:finished` or `:canceled`. It's `:ignored` if the event is yours to use, as for selecting. |
 | `handle` | The one that's held or under the pointer, such as `:move_x`, `:scale_xy` or `:rotate_view`. |
 | `changes` | An `id`, `before` and `after` for each object to update. Those of a `:finished` drag are what an undo needs. |
-| `readout` | The total since the grab: `:moved(distances)`, `:rotated(degrees, axis)` or `:scaled(factors)`. It prints as a label. |
+| `readout` | The total since the grab: `:moved(distances)`, `:rotated(degrees, axis)` or `:scaled(factors)`. It prints as a label, rounded to three places. |
 
 **Shapes** are lines and filled polygons in pixels, each with a color and an opacity. Draw them over
 the scene in the order given.
 
 **Options** can be changed at any time, through `gizmo.options`.
 
-| Option | Default | What it sets |
-|-|-|-|
-| `tool` | `:move` | Which handles are shown: `:move`, `:rotate` or `:scale` |
-| `axes` | `:world` | Whether they follow the `:world` or the object's `:local` axes |
-| `snap` | none | A step for each tool, as in `Snap { move: 0.5, rotate: 15.0, scale: 0.1 }` |
-| `size` | 100 | An arrow's length in pixels, at any distance |
-| `tolerance` | 8 | How many pixels the pointer may miss a handle by |
-| `withdraw_degrees` | 10 | How near to end-on or edge-on a handle is withdrawn |
-| `reach` | 20 | A drag toward the horizon stops at this many times the depth where it began, before snapping |
-| `least_factor` | 0.01 | The smallest factor that one drag can scale by |
+| Option | Default | Range | What it sets |
+|-|-|-|-|
+| `tool` | `:move` | `:move`, `:rotate` or `:scale` | Which handles are shown |
+| `axes` | `:world` | `:world` or `:local` | Whether they follow the world's axes or the object's |
+| `snap` | none | Over 0, or none | A step for each tool, as in `Snap { move: 0.5, rotate: 15.0, scale: 0.1 }` |
+| `size` | 100 | 1 to 1,000,000 | An arrow's length in pixels, at any distance. Perspective stretches it toward the view's edges |
+| `tolerance` | 8 | 0 or more | How many pixels the pointer may miss a handle by |
+| `withdraw_degrees` | 10 | 1 to 35 | How near to end-on or edge-on a handle is withdrawn |
+| `reach` | 20 | Over 1 | A drag toward the horizon stops at this many times the depth where it began, before snapping |
+| `least_factor` | 0.01 | Over 0, up to 1 | The smallest factor that one drag can scale by |
+
+Setting a number that's out of range or isn't finite panics, so check one that a person typed.
+`Snap { move: Positive.of(step) }` turns snapping off for a step of 0.
 
 **Failures** leave the gizmo as it was. They are `BadCamera`, `BadScene` (an unknown id, a cycle of
 parents, a broken transform or an ancestor that's scaled flat) and `BadPointer` (a position that isn't
 finite, or a drag so extreme that a transform's numbers couldn't hold it). A cancel never fails.
+
+**A drag works from the objects as they were at the grab,** so cancel it before you edit a held
+object or its ancestors. Otherwise its next change overwrites your edit of the object's transform,
+and an object that you put under another held one is moved twice.
 
 A transform can't hold a skew, so two cases are approximate: scaling along an axis that isn't one of
 the object's own, and rotating inside an unevenly scaled parent. The readout then differs from what
@@ -86,10 +93,11 @@ the eye sees, and [NOTES.md](NOTES.md) says how.
 
 ## What's proved, and what's tested
 
-Proved, for calls that return:
+These are proved, for calls that return, and if you don't edit the objects during the drag. That a
+press finds a handle, and that a drag succeeds and moves anything, are only tested.
 - **Grabbing moves nothing.** A press returns no changes, and nor does any event when nothing is held.
   No presses, moves or releases change an object while the pointer stays on one pixel, whatever
-  happens to the camera, the options or the selection. That those calls succeed is only tested.
+  happens to the camera, the options or the selection.
 - **A cancel is exact.** After any presses, moves, and changes of camera, options or selection, it
   leaves every object as it was, if each response was passed to `Scene.apply`.
 - **A child is moved once.** A drag changes exactly the selected objects that have no selected
@@ -100,12 +108,13 @@ Proved, for calls that return:
 - **A ring never outruns the pointer.** Before snapping, its readout goes toward the pointer's count of
   degrees, which never wraps either. It stops there, or after 6° for each hundredth of an arrow's
   length that the pointer traveled, or after half a turn. It holds still near the pivot. Finding the
-  pointer's angle, and whether it's near the pivot, are only tested.
+  pointer's angle, and whether it's near the pivot, are only tested. A release doesn't wait for the
+  ring to catch up, so circling very near the pivot and letting go turns it less than the pointer went.
 - **A handle keeps to its tool.** Only a ring changes an object's rotation, and only a scale handle
   changes its scale. Keeping to the handle's axes is only tested.
 - **A release is a last move.** It gives the changes and the readout that a move to that pixel would,
   and fails just when that would.
-- **A withdrawn handle can't be grabbed.** Working out its angle is only tested.
+- **A withdrawn handle can't be grabbed.** Deciding which handles to withdraw is only tested.
 
 Checked on every call: a drag fails if it would give a transform a NaN or an infinity, turn a scale
 to 0 or change its sign, or move the pivot to a depth that it works out to be behind the camera.
@@ -121,5 +130,5 @@ Only tested, with examples and with random scenes, cameras and options:
   of a 60° or an orthographic view, that's at most 6° on a ring, under 0.1 on a scale factor, and
   under 0.06 of an arrow's length on a move. With perspective, that last limit grows with the square
   of the pivot's depth as it recedes, so a pixel near the horizon is a long way. `reach` stops it there.
-- Nothing panics, even on huge, tiny or broken numbers.
+- No scene, camera or event causes a panic, even with huge, tiny or broken numbers.
 - All the rest of the geometry.
