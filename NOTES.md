@@ -9,7 +9,26 @@
   says what it does, but the readout then isn't what the eye sees. A cube that's turned 45° about z
   and scaled on world x reads "x 2×, y 1×", and grows by 1.58 on both. A child of a parent that's
   scaled (1, 3, 1) reads 45° when its x edge has turned 71.6° in the world. The alternatives are to
-  withdraw those handles, or to give `Transform` a skew.
+  withdraw those handles, or to give `Transform` a skew. The more uneven the parent, the worse it is:
+  in one that's scaled (1, 100, 1), a single pixel reads 0.6° and turns that edge 45°.
+- **Should local axes be squared up when a parent skews them?** They follow the object's edges, which
+  may be all but parallel, and scaling along them throws the other selected objects about. With the
+  axes of a child that's turned 45° about z in a parent scaled (10, 0.1, 10), "x 1.1×" takes a second
+  object from (0, 2, 0) to (5, 2.05, 0), and makes it 5 times as tall.
+- **Should a release make up the turns that a ring is trailing by?** It keeps what's shown, so two
+  circles 6 pixels from the pivot finish at 452°, where rule 3 says 720°. At the default size, a ring
+  that faces the camera trails only within 10 pixels of the pivot. The alternatives are a jump on
+  release, or holding still over that whole distance.
+- **Is 20 times the depth too far for one drag?** The pivot keeps pace with the pointer, so from
+  (0, 2, 10), 99 pixels on the z arrow move an object 198 units, and each of the last two is some 26.
+  Snapping may add half a step. The alternatives are a smaller `reach`, or a limit for each pixel.
+- **Should a drag notice the caller's own edits?** It doesn't: a move overwrites a scale that was set
+  meanwhile, and an object that's put under another held one moves twice, against rule 4. That matters
+  for animation or shared editing. The alternative is to refuse the event.
+- **Should handles be the same size all over the view?** Perspective stretches them as it does the
+  object, so a 100-pixel arrow is 141 long at the side of a 60° view that's 16 by 9.
+- **Should a label show more places for small amounts?** It has three, so a move of 0.0004 prints as
+  "x 0", however far that is on the screen. The readout's own numbers aren't rounded.
 
 ## Rules that must always hold
 1. Grabbing a handle never moves the object.
@@ -44,7 +63,8 @@
   twentieth of an arrow's length of it, where it can't be grabbed either. Only a slanted ring's near
   side is drawn or grabbed.
 - Where the pointer's angle changes faster than a ring may turn, which is 6° a pixel at the default
-  size, the ring trails it and catches up as the pointer moves on. No turn is lost meanwhile.
+  size, the ring trails it and catches up as the pointer moves on. No turn is lost meanwhile, but
+  a release ends the drag at the angle that it has reached.
 - Scaling never flattens or mirrors an object, and is refused if a scale would round to 0. The center
   grows it when dragged right or up, and a plane scales its two axes by the same factor.
 - A snapped scaling stops at the last step that's over 0 and isn't under `least_factor`.
