@@ -1,16 +1,6 @@
 # Notes
 
 ## Open questions
-- **Does "end-on" cover planes and rings?** SPEC.md withdraws handles "seen nearly end-on". Here that
-  means an arrow that points at the camera, and also a plane or a ring that's seen from its edge,
-  since a pixel of pointer travel means too much on any of them.
-- **What should a drag do when the exact result would be skewed?** A transform here is a position, a
-  rotation and a scale, as editors store it, and can't hold a skew. The drag is allowed, and rule 6
-  says what it does, but the readout then isn't what the eye sees. A cube that's turned 45° about z
-  and scaled on world x reads "x 2×, y 1×", and grows by 1.58 on both. A child of a parent that's
-  scaled (1, 3, 1) reads 45° when its x edge has turned 71.6° in the world. The alternatives are to
-  withdraw those handles, or to give `Transform` a skew. The more uneven the parent, the worse it is:
-  in one that's scaled (1, 100, 1), a single pixel reads 0.6° and turns that edge 45°.
 - **Should local axes be squared up when a parent skews them?** They follow the object's edges, which
   may be all but parallel, and scaling along them throws the other selected objects about. With the
   axes of a child that's turned 45° about z in a parent scaled (10, 0.1, 10), "x 1.1×" takes a second
@@ -19,14 +9,8 @@
   circles 6 pixels from the pivot finish at 452°, where rule 3 says 720°. At the default size, a ring
   that faces the camera trails only within 10 pixels of the pivot. The alternatives are a jump on
   release, or holding still over that whole distance.
-- **Is 20 times the depth too far for one drag?** The pivot keeps pace with the pointer, so from
-  (0, 2, 10), 99 pixels on the z arrow move an object 198 units, and each of the last two is some 26.
-  Snapping may add half a step. The alternatives are a smaller `reach`, or a limit for each pixel.
-- **Should a drag notice the caller's own edits?** It doesn't: a move overwrites a scale that was set
-  meanwhile, and an object that's put under another held one moves twice, against rule 4. That matters
-  for animation or shared editing. The alternative is to refuse the event.
-- **Should handles be the same size all over the view?** Perspective stretches them as it does the
-  object, so a 100-pixel arrow is 141 long at the side of a 60° view that's 16 by 9.
+- **Should a drag notice that a parent has changed?** It doesn't: an object that's put under another
+  held one moves twice, against rule 4. The alternative is to refuse the event.
 - **Should a label show more places for small amounts?** It has three, so a move of 0.0004 prints as
   "x 0", however far that is on the screen. The readout's own numbers aren't rounded.
 
@@ -44,16 +28,26 @@
      the length that the exact stretch would give it.
    - Rotated inside an unevenly scaled parent, it turns about the ring's axis by the readout's angle
      as that's measured in the parent's space.
+7. Unless the response says that it's approximate, every held object has done what the readout says, to
+   a thousandth.
 
 ## Other rules
+- A readout is approximate when some edge of a held object, as a vector in the world, differs from the
+  exact turn or stretch of that edge by more than a thousandth of the exact one's length. A move's never
+  is. The drag is allowed either way, and its label is the same.
+- "End-on" covers an arrow that points at the camera, and a plane or a ring that's seen edge-on.
+- Perspective stretches the handles as it does the object, so a 100-pixel arrow is 141 long at the side
+  of a 60° view that's 16 by 9.
+- `reach` is 20 by default, and comes before snapping, which may add half a step.
+- A drag overwrites the caller's edits to a held object's transform.
 - With several objects selected, the handles sit at the mean of their origins, and local axes are those
   of the one selected last. An object that has a selected ancestor counts for neither, and one that's
   listed twice counts where it's first listed.
 - Local axes follow the object's edges as its parents mirror or skew them, and ignore its own scale.
 - An ancestor counts as flat if, in the world, it has under 5e-13 of the volume of a cube on its
   longest edge. So a scale of (1, 1e-12, 1) or (1, 1e-6, 1e-6) is allowed, and (1, 1e-13, 1) isn't.
-- Snapping counts steps from the grab, and not from the world's origin. It comes after the `reach`
-  limit. A snapped drag of the center steps along all three axes, so it may leave the view's plane.
+- Snapping counts steps from the grab, and not from the world's origin. A snapped drag of the center
+  steps along all three axes, so it may leave the view's plane.
 - A move never takes the pivot behind the camera. If the nearest step would, it snaps to the nearest
   one that's in front.
 - A drag keeps the camera, the selection and the options that it began with, apart from `snap`.
