@@ -1,7 +1,7 @@
-import handles { Handle, Object, Options, Snap, Transform }
+import handles { Handle, Object, Options, Snap, Transform, Vec3 }
 import vectors { vec2, vec3 }
 
-import ../src/helpers { corner_camera, is_near, object_at, scene_of, turn }
+import ../src/helpers { camera_at, corner_camera, is_near, object_at, scene_of, turn }
 import ./editor { Editor }
 
 const scale = Options { tool: :scale }
@@ -102,4 +102,35 @@ test "snapping reaches the least factor when that's a whole step, and stays on a
   var editor = Editor.new(scene_of([Object {}], [0]), options)
   _ = editor.drag(:scale_x, -400.0, 0.0)
   expect editor.transform(0).scale.x.is_near(expected, 1e-12)
+}
+
+// Object 2 is turned in a parent that's so uneven that its x and y edges are all but parallel.
+fn skewed_editor(selected: [Int]) -> Editor {
+  objects = [
+    Object {},
+    Object { transform: Transform { scale: vec3(10.0, 0.1, 10.0) } },
+    Object { transform: Transform { rotation: turn(0.0, 0.0, 45.0) }, parent: 1 },
+    object_at(0.0, 2.0, 0.0),
+  ]
+
+  scene = scene_of(objects, selected, camera_at(vec3(0.0, 0.0, 10.0)))
+  Editor.new(scene, Options { ..scale, axes: :local, snap: Snap { scale: 0.1 } })
+}
+
+fn to_five_places(vector: Vec3) -> Vec3 { vector.map(number => number.round_to(5)) }
+
+test "scaling a group along a skewed member's axes doesn't throw the others about" {
+  var editor = skewed_editor([3, 2])
+  response = editor.drag(:scale_x, 10.0, 0.0)
+  expect response.readout is some(readout) and "{readout}" == "x 1.1×, y 1×, z 1×"
+  expect to_five_places(editor.origin(3)) == vec3(0.001, 2.00001, 0.0)
+  expect to_five_places(editor.transform(3).scale) == vec3(1.09999, 1.00001, 1.0)
+  expect to_five_places(editor.transform(2).scale) == vec3(1.1, 1.09996, 1.0)
+}
+
+test "a skewed object that's held alone is scaled along its own edges" {
+  var editor = skewed_editor([2])
+  response = editor.drag(:scale_x, 10.0, 0.0)
+  expect response.readout is some(readout) and "{readout}" == "x 1.1×, y 1×, z 1×"
+  expect editor.transform(2).scale == vec3(1.1, 1.0, 1.0)
 }
