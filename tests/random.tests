@@ -9,6 +9,7 @@ import ../src/helpers { camera_at, scene_of }
 import ./editor { Editor }
 import ./model { depth_of, directions_of, pivot_of, selected_in_line, tops_of, turned, undo }
 import ./scenes { between, in_cube, object_count, random_options, random_scene, random_snap }
+import ./scenes { skewed_group }
 
 // Makes a whole drag of some handle.
 fn Editor.drag_any(edit self, edit rng: Rng) -> Response {
@@ -55,6 +56,27 @@ test "whatever is selected, or under it, does once what the readout says, and th
       was = start.world(id).transform_point(point)
       expected = expected_point(readout, start, options.axes, was)
       expect (editor.scene.world(id).transform_point(point) - expected).length() < 1e-8
+    }
+  }
+}
+
+test "scaling a group changes no member's distance from the pivot, or scale, by more than the factor" (
+  seed: u32,
+) {
+  var rng = random.new(seed)
+  for _ in 0..10 {
+    start = skewed_group(edit rng)
+    pivot = pivot_of(start)
+    options = Options { ..random_options(edit rng, :scale), snap: random_snap(edit rng) }
+    var editor = Editor.new(start, options)
+    some(:scaled(by)) = editor.drag_any(edit rng).readout else panic("it's a scaling")
+    (least, most) = (min(by.x, min(by.y, by.z)), by.max_abs_component())
+    for id in tops_of(start) {
+      spread = (editor.origin(id) - pivot).length() / (start.world(id).at - pivot).length()
+      grown = editor.transform(id).scale / start.objects[id].transform.scale
+      for factor in [spread, grown.x, grown.y, grown.z] {
+        expect least - 1e-6 <= factor <= most + 1e-6
+      }
     }
   }
 }

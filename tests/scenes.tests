@@ -25,7 +25,7 @@ pub fn random_scene(edit rng: Rng, is_uneven: Bool) -> Scene {
     })
 
     // A rotation's length means nothing, and a caller's needn't be 1.
-    var rotation = Quat.from_rotation_vector(in_cube(edit rng, 3.0))
+    var rotation = any_turn(edit rng)
     length = between(edit rng, 0.5, 2.0)
     for edit part in rotation.parts { part *= length }
 
@@ -38,6 +38,21 @@ pub fn random_scene(edit rng: Rng, is_uneven: Bool) -> Scene {
   scene.camera = random_camera(edit rng, pivot_of(scene))
   scene
 }
+
+// Several objects are held. The last is in a parent whose sides differ by up to 10,000 times, so
+// its edges may be all but parallel.
+pub fn skewed_group(edit rng: Rng) -> Scene {
+  var scene = random_scene(edit rng, true)
+  scale = in_cube(edit rng, 1.0).map(sign => sign.sign() * 1e-4.pow(rng.float()))
+  (parent, child) = (object_count, object_count + 1)
+  scene.objects[parent] = Object { transform: Transform { rotation: any_turn(edit rng), scale } }
+  scene.objects[child] = Object { transform: Transform { rotation: any_turn(edit rng) }, parent }
+  scene.selected.push(child)
+  scene.camera = random_camera(edit rng, pivot_of(scene))
+  scene
+}
+
+fn any_turn(edit rng: Rng) -> Quat { Quat.from_rotation_vector(in_cube(edit rng, 3.0)) }
 
 // The camera is near or far, is rolled, and has the point up to 44 degrees from its middle.
 fn random_camera(edit rng: Rng, point: Vec3) -> Camera {
