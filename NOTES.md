@@ -1,10 +1,6 @@
 # Notes
 
 ## Open questions
-- **Should local axes be squared up when a parent skews them?** They follow the object's edges, which
-  may be all but parallel, and scaling along them throws the other selected objects about. With the
-  axes of a child that's turned 45° about z in a parent scaled (10, 0.1, 10), "x 1.1×" takes a second
-  object from (0, 2, 0) to (5, 2.05, 0), and makes it 5 times as tall.
 - **Should a release make up the turns that a ring is trailing by?** It keeps what's shown, so two
   circles 6 pixels from the pivot finish at 452°, where rule 3 says 720°. At the default size, a ring
   that faces the camera trails only within 10 pixels of the pivot. The alternatives are a jump on
@@ -30,6 +26,8 @@
      as that's measured in the parent's space.
 7. Unless the response says that it's approximate, every held object has done what the readout says, to
    a thousandth.
+8. Scaling a group never changes a member's distance from the pivot, or any of its scales, by more than
+   the readout's factor.
 
 ## Other rules
 - A readout is approximate when some edge of a held object, as a vector in the world, differs from the
@@ -44,6 +42,9 @@
   of the one selected last. An object that has a selected ancestor counts for neither, and one that's
   listed twice counts where it's first listed.
 - Local axes follow the object's edges as its parents mirror or skew them, and ignore its own scale.
+- When more than one object is held, local axes are squared up, for every tool. The x axis keeps its
+  direction. The y axis is at right angles to it, in the plane of the x and y edges, on the y edge's
+  side. The z axis is at right angles to both, on the z edge's side, so a mirror stays a mirror.
 - An ancestor counts as flat if, in the world, it has under 5e-13 of the volume of a cube on its
   longest edge. So a scale of (1, 1e-12, 1) or (1, 1e-6, 1e-6) is allowed, and (1, 1e-13, 1) isn't.
 - Snapping counts steps from the grab, and not from the world's origin. A snapped drag of the center

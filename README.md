@@ -68,7 +68,7 @@ the scene in the order given.
 | Option | Default | Range | What it sets |
 |-|-|-|-|
 | `tool` | `:move` | `:move`, `:rotate` or `:scale` | Which handles are shown |
-| `axes` | `:world` | `:world` or `:local` | Whether they follow the world's axes or the object's |
+| `axes` | `:world` | `:world` or `:local` | Whether they follow the world's axes or the object's. A group's are squared up |
 | `snap` | none | Over 0, or none | A step for each tool, as in `Snap { move: 0.5, rotate: 15.0, scale: 0.1 }` |
 | `size` | 100 | 1 to 1,000,000 | An arrow's length in pixels, at any distance. Perspective stretches it toward the view's edges |
 | `tolerance` | 8 | 0 or more | How many pixels the pointer may miss a handle by |
@@ -123,6 +123,8 @@ Only tested, with examples and with random scenes, cameras and options:
 - The readout follows the pointer, and snaps to the nearest step that's allowed.
 - Objects move as far as the readout says. In the two approximate cases their origins do, and the
   rest of them does what rule 6 in NOTES.md says.
+- Scaling a group changes no member's distance from the pivot, or any of its scales, by more than the
+  readout's factor.
 - An object under a flat ancestor is refused. Under a very thin one, a move is right to within 1%.
 - Handles are withdrawn at the set angle, are drawn at the set size, and can be grabbed where they're
   drawn.

@@ -23,7 +23,7 @@ pub data Target {
 }
 
 // The handles' center and directions in the world. The axes are unit vectors. Under a parent that's
-// mirrored or unevenly scaled they follow the object's edges, so they may be left-handed or skewed.
+// mirrored they may be left-handed, and for a single object in an uneven one they may be skewed.
 pub data Frame { pivot: Vec3, axes: Mat3, to_axes: Mat3 }
 
 // Returns what's added to a vector in the world by scaling along the frame's axes.
@@ -46,11 +46,21 @@ pub fn Selection.of(scene: Scene, axes: Axes) -> Selection? fails BadScene {
 
   directions = match axes {
     :world => Mat3.identity()
-    :local => last.axes
+    :local if targets.size == 1 => last.axes
+    // A stretch along axes that are nearly parallel would throw the other objects about.
+    :local => squared_up(last.axes) else fail BadScene.flat_parent(last.id)
   }
 
   to_axes = directions.inverse() else fail BadScene.flat_parent(last.id)
   Selection { targets, frame: Frame { pivot, axes: directions, to_axes } }
+}
+
+// Returns unit vectors at right angles. x stays as it is, y stays in the plane of x and y, and both
+// y and z stay on their own sides, so a mirror is still a mirror.
+fn squared_up(axes: Mat3) -> Mat3? {
+  y = try axes.x.cross(axes.y).cross(axes.x).normalize()
+  z = axes.x.cross(y)
+  Mat3 { x: axes.x, y, z: if z.dot(axes.z) < 0.0 { -z } else { z } }
 }
 
 // Lists the selected objects, apart from those that a selected ancestor will carry along.

@@ -43,6 +43,25 @@ test "local axes are the last target's, even if it has no size" {
   expect frame_of(scene, :world).axes == Mat3.identity()
 }
 
+test "a group's local axes are squared up, however skewed, and a mirror stays a mirror" {
+  (thickness, mirror) = (each(0.5, 1e-6, 1e-12), each(1.0, -1.0))
+  tilt = turn(20.0, 50.0, -70.0)
+  parent = Object { transform: Transform { rotation: tilt, scale: vec3(1.0, thickness, mirror) } }
+  child = Object { transform: Transform { rotation: turn(0.0, 0.0, 45.0) }, parent: 0 }
+  axes = frame_of(scene_of([parent, child, Object {}], [2, 1]), :local).axes
+  expect is_near(axes.x, tilt.rotate(vec3(1.0, thickness, 0.0).normalize_or_zero()))
+  expect (axes.y - tilt.rotate(vec3(-thickness, 1.0, 0.0).normalize_or_zero())).length() < 1e-3
+  expect axes.x.dot(axes.y).abs() < 1e-12 and axes.y.length().is_near(1.0, 1e-12)
+  expect is_near(axes.z, axes.x.cross(axes.y) * mirror)
+}
+
+test "a selected child doesn't make a group of its parent" {
+  uneven = Object { transform: Transform { scale: vec3(1.0, 3.0, 1.0) } }
+  turned = Object { transform: Transform { rotation: turn(0.0, 0.0, 45.0) }, parent: 0 }
+  axes = frame_of(scene_of([uneven, turned, Object { parent: 1 }], [1, 2]), :local).axes
+  expect is_near(axes.y, vec3(-1.0, 3.0, 0.0).normalize_or_zero())
+}
+
 test "an object in a flattened parent is refused, unless the parent carries it" {
   objects = [Object { transform: Transform { scale: vec3(1.0, 0.0, 1.0) } }, Object { parent: 0 }]
   expect Selection.of(scene_of(objects, [1]), :world) fails :flat_parent(1)

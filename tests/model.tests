@@ -28,13 +28,21 @@ pub fn pivot_of(scene: Scene) -> Vec3 {
 // Returns a unit vector along each of the handles' axes.
 pub fn directions_of(scene: Scene, axes: Axes) -> Mat3 {
   if axes == :world { return Mat3.identity() }
-  last = tops_of(scene).last() else panic("something is selected")
+  tops = tops_of(scene)
+  last = tops.last() else panic("something is selected")
   (edges, scale) = (scene.world(last).linear, scene.objects[last].transform.scale)
-  Mat3 {
-    x: (edges.x / scale.x).normalize_or_zero(),
-    y: (edges.y / scale.y).normalize_or_zero(),
-    z: (edges.z / scale.z).normalize_or_zero(),
-  }
+  x = (edges.x / scale.x).normalize_or_zero()
+  y = (edges.y / scale.y).normalize_or_zero()
+  z = (edges.z / scale.z).normalize_or_zero()
+  if tops.size == 1 { return Mat3 { x, y, z } }
+
+  square_y = across(y, x)
+  Mat3 { x, y: square_y, z: across(across(z, x), square_y) }
+}
+
+// Returns the direction of the part of a vector that's at right angles to a unit vector.
+fn across(vector: Vec3, unit: Vec3) -> Vec3 {
+  (vector - unit * unit.dot(vector)).normalize_or_zero()
 }
 
 // Returns the vector that the matrix would take to this one.

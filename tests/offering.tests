@@ -6,7 +6,7 @@ import vectors { vec2 }
 
 import ../src/helpers { object_at, scene_of }
 import ./editor { Editor, random_editor }
-import ./model { directions_of, pivot_of, sight_of }
+import ./model { directions_of, pivot_of, sight_of, tops_of }
 import ./scenes { random_options, random_scene }
 
 // Returns the angle between two lines, from 0 to 90 degrees.
@@ -36,7 +36,10 @@ test "a handle is withdrawn just when it's within the set angle of end-on or edg
       }
 
       is_drawn = shapes.any(shape => shape.handle == handle)
-      may_be_skewed = handle.grip is :plane(_) and is_uneven and options.axes == :local
+      may_be_skewed = handle.grip is :plane(_)
+        and is_uneven
+        and options.axes == :local
+        and tops_of(scene).size == 1
       if handle.tool != tool or degrees < options.withdraw_degrees {
         expect not is_drawn
       } else if not may_be_skewed {
