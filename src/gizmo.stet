@@ -7,7 +7,7 @@ import ./layout { Layout }
 import ./options { Options }
 import ./picking
 import ./readout { Readout }
-import ./scene { BadScene, Change, Scene }
+import ./scene { BadScene, Change, Scene, are_apart }
 import ./selection { Selection, Target, are_targets }
 import ./shapes { Shape }
 
@@ -73,6 +73,10 @@ pub fn Gizmo.send(edit self, scene: Scene, event: Event) -> Response fails BadSc
   claim if succeeds and event is :release(_) { not @is_dragging() }
 
   claim if succeeds and event is not :press(_) { is_one_each(was_held, result.changes) }
+
+  // Nothing is moved twice, whatever the caller has done to the scene since the grab.
+  claim if succeeds and event is :move(_) | :release(_) { are_apart(scene, result.changes) }
+
   claim if succeeds and (old @drag) is some(was) {
     result.handle == was.handle and stays_within(was.handle.tool, result.changes)
   }

@@ -122,3 +122,22 @@ pub spec fn is_applied(
     }
   }
 }
+
+// This has no limit, where `any levels: Int` would stop at 64 bits.
+pub spec data Levels { count: Int }
+
+// Whether `other` is one of the object's nearest `levels` ancestors.
+pub spec fn is_under(scene: Scene, id: Int, other: Int, levels: Int) -> Bool {
+  if levels <= 0 { return false }
+  parent = scene.objects.get(id)?.parent else return false
+  parent == other or is_under(scene, parent, other, levels - 1)
+}
+
+// No object that's changed is under another that is.
+pub spec fn are_apart(scene: Scene, changes: [Change]) -> Bool {
+  every change in changes {
+    every other in changes {
+      every levels: Levels { not is_under(scene, change.id, other.id, levels.count) }
+    }
+  }
+}

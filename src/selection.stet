@@ -1,7 +1,7 @@
 // Works out which objects a drag changes, and where their handles go.
 
 import ./geometry { Affine, Mat3, Vec3 }
-import ./scene { BadScene, Object, Scene, Transform }
+import ./scene { BadScene, Levels, Object, Scene, Transform }
 
 // A step that's taken into a squeezed space comes back out wrong by up to about 2e-15 of its
 // length, divided by the share of its volume that the space keeps. At this share, that's under 1%.
@@ -144,9 +144,6 @@ pub spec fn is_carried_within(scene: Scene, id: Int, levels: Int) -> Bool {
   parent = scene.objects.get(id)?.parent else return false
   scene.selected.has(parent) or is_carried_within(scene, parent, levels - 1)
 }
-
-// This has no limit, where `any levels: Int` would stop at 64 bits.
-pub spec data Levels { count: Int }
 
 pub spec fn is_carried(scene: Scene, id: Int) -> Bool {
   any levels: Levels { is_carried_within(scene, id, levels.count) }

@@ -6,11 +6,15 @@ import extra/space
 
 pub type Mat3 = space.Mat3<F64>
 
-// Counts how many are selected among the object and its ancestors.
-pub fn selected_in_line(scene: Scene, id: Int) -> Int {
+// Lists the object and its ancestors.
+pub fn line_of(scene: Scene, id: Int) -> List<Int> {
   var line: List<Int> = [id]
   while scene.objects[line[line.size - 1]].parent is some(parent) { line.push(parent) }
-  line.count(other => scene.selected.has(other))
+  line
+}
+
+pub fn selected_in_line(scene: Scene, id: Int) -> Int {
+  line_of(scene, id).count(other => scene.selected.has(other))
 }
 
 // Lists the selected objects that have no selected ancestor.
