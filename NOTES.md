@@ -1,12 +1,13 @@
 # Notes
 
 ## Open questions
+- **Should a changed parent have its own case of `BadScene`?** It's reported as `bad_transform`, which
+  during a drag means nothing else, and that case's message names it as one of three causes. A case of
+  its own would read better, but a program that matches every case of `BadScene` would stop building.
 - **Should a release make up the turns that a ring is trailing by?** It keeps what's shown, so two
   circles 6 pixels from the pivot finish at 452°, where rule 3 says 720°. At the default size, a ring
   that faces the camera trails only within 10 pixels of the pivot. The alternatives are a jump on
   release, or holding still over that whole distance.
-- **Should a drag notice that a parent has changed?** It doesn't: an object that's put under another
-  held one moves twice, against rule 4. The alternative is to refuse the event.
 - **Should a label show more places for small amounts?** It has three, so a move of 0.0004 prints as
   "x 0", however far that is on the screen. The readout's own numbers aren't rounded.
 
@@ -14,7 +15,8 @@
 1. Grabbing a handle never moves the object.
 2. Canceling a drag puts every object back exactly as it was.
 3. Rotation counts whole turns: twice around reads 720°, and never wraps back to 0°.
-4. When a parent and its child are both selected, the child is moved only once.
+4. When a parent and its child are both selected, the child is moved only once. No object is moved
+   twice, whatever parents the caller changes during the drag.
 5. No drag flings an object away or ruins its transform. A handle that's seen nearly end-on can't be
    grabbed, and no pointer position yields a NaN or an infinity.
 6. An object moves only in the way that its handle allows, and by the amount in the readout. That always
@@ -53,7 +55,11 @@
   one that's in front.
 - A drag keeps the camera, the selection and the options that it began with, apart from `snap`.
 - A press during a drag changes nothing, and the drag goes on. So does a release that fails.
-- An object that's deleted during a drag stays deleted.
+- A move or a release fails, and names the object, while a held object or an ancestor of one has a
+  different parent than at the grab. Gaining or losing a parent counts. The drag goes on if the parent
+  is put back, and a cancel still works, though it restores only transforms.
+- Deleting an object during a drag is no failure, and nor is editing a transform. One that's deleted
+  stays deleted, and the ancestors that it had at the grab still have to keep their parents.
 - A ring follows the pointer's angle about the pivot, and holds still while the pointer is within a
   twentieth of an arrow's length of it, where it can't be grabbed either. Only a slanted ring's near
   side is drawn or grabbed.

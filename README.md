@@ -80,12 +80,14 @@ Setting a number that's out of range or isn't finite panics, so check one that a
 `Snap { move: Positive.of(step) }` turns snapping off for a step of 0.
 
 **Failures** leave the gizmo as it was. They are `BadCamera`, `BadScene` (an unknown id, a cycle of
-parents, a broken transform or an ancestor that's scaled flat) and `BadPointer` (a position that isn't
-finite, or a drag so extreme that a transform's numbers couldn't hold it). A cancel never fails.
+parents, a broken transform, an ancestor that's scaled flat or a parent that changed during the drag)
+and `BadPointer` (a position that isn't finite, or a drag so extreme that a transform's numbers
+couldn't hold it). A cancel never fails.
 
-**A drag works from the objects as they were at the grab,** so cancel it before you edit a held
-object or its ancestors. Otherwise its next change overwrites your edit of the object's transform,
-and an object that you put under another held one is moved twice.
+**A drag works from the objects as they were at the grab.** Its next change overwrites your edit of a
+held object's transform, and takes no account of an edit to an ancestor's. If you change the parent of
+either, moves and releases fail with `bad_transform(id)` until you put it back or cancel. Keep them in
+the scene that you send, even if the selection changes, since one that's left out counts as deleted.
 
 A transform can't hold a skew, so two cases are approximate: scaling along an axis that isn't one of
 the object's own, and rotating inside an unevenly scaled parent. The readout then differs from what
@@ -93,15 +95,16 @@ the eye sees, and [NOTES.md](NOTES.md) says how.
 
 ## What's proved, and what's tested
 
-These are proved, for calls that return, and if you don't edit the objects during the drag. That a
-press finds a handle, and that a drag succeeds and moves anything, are only tested.
+These are proved for calls that return, and the first two only if you don't edit the objects during the
+drag. That a press finds a handle, and that a drag succeeds and moves anything, are only tested.
 - **Grabbing moves nothing.** A press returns no changes, and nor does any event when nothing is held.
   No presses, moves or releases change an object while the pointer stays on one pixel, whatever
   happens to the camera, the options or the selection.
 - **A cancel is exact.** After any presses, moves, and changes of camera, options or selection, it
   leaves every object as it was, if each response was passed to `Scene.apply`.
 - **A child is moved once.** A drag changes exactly the selected objects that have no selected
-  ancestor, with one change for each.
+  ancestor, with one change for each. Whatever parents you change during the drag, no move or release
+  changes both an object and one of its ancestors. That it fails only when it should is only tested.
 - **A ring's readout never wraps.** From the grab or a move to the next move or release, it changes by
   at most half a turn (give or take 0.001°), for up to a million turns. Snapping adds at most one
   step, if that's from 0.001° to 360° and is the same for both events.

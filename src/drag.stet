@@ -2,14 +2,15 @@
 
 import vectors { vec3 }
 
+import ./ancestry { Ancestry }
 import ./dial { Bearing, Dial, Sweep }
 import ./geometry { Vec2, Vec3 }
 import ./handle { Handle, Tool }
 import ./layout { Layout }
 import ./options { Snap }
 import ./readout { Readout }
-import ./scene { Change }
-import ./selection { Target }
+import ./scene { BadScene, Change, Scene, are_apart }
+import ./selection { Target, are_targets }
 import ./slide
 import ./snap { to_step }
 import ./stretch
@@ -35,6 +36,7 @@ pub type Drag {
   pub readonly handle: Handle,
   pub readonly layout: Layout,
   pub readonly targets: List<Target>,
+  pub readonly ancestry: Ancestry,
   pub readonly readout: Readout,
   pub readonly grabbed_at: Vec2,
   pub readonly pointer: Vec2,
@@ -42,10 +44,17 @@ pub type Drag {
 }
   // A handle that's withdrawn is never grabbed.
   claim @layout.offers(@handle)
+  claim @ancestry.separates(@targets)
   claim (@readout is :rotated(_, _)) == (@handle.tool == :rotate)
 
-pub fn Drag.new(handle: Handle, layout: Layout, take targets: List<Target>, pointer: Vec2) -> Drag {
-  proved require layout.offers(handle)
+pub fn Drag.new(
+  scene: Scene,
+  handle: Handle,
+  layout: Layout,
+  take targets: List<Target>,
+  pointer: Vec2,
+) -> Drag {
+  proved require layout.offers(handle), are_targets(scene, targets)
 
   readout: Readout = match handle.tool {
     :move => :moved(Vec3.zero())
@@ -53,22 +62,37 @@ pub fn Drag.new(handle: Handle, layout: Layout, take targets: List<Target>, poin
     :scale => :scaled(vec3(1.0, 1.0, 1.0))
   }
 
-  Drag { handle, layout, targets, readout, grabbed_at: pointer, pointer, dial: Dial.new() }
+  ancestry = Ancestry.of(scene, targets)
+  Drag {
+    handle,
+    layout,
+    targets,
+    ancestry,
+    readout,
+    grabbed_at: pointer,
+    pointer,
+    dial: Dial.new(),
+  }
 }
 
 // Returns each target's new transform. A failure leaves the drag as it was.
-pub fn Drag.follow(edit self, pointer: Vec2, snap: Snap) -> List<Change> fails BadPointer {
+pub fn Drag.follow(edit self, scene: Scene, pointer: Vec2, snap: Snap) -> List<Change>
+    fails BadScene | BadPointer {
   claim identical(@targets, old @targets)
   claim if fails { identical(self, old self) }
   claim if succeeds {
     is_one_each(@targets, result) and every change in result { change.is_harmless() }
   }
 
+  claim if succeeds { are_apart(scene, result) }
   claim if succeeds { stays_within(@handle.tool, result) }
   claim if succeeds and @handle.tool == :rotate { @has_turned(old self, pointer, snap) }
   claim if succeeds and (old self).is_at_grab(pointer) {
     @is_at_grab(pointer) and changes_nothing(result)
   }
+
+  @ancestry.check(scene)
+  proof @ancestry.keeps_apart(scene, @targets)
 
   var dial = @dial
   readout: Readout = match @handle.tool {

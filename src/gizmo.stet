@@ -106,7 +106,7 @@ pub fn Gizmo.send(edit self, scene: Scene, event: Event) -> Response fails BadSc
   response = match event {
     :press(pointer) => @press(scene, pointer)
     :move(pointer) => @move(scene, pointer)
-    :release(pointer) => @release(pointer)
+    :release(pointer) => @release(scene, pointer)
     :cancel => @cancel()
   }
 
@@ -118,8 +118,7 @@ pub fn Gizmo.send(edit self, scene: Scene, event: Event) -> Response fails BadSc
 pub fn Gizmo.shapes(self, scene: Scene) -> List<Shape> fails BadScene {
   if @drag is some(drag) { return shapes.draw_drag(scene.camera, drag) }
 
-  selection = Selection.of(scene, @options.axes) else return []
-  layout = Layout.of(scene.camera, selection.frame, @options) else return []
+  layout = lay_out(scene, @options) else return []
   pointer = @pointer else return shapes.draw_all(layout)
   shapes.draw_all(layout, hovered: picking.pick(layout, pointer))
 }
@@ -136,17 +135,18 @@ fn Gizmo.press(edit self, scene: Scene, pointer: Vec2) -> Response {
 
 fn Gizmo.move(edit self, scene: Scene, pointer: Vec2) -> Response {
   if edit @drag is some(drag) {
-    changes = drag.follow(pointer, @options.snap)
+    changes = drag.follow(scene, pointer, @options.snap)
     return report(:dragging, drag, changes)
   }
 
-  handle = grab(scene, @options, pointer)?.handle
+  layout = lay_out(scene, @options) else return Response { phase: :ignored }
+  handle = picking.pick(layout, pointer)
   Response { phase: if handle is none { :ignored } else { :hovering }, handle }
 }
 
-fn Gizmo.release(edit self, pointer: Vec2) -> Response {
+fn Gizmo.release(edit self, scene: Scene, pointer: Vec2) -> Response {
   edit drag = @drag else return Response { phase: :ignored }
-  changes = drag.follow(pointer, @options.snap)
+  changes = drag.follow(scene, pointer, @options.snap)
   response = report(:finished, drag, changes)
   @drag = none
   response
@@ -157,6 +157,12 @@ fn Gizmo.cancel(edit self) -> Response {
   Response { phase: :canceled, handle: drag.handle, changes: drag.undo() }
 }
 
+// Returns where the handles are while none is held.
+fn lay_out(scene: Scene, options: Options) -> Layout? {
+  selection = try Selection.of(scene, options.axes)
+  Layout.of(scene.camera, selection.frame, options)
+}
+
 // Returns the drag that a press here would start.
 fn grab(scene: Scene, options: Options, pointer: Vec2) -> Drag? {
   claim if succeeds and result is some(drag) { are_targets(scene, drag.targets) }
@@ -164,7 +170,7 @@ fn grab(scene: Scene, options: Options, pointer: Vec2) -> Drag? {
   Selection { targets, frame } = try Selection.of(scene, options.axes)
   layout = try Layout.of(scene.camera, frame, options)
   handle = try picking.pick(layout, pointer)
-  Drag.new(handle, layout, targets, pointer)
+  Drag.new(scene, handle, layout, targets, pointer)
 }
 
 fn report(phase: Phase, drag: Drag, take changes: List<Change>) -> Response {

@@ -180,7 +180,7 @@ spec fn is_sound(scene: Scene, placed: Map<Int, Placed>) -> Bool {
 }
 
 // An object is carried just when its parent is selected or carried.
-proof fn carried_by_parent(scene: Scene, id: Int) {
+pub proof fn carried_by_parent(scene: Scene, id: Int) {
   claim is_carried(scene, id)
     == (scene.objects.get(id)?.parent is some(parent)
       and (scene.selected.has(parent) or is_carried(scene, parent)))

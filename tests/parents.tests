@@ -42,6 +42,14 @@ test "a drag fails when an ancestor gets a new parent, and can still be canceled
   expect editor.send(:cancel).phase == :canceled and editor.bits() == before
 }
 
+test "losing a parent counts, and the failure's message names the object" {
+  var editor = stepping_editor([Object {}, Object { parent: 0 }], [1])
+  pointer = editor.grab(:move_x)
+  editor.scene.objects[1].parent = none
+  message = "{editor.send(:move(pointer)).phase}" catch e { "{e}" }
+  expect message.starts_with("object 1 ") and message.contains("a different parent")
+}
+
 // A new parent may be the object itself, one of its descendants, or no object at all.
 fn edit_at_random(edit rng: Rng, edit scene: Scene, start: Scene) {
   id = rng.below(object_count)
