@@ -98,3 +98,15 @@ test "a pointer so far off that rounding could take the pivot past the camera is
   var editor = Editor.new(scene_of([Object {}], [0], camera_at(vec3(0.0, 0.3, 0.7))))
   expect editor.drag(:move_z, 0.0, -1e20) fails :too_far
 }
+
+test "a small move's label has enough places to show it" {
+  (height, pixels, label) = each(
+    (0.006, 40.0, "x 0.0004, y 0, z 0"),
+    (0.06, 123.456, "x 0.0123, y 0, z 0"),
+    (6.0, 123.456, "x 1.235, y 0, z 0"),
+  )
+
+  camera = camera_at(vec3(0.0, 0.0, 10.0), :orthographic(height))
+  var editor = Editor.new(scene_of([Object {}], [0], camera))
+  expect editor.drag(:move_x, pixels, 0.0).readout is some(readout) and "{readout}" == label
+}
