@@ -8,8 +8,6 @@
   circles 6 pixels from the pivot finish at 452°, where rule 3 says 720°. At the default size, a ring
   that faces the camera trails only within 10 pixels of the pivot. The alternatives are a jump on
   release, or holding still over that whole distance.
-- **Should a label show more places for small amounts?** It has three, so a move of 0.0004 prints as
-  "x 0", however far that is on the screen. The readout's own numbers aren't rounded.
 
 ## Rules that must always hold
 1. Grabbing a handle never moves the object.
@@ -35,6 +33,8 @@
 - A readout is approximate when some edge of a held object, as a vector in the world, differs from the
   exact turn or stretch of that edge by more than a thousandth of the exact one's length. A move's never
   is. The drag is allowed either way, and its label is the same.
+- A move's label has three places, or as many more, up to nine, as give its largest distance three
+  significant digits. All three distances are rounded to that many, without trailing zeros.
 - "End-on" covers an arrow that points at the camera, and a plane or a ring that's seen edge-on.
 - Perspective stretches the handles as it does the object, so a 100-pixel arrow is 141 long at the side
   of a 60° view that's 16 by 9.

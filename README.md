@@ -58,7 +58,7 @@ and their ancestors.
 | `phase` | `:hovering`, `:grabbed`, `:dragging`, `:finished` or `:canceled`. It's `:ignored` if the event is yours to use, as for selecting. |
 | `handle` | The one that's held or under the pointer, such as `:move_x`, `:scale_xy` or `:rotate_view`. |
 | `changes` | An `id`, `before` and `after` for each object to update. Those of a `:finished` drag are what an undo needs. |
-| `readout` | The total since the grab: `:moved(distances)`, `:rotated(degrees, axis)` or `:scaled(factors)`. It prints as a label, rounded to three places. |
+| `readout` | The total since the grab: `:moved(distances)`, `:rotated(degrees, axis)` or `:scaled(factors)`. It prints as a label, rounded to three places, or up to nine for a small move. |
 
 **Shapes** are lines and filled polygons in pixels, each with a color and an opacity. Draw them over
 the scene in the order given.

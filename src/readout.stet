@@ -14,15 +14,27 @@ pub type Readout = moved(Vec3) | rotated(F64, Vec3) | scaled(Vec3)
 pub Readout is Shown {
   fn text(self) -> Text {
     match self {
-      :moved(by) => "x {number(by.x)}, y {number(by.y)}, z {number(by.z)}"
+      :moved(by) => {
+        places = places_for(by.max_abs_component())
+        "x {number(by.x, places)}, y {number(by.y, places)}, z {number(by.z, places)}"
+      }
       :rotated(degrees, _) => "{number(degrees)}°"
       :scaled(by) => "x {number(by.x)}×, y {number(by.y)}×, z {number(by.z)}×"
     }
   }
 }
 
+type Places = Int where 3 <= it <= 9
+
+// Returns as many places as give the distance three significant digits.
+fn places_for(distance: F64) -> Places {
+  3 + [0.1, 0.01, 1e-3, 1e-4, 1e-5, 1e-6].count(power => distance < power)
+}
+
 // Adding 0 turns -0 into 0.
-fn number(value: F64) -> Text { (value.round_to(3) + 0.0).without_exponent() }
+fn number(value: F64, places: Places = 3) -> Text {
+  (value.round_to(places) + 0.0).without_exponent()
+}
 
 // Returns the target's new transform. It's worked out from the one at the grab, so errors don't
 // build up over a drag, and a drag that amounts to nothing leaves every bit as it was.

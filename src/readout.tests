@@ -8,6 +8,14 @@ expect label(:scaled(vec3(1.0, 0.25, 1e21))) == "x 1×, y 0.25×, z 100000000000
 // The label keeps the whole turns too.
 expect label(:rotated(-725.5, vec3(0.0, 0.0, 1.0))) == "-725.5°"
 
+// A power of ten needs no extra place, and a distance that's just under one does.
+expect label(:moved(vec3(0.1, 0.01234, 0.0))) == "x 0.1, y 0.012, z 0"
+expect label(:moved(vec3(0.0996, 0.01234, -0.0))) == "x 0.0996, y 0.0123, z 0"
+
+// Angles and factors keep to three places.
+expect label(:rotated(0.0004, vec3(0.0, 0.0, 1.0))) == "0°"
+expect label(:scaled(vec3(0.01234, 0.01234, 0.01234))) == "x 0.012×, y 0.012×, z 0.012×"
+
 fn numbers_in(text: Str) -> List<Text> { text.split(',').map(part => copy part.trim()[2..]) }
 
 test "a move's label gives its largest distance three significant digits, in three to nine places" (
