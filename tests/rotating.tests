@@ -149,6 +149,21 @@ test "turns that are made too tightly to keep up with are still counted" {
   expect degrees_of(editor.move_around(0.0)) == 3600.0
 }
 
+test "two circles near the pivot read as two turns or as none" {
+  (radius, label) = each((6.0, "0°"), (11.0, "720°"))
+  var editor = Editor.new(scene_of([Object {}], [0], camera_at(vec3(0.0, 0.0, 10.0))), rotate)
+  before = editor.bits()
+  expect editor.send(:press(vec2(500.0, 300.0))).handle == :rotate_z
+  for step in 0..=144 {
+    angle = (5.0 * F64(step)).to_radians()
+    _ = editor.send(:move(middle + vec2(angle.cos(), -angle.sin()) * radius))
+  }
+
+  release = editor.send(:release(middle + vec2(radius, 0.0)))
+  expect release.readout is some(readout) and "{readout}" == label
+  expect editor.bits() == before
+}
+
 test "the outer ring turns the object in the plane of the screen" {
   camera = corner_camera()
   var editor = Editor.new(scene_of([Object {}], [0], camera), rotate)
