@@ -101,6 +101,30 @@ test "a ring reads the angle that the pointer has gone around it, over many turn
   }
 }
 
+test "a ring that faces the camera keeps up with a circle of any size, or else holds still" (
+  seed: u32,
+) {
+  var rng = random.new(seed)
+  for _ in 0..10 {
+    var editor = random_editor(edit rng, :rotate)
+    center = pixel_of(editor.scene.camera, pivot_of(editor.scene))
+    start = (editor.grab(:rotate_view) - center).normalize_or_zero()
+
+    // It's from a hundredth of an arrow's length to a whole one.
+    share = 0.01.pow(rng.float())
+    spoke = start * (share * editor.gizmo.options.size)
+    way = if rng.below(2) == 0 { 1.0 } else { -1.0 }
+    var total = 0.0
+    for left in reverse 0..30 {
+      pointer = center + spoke.rotate(vec2(total.to_radians().cos(), -total.to_radians().sin()))
+      event: Event = if left == 0 { :release(pointer) } else { :move(pointer) }
+      :rotated(degrees, _) = readout_of(editor.send(event)) else panic("it's a rotation")
+      expect degrees.is_near(if share < 0.1 { 0.0 } else { total }, 1e-6)
+      total += way * between(edit rng, 0.0, 60.0)
+    }
+  }
+}
+
 // Returns how far each of the readout's numbers has come since the grab.
 fn progress_of(readout: Readout) -> Vec3 {
   match readout {
