@@ -4,10 +4,6 @@
 - **Should a changed parent have its own case of `BadScene`?** It's reported as `bad_transform`, which
   during a drag means nothing else, and that case's message names it as one of three causes. A case of
   its own would read better, but a program that matches every case of `BadScene` would stop building.
-- **Should a release make up the turns that a ring is trailing by?** It keeps what's shown, so two
-  circles 6 pixels from the pivot finish at 452°, where rule 3 says 720°. At the default size, a ring
-  that faces the camera trails only within 10 pixels of the pivot. The alternatives are a jump on
-  release, or holding still over that whole distance.
 
 ## Rules that must always hold
 1. Grabbing a handle never moves the object.
@@ -61,7 +57,7 @@
 - Deleting an object during a drag is no failure, and nor is editing a transform. One that's deleted
   stays deleted, and the ancestors that it had at the grab still have to keep their parents.
 - A ring follows the pointer's angle about the pivot, and holds still while the pointer is within a
-  twentieth of an arrow's length of it, where it can't be grabbed either. Only a slanted ring's near
+  tenth of an arrow's length of it, where it can't be grabbed either. Only a slanted ring's near
   side is drawn or grabbed.
 - Where the pointer's angle changes faster than a ring may turn, which is 6° a pixel at the default
   size, the ring trails it and catches up as the pointer moves on. No turn is lost meanwhile, but

@@ -112,7 +112,7 @@ drag. That a press finds a handle, and that a drag succeeds and moves anything, 
   degrees, which never wraps either. It stops there, or after 6° for each hundredth of an arrow's
   length that the pointer traveled, or after half a turn. It holds still near the pivot. Finding the
   pointer's angle, and whether it's near the pivot, are only tested. A release doesn't wait for the
-  ring to catch up, so circling very near the pivot and letting go turns it less than the pointer went.
+  ring to catch up, so it can end short after tight circles on a slanted ring, or in leaps of over 60°.
 - **A handle keeps to its tool.** Only a ring changes an object's rotation, and only a scale handle
   changes its scale. Keeping to the handle's axes is only tested.
 - **A release is a last move.** It gives the changes and the readout that a move to that pixel would,
@@ -124,6 +124,8 @@ to 0 or change its sign, or move the pivot to a depth that it works out to be be
 
 Only tested, with examples and with random scenes, cameras and options:
 - The readout follows the pointer, and snaps to the nearest step that's allowed.
+- A ring that faces the camera keeps up with a circle of any size, in steps of up to 60°, or holds
+  still if that's within a tenth of an arrow's length of the pivot.
 - Objects move as far as the readout says. In the two approximate cases their origins do, and the
   rest of them does what rule 6 in NOTES.md says.
 - Scaling a group changes no member's distance from the pivot, or any of its scales, by more than the

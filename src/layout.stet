@@ -14,8 +14,8 @@ const faintest = 0.35
 // The pivot may be up to about 89.4 degrees from the middle of the view.
 const least_cosine = 0.01
 
-// In arrow lengths.
-const hub_radius = 0.05
+// In arrow lengths. Any nearer, and a pointer that circles the pivot outruns `drag.fastest_turn`.
+const hub_radius = 0.1
 
 // `right` and `up` are the camera's.
 pub data Layout { frame: Frame, view: CloseUp, right: Vec3, up: Vec3, options: Options }

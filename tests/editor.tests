@@ -42,7 +42,7 @@ pub fn Editor.grab(edit self, handle: Handle) -> Vec2 {
 pub fn Editor.grab_any(edit self, edit rng: Rng) -> Vec2 {
   shapes = @gizmo.shapes(@scene)
   center = pixel_of(@scene.camera, pivot_of(@scene))
-  hub = if @gizmo.options.tool == :rotate { @gizmo.options.size / 20.0 } else { 0.0 }
+  hub = if @gizmo.options.tool == :rotate { @gizmo.options.size / 10.0 } else { 0.0 }
   points = shapes[rng.below(shapes.size)].points.filter(point => (point - center).length() >= hub)
   pointer = points[rng.below(points.size)]
   expect @send(:press(pointer)).phase == :grabbed

@@ -65,12 +65,12 @@ test "the pointer may miss a handle by the tolerance that's set" {
   expect editor.send(:press(vec2(499.9 + tolerance, 300.0))).handle == :move_x
 }
 
-test "a ring can be grabbed from a twentieth of an arrow's length from the pivot" {
+test "a ring can be grabbed from a tenth of an arrow's length from the pivot" {
   size = each(100.0, 300.0)
   var editor =
     Editor.new(scene_of([Object {}], [0]), Options { tool: :rotate, size, tolerance: 500.0 })
-  expect editor.send(:press(vec2(399.9 + size / 20.0, 300.0))).phase == :ignored
-  expect editor.send(:press(vec2(400.1 + size / 20.0, 300.0))).handle == :rotate_z
+  expect editor.send(:press(vec2(399.9 + size / 10.0, 300.0))).phase == :ignored
+  expect editor.send(:press(vec2(400.1 + size / 10.0, 300.0))).handle == :rotate_z
 }
 
 test "the handles go when the pivot is within about 0.6 degrees of level with the camera" {

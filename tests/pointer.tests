@@ -93,7 +93,7 @@ test "a ring reads the angle that the pointer has gone around it, over many turn
     total += way * between(edit rng, -60.0, 175.0)
 
     // The pointer swings out and in, since its distance from the pivot shouldn't matter.
-    radius = if step % 2 == 0 { between(edit rng, 3.0, 5.0) } else { between(edit rng, 0.06, 1.5) }
+    radius = if step % 2 == 0 { between(edit rng, 3.0, 5.0) } else { between(edit rng, 0.11, 1.5) }
     heading = heading_of(camera, pivot, turned(spoke, expected_axis, total))
     response = editor.send(:move(pixel_of(camera, pivot) + heading * (radius * options.size)))
     :rotated(degrees, axis) = readout_of(response) else panic("it's a rotation")

@@ -86,10 +86,15 @@ test "on a slanted ring, the point that was grabbed stays under the pointer" {
 
   _ = editor.send(:press(middle + toward * (pixels / toward.length())))
 
+  var expected = 0.0
   for step in 1..30 {
     degrees = 25.0 * F64(step)
     pointer = camera.project(turn(0.0, degrees, 0.0).rotate(on_ring)) else panic("it's in front")
-    expect degrees_of(editor.send(:move(pointer))).is_near(degrees, 1e-9)
+
+    // From the lower camera, the point passes 9 pixels behind the pivot, where the ring holds
+    // still.
+    if (pointer - middle).length() >= 10.0 { expected = degrees }
+    expect degrees_of(editor.send(:move(pointer))).is_near(expected, 1e-9)
   }
 }
 
@@ -104,7 +109,7 @@ fn holding_y_ring(elevation: F64, right: F64 = 0.0) -> (Editor, Vec2) {
 }
 
 test "pushing across a ring, near its center or through it, turns at most 6 degrees a pixel" {
-  right = each(0.0, 4.0, 5.0, 8.0, 20.0)
+  right = each(0.0, 4.0, 5.0, 8.0, 10.0, 13.0, 20.0)
   (held, start) = holding_y_ring(each(12.0, 45.0), right)
   var editor = copy held, degrees = 0.0
   for pixels in 1..=150 {
@@ -123,8 +128,8 @@ test "a ring that's twice the size turns half as far for a pixel" {
   (size, expected) = each((100.0, 6.0), (200.0, 3.0))
   var editor = Editor.new(scene_of([Object {}], [0]), Options { ..rotate, size })
   _ = editor.send(:press(middle + vec2(size, 0.0)))
-  _ = editor.send(:move(middle + vec2(0.0, 0.5 - size / 20.0)))
-  expect degrees_of(editor.send(:move(middle + vec2(0.0, -0.5 - size / 20.0)))) == expected
+  _ = editor.send(:move(middle + vec2(0.0, 0.5 - size / 10.0)))
+  expect degrees_of(editor.send(:move(middle + vec2(0.0, -0.5 - size / 10.0)))) == expected
 }
 
 test "a pointer that follows a ring's rim is never lagged, even as the ring is all but withdrawn" {
@@ -140,12 +145,18 @@ test "a pointer that follows a ring's rim is never lagged, even as the ring is a
 
 test "turns that are made too tightly to keep up with are still counted" {
   var editor = holding_z_ring([Object {}], [0])
-  for step in 0..=360 {
-    angle = (10.0 * F64(step)).to_radians()
-    _ = editor.send(:move(middle + vec2(angle.cos(), -angle.sin()) * 6.0))
+  for step in 0..=24 {
+    angle = (150.0 * F64(step)).to_radians()
+    _ = editor.send(:move(middle + vec2(angle.cos(), -angle.sin()) * 11.0))
   }
 
-  for pixels in 7..300 { _ = editor.send(:move(middle + vec2(F64(pixels), 0.0))) }
+  // A release here would keep the angle that's shown.
+  pointer = middle + vec2(11.0, 0.0)
+  shown = degrees_of(editor.send(:move(pointer)))
+  var released = copy editor
+  expect shown < 3100.0 and degrees_of(released.send(:release(pointer))) == shown
+
+  for pixels in 12..300 { _ = editor.send(:move(middle + vec2(F64(pixels), 0.0))) }
   expect degrees_of(editor.move_around(0.0)) == 3600.0
 }
 
