@@ -4,7 +4,7 @@ import handles { Axes, BadScene, Object, Options, Quat, Scene, Tool, Transform, 
 import random { Rng }
 import vectors { vec2, vec3 }
 
-import ../src/helpers { object_at, scene_of, turn }
+import ../src/helpers { camera_at, object_at, scene_of, turn }
 import ./editor { Editor }
 import ./scenes { between, in_cube }
 
@@ -32,6 +32,23 @@ test "an ancestor that's too thin for a position to hold the move is refused" {
 
   var editor = Editor.new(scene_of(objects, [2]))
   expect editor.send(:press(on_y_arrow)) fails :flat_parent(2)
+}
+
+test "a flat ancestor is refused, though a scale below it gives the volume back" {
+  objects = [
+    Object {},
+    Object { transform: Transform { scale: vec3(1.0, 1e-15, 1.0) } },
+    Object { transform: Transform { scale: vec3(1.0, 1e15, 1.0) }, parent: 1 },
+    Object { parent: 2 },
+  ]
+
+  var editor = Editor.new(scene_of(objects, [3], camera_at(vec3(0.0, 0.0, 10.0))))
+  expect editor.send(:press(on_y_arrow)) fails :flat_parent(3)
+
+  // However many sound ancestors come after it.
+  editor.scene.objects[4] = Object { parent: 3 }
+  editor.scene.selected = [4]
+  expect editor.send(:press(on_y_arrow)) fails :flat_parent(4)
 }
 
 // Returns a chain of ancestors, with a selected object at its end. One ancestor's scale is
