@@ -59,6 +59,7 @@ and their ancestors.
 | `handle` | The one that's held or under the pointer, such as `:move_x`, `:scale_xy` or `:rotate_view`. |
 | `changes` | An `id`, `before` and `after` for each object to update. Those of a `:finished` drag are what an undo needs. |
 | `readout` | The total since the grab: `:moved(distances)`, `:rotated(degrees, axis)` or `:scaled(factors)`. It prints as a label, rounded to three places, or up to nine for a small move. |
+| `is_approximate` | Whether some edge of a held object is over a thousandth from where the readout would put it, so that you can warn of it. It's false for a move, or with no readout. |
 
 **Shapes** are lines and filled polygons in pixels, each with a color and an opacity. Draw them over
 the scene in the order given.
@@ -91,7 +92,8 @@ the scene that you send, even if the selection changes, since one that's left ou
 
 A transform can't hold a skew, so two cases are approximate: scaling along an axis that isn't one of
 the object's own, and rotating inside an unevenly scaled parent. The readout then differs from what
-the eye sees, and [NOTES.md](NOTES.md) says how.
+the eye sees, and the response says so by `is_approximate`. A cube that's turned 45° about z and scaled
+on world x reads "x 2×, y 1×", and grows by 1.58 on both. [NOTES.md](NOTES.md) has the rule.
 
 ## What's proved, and what's tested
 
@@ -115,8 +117,9 @@ drag. That a press finds a handle, and that a drag succeeds and moves anything, 
   ring to catch up, so it can end short after tight circles on a slanted ring, or in leaps of over 60°.
 - **A handle keeps to its tool.** Only a ring changes an object's rotation, and only a scale handle
   changes its scale. Keeping to the handle's axes is only tested.
-- **A release is a last move.** It gives the changes and the readout that a move to that pixel would,
-  and fails just when that would.
+- **A release is a last move.** It gives the changes, the readout and the `is_approximate` that a move
+  to that pixel would, and fails just when that would.
+- **Only a turn or a stretch is called approximate.** Deciding which of them are is only tested.
 - **A withdrawn handle can't be grabbed.** Deciding which handles to withdraw is only tested.
 
 Checked on every call: a drag fails if it would give a transform a NaN or an infinity, turn a scale
@@ -128,6 +131,7 @@ Only tested, with examples and with random scenes, cameras and options:
   still if that's within a tenth of an arrow's length of the pivot.
 - Objects move as far as the readout says. In the two approximate cases their origins do, and the
   rest of them does what rule 6 in NOTES.md says.
+- A response is approximate just when an edge is over a thousandth from the exact turn or stretch.
 - Scaling a group changes no member's distance from the pivot, or any of its scales, by more than the
   readout's factor.
 - An object under a flat ancestor is refused. Under a very thin one, a move is right to within 1%.

@@ -38,6 +38,7 @@ pub type Drag {
   pub readonly targets: List<Target>,
   pub readonly ancestry: Ancestry,
   pub readonly readout: Readout,
+  pub readonly is_approximate: Bool = false,
   pub readonly grabbed_at: Vec2,
   pub readonly pointer: Vec2,
   pub readonly dial: Dial,
@@ -46,6 +47,7 @@ pub type Drag {
   claim @layout.offers(@handle)
   claim @ancestry.separates(@targets)
   claim (@readout is :rotated(_, _)) == (@handle.tool == :rotate)
+  claim if @readout is :moved(_) { not @is_approximate }
 
 pub fn Drag.new(
   scene: Scene,
@@ -115,6 +117,10 @@ pub fn Drag.follow(edit self, scene: Scene, pointer: Vec2, snap: Snap) -> List<C
   })
 
   if not changes.all(change => change.is_harmless()) { fail BadPointer.too_far }
+  @is_approximate = any at in 0..changes.size {
+    readout.is_approximate(@layout.frame, @targets[at], changes[at].after)
+  }
+
   @readout = readout
   @pointer = pointer
   @dial = dial

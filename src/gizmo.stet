@@ -30,6 +30,8 @@ pub data Response {
   handle: Handle? = none,
   changes: List<Change> = [],
   readout: Readout? = none,
+  // Whether some edge of a held object is over a thousandth from where the readout would put it.
+  is_approximate: Bool = false,
 }
 
 // The handles for one viewport. Between drags it remembers nothing about the scene.
@@ -91,6 +93,11 @@ pub fn Gizmo.send(edit self, scene: Scene, event: Event) -> Response fails BadSc
   claim if succeeds and event is not :release(_) { identical(result.readout, @drag?.readout) }
   claim if not was_dragging and @drag is some(drag) {
     event is :press(pointer) and drag.is_at_grab(pointer)
+  }
+
+  // Only a turn or a stretch is ever approximate.
+  claim if succeeds and result.is_approximate {
+    result.readout is some(:rotated(_, _) | :scaled(_))
   }
 
   claim if event is :press(_) and was_dragging { identical(@drag, old @drag) }
@@ -174,7 +181,13 @@ fn grab(scene: Scene, options: Options, pointer: Vec2) -> Drag? {
 }
 
 fn report(phase: Phase, drag: Drag, take changes: List<Change>) -> Response {
-  Response { phase, handle: drag.handle, changes, readout: drag.readout }
+  Response {
+    phase,
+    handle: drag.handle,
+    changes,
+    readout: drag.readout,
+    is_approximate: drag.is_approximate,
+  }
 }
 
 // The objects that the drag is changing, as they were at the grab.

@@ -152,8 +152,9 @@ pub fn move_or_release(gizmo: Gizmo, scene: Scene, pointer: Vec2) -> (Response?,
   require gizmo.is_dragging()
 
   claim match result {
-    (some(moved), some(released)) =>
-      identical(moved.readout, released.readout) and identical(moved.changes, released.changes)
+    (some(moved), some(released)) => identical(moved.readout, released.readout)
+      and identical(moved.changes, released.changes)
+      and moved.is_approximate == released.is_approximate
     (none, none) => true
     else => false
   }

@@ -2,9 +2,12 @@
 
 import vectors { vec3 }
 
-import ./geometry { Quat, Vec3 }
+import ./geometry { Mat3, Quat, Vec3 }
 import ./scene { Transform }
 import ./selection { Frame, Target }
+
+// How far an edge may be from the exact result, as a share of that one's length.
+const tolerance = 1e-3
 
 // Each is the total since the grab. `moved` is in world units along each of the handles' axes.
 // `rotated` is in degrees, with whole turns included, counterclockwise about a unit vector in the
@@ -48,13 +51,46 @@ internal fn Readout.apply(self, frame: Frame, target: Target) -> Transform {
       shift(target, frame.axes.apply(by))
     }
     :rotated(degrees, axis) => {
-      within_a_turn = degrees - (degrees / 360.0).round() * 360.0
-      if within_a_turn == 0.0 { return target.before }
-      rotate(target, frame.pivot, axis, within_a_turn.to_radians())
+      if within_a_turn(degrees) == 0.0 { return target.before }
+      rotate(target, frame.pivot, axis, within_a_turn(degrees).to_radians())
     }
     :scaled(by) => if by == vec3(1.0, 1.0, 1.0) { target.before } else { scale(target, frame, by) }
   }
 }
+
+// Whether this new transform leaves one of the target's edges away from where the exact turn or
+// stretch would put it. The scale that it had is left out of both, so its size can't overflow.
+internal fn Readout.is_approximate(self, frame: Frame, target: Target, after: Transform) -> Bool {
+  (actual, exact) = match self {
+    :moved(_) => return false
+    :rotated(degrees, axis) => {
+      turn = Mat3.from_quat(Quat.from_rotation_vector(axis * within_a_turn(degrees).to_radians()))
+      was = target.edges(target.before.rotation) else return true
+      (target.edges(after.rotation) else return true, turn.times(was))
+    }
+    :scaled(by) => {
+      // Taking very skewed axes into their own space would give rounding errors in place of zeros.
+      in_frame = if target.axes == frame.axes {
+        Mat3.identity()
+      } else {
+        frame.to_axes.times(target.axes)
+      }
+
+      grown = target.axes.times(Mat3.from_scale(after.scale / target.before.scale))
+      (grown, frame.axes.times(Mat3.from_scale(by)).times(in_frame))
+    }
+  }
+
+  // An edge with no length stays exactly as it is.
+  size = target.before.scale
+  (size.x != 0.0 and strays(actual.x, exact.x))
+    or (size.y != 0.0 and strays(actual.y, exact.y))
+    or (size.z != 0.0 and strays(actual.z, exact.z))
+}
+
+fn strays(edge: Vec3, exact: Vec3) -> Bool { (edge - exact).length() > tolerance * exact.length() }
+
+fn within_a_turn(degrees: F64) -> F64 { degrees - (degrees / 360.0).round() * 360.0 }
 
 // Moves the target by a step in the world.
 fn shift(target: Target, step: Vec3) -> Transform {

@@ -1,6 +1,6 @@
 // Works out which objects a drag changes, and where their handles go.
 
-import ./geometry { Affine, Mat3, Vec3 }
+import ./geometry { Affine, Mat3, Quat, Vec3 }
 import ./scene { BadScene, Levels, Object, Scene, Transform }
 
 // A step that's taken into a squeezed space comes back out wrong by up to about 2e-15 of its
@@ -18,8 +18,14 @@ pub data Target {
   // Its origin, and a unit vector along each of its own axes, in the world.
   origin: Vec3,
   axes: Mat3,
-  // Takes a step in the world to a step in the parent's space.
+  // Take a step in the world to a step in the parent's space, and back.
   to_parent: Mat3,
+  to_world: Mat3,
+}
+
+// Returns the target's edges in the world if it had this rotation, leaving out its own scale.
+pub fn Target.edges(self, rotation: Quat) -> Mat3? {
+  @to_world.times(Mat3.from_quat(try rotation.normalize()))
 }
 
 // The handles' center and directions in the world. The axes are unit vectors. Under a parent that's
@@ -133,7 +139,8 @@ fn Target.new(id: Int, before: Transform, parent: Placed) -> Target fails BadSce
     z: edges.z.normalize() else fail BadScene.flat_parent(id),
   }
 
-  Target { id, before, origin: parent.world.transform_point(before.position), axes, to_parent }
+  origin = parent.world.transform_point(before.position)
+  Target { id, before, origin, axes, to_parent, to_world: parent.world.linear }
 }
 
 // The claims above are written in terms of these definitions.

@@ -1,7 +1,7 @@
 // Says where the handles belong, from README.md and NOTES.md alone. It uses just what a caller can,
 // so that a slip in the package's geometry isn't repeated here.
 
-import handles { Axes, Camera, Scene, Vec2, Vec3 }
+import handles { Axes, Camera, Readout, Scene, Vec2, Vec3 }
 import extra/space
 
 pub type Mat3 = space.Mat3<F64>
@@ -58,6 +58,16 @@ pub fn undo(matrix: Mat3, vector: Vec3) -> Vec3 {
 pub fn turned(vector: Vec3, axis: Vec3, degrees: F64) -> Vec3 {
   (cos, sin) = (degrees.to_radians().cos(), degrees.to_radians().sin())
   vector * cos + axis.cross(vector) * sin + axis * (axis.dot(vector) * (1.0 - cos))
+}
+
+// Returns what the readout says has become of a vector in the world.
+pub fn exact_vector(readout: Readout, start: Scene, axes: Axes, vector: Vec3) -> Vec3 {
+  directions = directions_of(start, axes)
+  match readout {
+    :moved(_) => vector
+    :scaled(by) => directions.apply(undo(directions, vector) * by)
+    :rotated(degrees, axis) => turned(vector, axis, degrees)
+  }
 }
 
 pub fn pixel_of(camera: Camera, point: Vec3) -> Vec2 {

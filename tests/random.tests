@@ -7,7 +7,9 @@ import vectors { vec2, vec3 }
 
 import ../src/helpers { camera_at, scene_of }
 import ./editor { Editor }
-import ./model { depth_of, directions_of, pivot_of, selected_in_line, tops_of, turned, undo }
+import ./model {
+  depth_of, directions_of, exact_vector, pivot_of, selected_in_line, tops_of, turned, undo,
+}
 import ./scenes { between, in_cube, object_count, random_options, random_scene, random_snap }
 import ./scenes { skewed_group }
 
@@ -19,12 +21,9 @@ fn Editor.drag_any(edit self, edit rng: Rng) -> Response {
 
 // Where a drag should take a point, according to its readout.
 fn expected_point(readout: Readout, start: Scene, axes: Axes, point: Vec3) -> Vec3 {
-  (pivot, directions) = (pivot_of(start), directions_of(start, axes))
-  match readout {
-    :moved(by) => point + directions.apply(by)
-    :scaled(by) => pivot + directions.apply(undo(directions, point - pivot) * by)
-    :rotated(degrees, axis) => pivot + turned(point - pivot, axis, degrees)
-  }
+  if readout is :moved(by) { return point + directions_of(start, axes).apply(by) }
+  pivot = pivot_of(start)
+  pivot + exact_vector(readout, start, axes, point - pivot)
 }
 
 test "whatever is selected, or under it, does once what the readout says, and the rest stays" (

@@ -126,11 +126,12 @@ test "scaling a group along a skewed member's axes doesn't throw the others abou
   expect to_five_places(editor.origin(3)) == vec3(0.001, 2.00001, 0.0)
   expect to_five_places(editor.transform(3).scale) == vec3(1.09999, 1.00001, 1.0)
   expect to_five_places(editor.transform(2).scale) == vec3(1.1, 1.09996, 1.0)
+  expect response.is_approximate
 }
 
 test "a skewed object that's held alone is scaled along its own edges" {
   var editor = skewed_editor([2])
   response = editor.drag(:scale_x, 10.0, 0.0)
   expect response.readout is some(readout) and "{readout}" == "x 1.1×, y 1×, z 1×"
-  expect editor.transform(2).scale == vec3(1.1, 1.0, 1.0)
+  expect editor.transform(2).scale == vec3(1.1, 1.0, 1.0) and not response.is_approximate
 }
