@@ -4,6 +4,14 @@
 - **Should a changed parent have its own case of `BadScene`?** It's reported as `bad_transform`, which
   during a drag means nothing else, and that case's message names it as one of three causes. A case of
   its own would read better, but a program that matches every case of `BadScene` would stop building.
+- **May a program that takes a `Response` apart need a `..`?** `is_approximate` is a new field, so a
+  pattern that lists the other four and has no `..` no longer builds. Any field would do that, and the
+  four don't hold enough to work the answer out from.
+- **Does rule 7 cover rounding, and edits to an ancestor?** A move is never approximate, and an edit is
+  no failure, so two cases get no warning. An object at x = 1e15 stays put when the readout says
+  "x 0.04", since its position can't hold that. And a drag works from the ancestors' transforms at the
+  grab, so if a parent is doubled in size meanwhile, "x 1" takes its child 2 units. The alternative is
+  to refuse those events.
 
 ## Rules that must always hold
 1. Grabbing a handle never moves the object.
@@ -21,7 +29,7 @@
    - Rotated inside an unevenly scaled parent, it turns about the ring's axis by the readout's angle
      as that's measured in the parent's space.
 7. Unless the response says that it's approximate, every held object has done what the readout says, to
-   a thousandth.
+   a thousandth. That's as far as its numbers can hold, and by its ancestors' transforms at the grab.
 8. Scaling a group never changes a member's distance from the pivot, or any of its scales, by more than
    the readout's factor.
 

@@ -134,7 +134,8 @@ Only tested, with examples and with random scenes, cameras and options:
 - A response is approximate just when an edge is over a thousandth from the exact turn or stretch.
 - Scaling a group changes no member's distance from the pivot, or any of its scales, by more than the
   readout's factor.
-- An object under a flat ancestor is refused. Under a very thin one, a move is right to within 1%.
+- An object under a flat ancestor is refused. Under a very thin one, a move is right to a thousandth
+  by `Scene.world`, and to 1% by sums that round differently.
 - Handles are withdrawn at the set angle, are drawn at the set size, and can be grabbed where they're
   drawn.
 - Near end-on, each pixel of a long drag is a small change. With the default options, in the middle

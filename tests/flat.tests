@@ -121,5 +121,8 @@ test "however thin an ancestor is, the object goes where the readout says or is 
     some(:moved(by)) = release.readout else panic("it's a move")
     origin = origin_by_steps(editor.scene, editor.scene.selected[0])
     expect (origin - by).length() <= 0.01 * by.length()
+
+    // A move is never called approximate, so the scene's own sums have to be within a thousandth.
+    expect (editor.origin(editor.scene.selected[0]) - by).length() <= 0.001 * by.length()
   }
 }
