@@ -59,7 +59,7 @@ and their ancestors.
 | `handle` | The one that's held or under the pointer, such as `:move_x`, `:scale_xy` or `:rotate_view`. |
 | `changes` | An `id`, `before` and `after` for each object to update. Those of a `:finished` drag are what an undo needs. |
 | `readout` | The total since the grab: `:moved(distances)`, `:rotated(degrees, axis)` or `:scaled(factors)`. It prints as a label, rounded to three places, or up to nine for a small move. |
-| `is_approximate` | Whether some edge of a held object is over a thousandth from where the readout would put it, so that you can warn of it. It's false for a move, or with no readout. |
+| `is_approximate` | Whether some edge of a held object is over a thousandth from where the readout would put it, so that you can warn of it. It's false for a `:moved` readout, or with none. |
 
 **Shapes** are lines and filled polygons in pixels, each with a color and an opacity. Draw them over
 the scene in the order given.
@@ -104,9 +104,10 @@ drag. That a press finds a handle, and that a drag succeeds and moves anything, 
   happens to the camera, the options or the selection.
 - **A cancel is exact.** After any presses, moves, and changes of camera, options or selection, it
   leaves every object as it was, if each response was passed to `Scene.apply`.
-- **A child is moved once.** A drag changes exactly the selected objects that have no selected
-  ancestor, with one change for each. Whatever parents you change during the drag, no move or release
-  changes both an object and one of its ancestors. That it fails only when it should is only tested.
+- **A child is moved once.** A drag changes exactly the objects that were selected at the grab and had
+  no selected ancestor, with one change for each. Whatever parents you change during the drag, no move
+  or release changes both an object and one of its ancestors. That other edits let the drag go on, and
+  which object a failure names, are only tested.
 - **A ring's readout never wraps.** From the grab or a move to the next move or release, it changes by
   at most half a turn (give or take 0.001°), for up to a million turns. Snapping adds at most one
   step, if that's from 0.001° to 360° and is the same for both events.
