@@ -1,17 +1,11 @@
 # Notes
 
 ## Open questions
-- **Should a changed parent have its own case of `BadScene`?** It's reported as `bad_transform`, which
-  during a drag means nothing else, and that case's message names it as one of three causes. A case of
-  its own would read better, but a program that matches every case of `BadScene` would stop building.
-- **May a program that takes a `Response` apart need a `..`?** `is_approximate` is a new field, so a
-  pattern that lists the other four and has no `..` no longer builds. Any field would do that, and the
-  four don't hold enough to work the answer out from.
-- **Does rule 7 cover rounding, and edits to an ancestor?** A move is never approximate, and an edit is
-  no failure, so two cases get no warning. An object at x = 1e15 stays put when the readout says
-  "x 0.04", since its position can't hold that. And a drag works from the ancestors' transforms at the
-  grab, so if a parent is doubled in size meanwhile, "x 1" takes its child 2 units. The alternative is
-  to refuse those events.
+- **Is a point's object "broken" if it's under a flat ancestor?** It's taken not to be, though a held
+  object there is refused. The point still has a place in the world, and placing it makes it a point in
+  the world, as for any flat space.
+- **Should a drag fail if an attached point's object gets a new parent?** It goes on about the same place,
+  as it does if that object is deleted, unless the object is held. So the point may no longer be there.
 
 ## Rules that must always hold
 1. Grabbing a handle never moves the object.
@@ -22,8 +16,8 @@
 5. No drag flings an object away or ruins its transform. A handle that's seen nearly end-on can't be
    grabbed, and no pointer position yields a NaN or an infinity.
 6. An object moves only in the way that its handle allows, and by the amount in the readout. That always
-   holds for the origin of an object that the drag changes. It holds for the rest of it, and for its
-   children, except in two cases where that would take a skew:
+   holds for the origin of an object that the drag changes, apart from rule 9. It holds for the rest of
+   it, and for its children, except in two cases where that would take a skew:
    - Scaled along an axis that isn't one of its own, each of its edges keeps its direction, and gets
      the length that the exact stretch would give it.
    - Rotated inside an unevenly scaled parent, it turns about the ring's axis by the readout's angle
@@ -32,6 +26,11 @@
    a thousandth. That's as far as its numbers can hold, and by its ancestors' transforms at the grab.
 8. Scaling a group never changes a member's distance from the pivot, or any of its scales, by more than
    the readout's factor.
+9. Turning or scaling never shifts an attached point, beyond rounding, even when it's approximate. The
+   held object that carries the point gets whatever position keeps it still. For that object alone, this
+   outranks what rules 5 to 8 say of where an origin goes, though it still has to be finite.
+10. With Each, turning or scaling leaves every position exactly as it was.
+11. Placing the pivot never changes an object. Grabbing or canceling leaves the pivot exactly as it was.
 
 ## Other rules
 - A readout is approximate when some edge of a held object, as a vector in the world, differs from the
@@ -44,13 +43,25 @@
   of a 60° view that's 16 by 9.
 - `reach` is 20 by default, and comes before snapping, which may add half a step.
 - A drag overwrites the caller's edits to a held object's transform.
-- With several objects selected, the handles sit at the mean of their origins, and local axes are those
-  of the one selected last. An object that has a selected ancestor counts for neither, and one that's
-  listed twice counts where it's first listed.
+- The held objects are those that are selected and have no selected ancestor. The last object is the one
+  of them that was selected last, and gives the local axes. One that's listed twice counts where it's
+  first listed.
+- The handles sit at the pivot. That's the mean of the held origins with Mean, the last object's origin
+  with Last or Each, or a given point. With nothing selected, a point's object isn't looked up.
+- With Each and local axes, an object turns and scales on the axes that it would have if held alone, and
+  is judged approximate by those. The outer ring's axis, and a move's direction, are the same for all.
+  The readout's axis is that of the ring that's drawn.
+- A point is attached if its object is held or is under one that is, and is otherwise loose. With a loose
+  point the move tool uses Mean, though it still fails if the point's object is missing or broken.
+- A point whose place in the world is too far off for its numbers to hold has no handles.
+- Placing keeps a point in its space, and makes Mean, Last or Each a point in the last object's space.
+  It gives a point in the world instead if a child of that object would be refused for a flat ancestor.
+  While all three distances are 0, the pivot is the one at the grab.
 - Local axes follow the object's edges as its parents mirror or skew them, and ignore its own scale.
-- When more than one object is held, local axes are squared up, for every tool. The x axis keeps its
-  direction. The y axis is at right angles to it, in the plane of the x and y edges, on the y edge's
-  side. The z axis is at right angles to both, on the z edge's side, so a mirror stays a mirror.
+- The handles' local axes are squared up when more than one object is held, or they sit at a loose point.
+  The x axis keeps its direction. The y axis is at right angles to it, in the plane of the x and y edges,
+  on the y edge's side. The z axis is at right angles to both, on the z edge's side, so a mirror stays a
+  mirror.
 - An ancestor counts as flat if, in the world, it has under 5e-13 of the volume of a cube on its
   longest edge. So a scale of (1, 1e-12, 1) or (1, 1e-6, 1e-6) is allowed, and (1, 1e-13, 1) isn't.
 - Snapping counts steps from the grab, and not from the world's origin. A snapped drag of the center
@@ -61,9 +72,10 @@
 - A press during a drag changes nothing, and the drag goes on. So does a release that fails.
 - A move or a release fails, and names the object, while a held object or an ancestor of one has a
   different parent than at the grab. Gaining or losing a parent counts. The drag goes on if the parent
-  is put back, and a cancel still works, though it restores only transforms.
+  is put back, and a cancel still works, though it restores no parent. That goes for placing too.
 - Deleting an object during a drag is no failure, and nor is editing a transform. One that's deleted
-  stays deleted, and the ancestors that it had at the grab still have to keep their parents.
+  stays deleted, and the ancestors that it had at the grab still have to keep their parents. If it's a
+  point's object, the drag goes on about the same place, and placing still gives a point in its space.
 - A ring follows the pointer's angle about the pivot, and holds still while the pointer is within a
   tenth of an arrow's length of it, where it can't be grabbed either. Only a slanted ring's near
   side is drawn or grabbed.
