@@ -51,7 +51,7 @@ pub fn Ancestry.check(self, scene: Scene) fails BadScene {
 
   for id, parent in @parents {
     if scene.objects.get(id) is some(object) and object.parent != parent {
-      fail BadScene.bad_transform(id)
+      fail BadScene.changed_parent(id)
     }
   }
 }

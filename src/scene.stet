@@ -39,10 +39,13 @@ fn has_same_sign(a: F64, b: F64) -> Bool {
   if a > 0.0 { b > 0.0 } else if a < 0.0 { b < 0.0 } else { b == 0.0 }
 }
 
-// Each case holds the id of the object that's at fault. During a drag, `bad_transform` means that
-// its parent has changed. That has no case of its own, since one would break callers who match them
-// all.
-pub type BadScene = unknown_object(Int) | parent_cycle(Int) | bad_transform(Int) | flat_parent(Int)
+// Each case holds the id of the object that's at fault.
+pub type BadScene =
+  | unknown_object(Int)
+  | parent_cycle(Int)
+  | bad_transform(Int)
+  | flat_parent(Int)
+  | changed_parent(Int)
 
 pub BadScene is Shown {
   fn text(self) -> Text {
@@ -50,9 +53,9 @@ pub BadScene is Shown {
       :unknown_object(id) => "there's no object {id}"
       :parent_cycle(id) => "object {id} is its own ancestor"
       :bad_transform(id) =>
-        "object {id} has a transform that isn't finite, a rotation of all zeros, "
-          + "or a different parent than when the drag began"
+        "object {id} has a transform that isn't finite, or a rotation of all zeros"
       :flat_parent(id) => "object {id} can't be moved freely, since an ancestor's scale flattens it"
+      :changed_parent(id) => "object {id}'s parent has changed since the drag began"
     }
   }
 }

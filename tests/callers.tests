@@ -1,10 +1,12 @@
 // Code that a program which imports the package may hold. If this stops building, so would that.
+// Only code that lists every case or every field of a type may have to change.
 
 import handles { BadPointer, BadScene, Readout, Response }
 
 fn object_at_fault(reason: BadScene) -> Int {
   match reason {
     :unknown_object(id) | :parent_cycle(id) | :bad_transform(id) | :flat_parent(id) => id
+    :changed_parent(id) => id
   }
 }
 

@@ -21,8 +21,8 @@ test "a drag fails while one held object is under another, and goes on once it's
   var editor = stepping_editor([Object {}, Object {}, object_at(0.0, 2.0, 0.0)], [1, 2])
   pointer = editor.grab(:move_x) + step_right
   editor.scene.objects[2].parent = 1
-  expect editor.send(:move(pointer)) fails :bad_transform(2)
-  expect editor.send(:release(pointer)) fails :bad_transform(2)
+  expect editor.send(:move(pointer)) fails :changed_parent(2)
+  expect editor.send(:release(pointer)) fails :changed_parent(2)
 
   editor.scene.objects[2].parent = none
   expect editor.send(:move(pointer)).readout is some(readout) and "{readout}" == "x 1, y 0, z 0"
@@ -38,7 +38,7 @@ test "a drag fails when an ancestor gets a new parent, and can still be canceled
   expect editor.bits() != before
 
   editor.scene.objects[2].parent = 1
-  expect editor.send(:move(pointer + step_right)) fails :bad_transform(2)
+  expect editor.send(:move(pointer + step_right)) fails :changed_parent(2)
   expect editor.send(:cancel).phase == :canceled and editor.bits() == before
 }
 
@@ -47,7 +47,7 @@ test "losing a parent counts, and the failure's message names the object" {
   pointer = editor.grab(:move_x)
   editor.scene.objects[1].parent = none
   message = "{editor.send(:move(pointer)).phase}" catch e { "{e}" }
-  expect message.starts_with("object 1 ") and message.contains("a different parent")
+  expect message == "object 1's parent has changed since the drag began"
 }
 
 // A new parent may be the object itself, one of its descendants, or no object at all.
@@ -85,7 +85,7 @@ test "a drag fails just when a held object or an ancestor has another parent, an
     position = pointer + in_cube(edit rng, 300.0).xy()
     event: Event = if left == 0 { :release(position) } else { :move(position) }
     response = editor.send(event) catch BadScene(reason) {
-      expect reason is :bad_transform(id) and moved.has(id)
+      expect reason is :changed_parent(id) and moved.has(id)
       continue
     }
 
