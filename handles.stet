@@ -10,6 +10,7 @@ import ./src/geometry
 import ./src/gizmo
 import ./src/handle
 import ./src/options
+import ./src/pivot
 import ./src/readout
 import ./src/scene
 import ./src/selection
@@ -29,6 +30,7 @@ pub type Event = gizmo.Event
 pub type Options = options.Options
 pub type Tool = handle.Tool
 pub type Axes = selection.Axes
+pub type Pivot = pivot.Pivot
 pub type Snap = options.Snap
 pub type Positive = options.Positive
 pub type NotNegative = options.NotNegative

@@ -4,7 +4,7 @@ import vectors { vec3 }
 
 import ./ancestry { Ancestry }
 import ./dial { Bearing, Dial, Sweep }
-import ./geometry { Vec2, Vec3 }
+import ./geometry { Vec2, Vec3, column }
 import ./handle { Handle, Tool }
 import ./layout { Layout }
 import ./options { Snap }
@@ -113,18 +113,30 @@ pub fn Drag.follow(edit self, scene: Scene, pointer: Vec2, snap: Snap) -> List<C
   }
 
   changes = @targets.map(target => {
-    Change { id: target.id, before: target.before, after: readout.apply(@layout.frame, target) }
+    after = @readout_for(target, readout).apply(@layout.frame, target)
+    Change { id: target.id, before: target.before, after }
   })
 
   if not changes.all(change => change.is_harmless()) { fail BadPointer.too_far }
-  @is_approximate = any at in 0..changes.size {
-    readout.is_approximate(@layout.frame, @targets[at], changes[at].after)
+  @is_approximate = any at, target in @targets {
+    @readout_for(target, readout).is_approximate(@layout.frame, target, changes[at].after)
   }
 
   @readout = readout
   @pointer = pointer
   @dial = dial
   changes
+}
+
+// Where each target goes by its own axes, a ring stands for a different axis in each.
+fn Drag.readout_for(self, target: Target, readout: Readout) -> Readout {
+  if @layout.frame.anchor is :origins(:local)
+      and @handle.grip is :ring(axis)
+      and readout is :rotated(degrees, _) {
+    return :rotated(degrees, column(target.axes, axis))
+  }
+
+  readout
 }
 
 fn Drag.bearing(self, pointer: Vec2) -> Bearing {

@@ -13,6 +13,8 @@ pub fn unit(axis: Axis) -> Vec3 {
   [vec3(1.0, 0.0, 0.0), vec3(0.0, 1.0, 0.0), vec3(0.0, 0.0, 1.0)][axis]
 }
 
+pub fn column(axes: Mat3, axis: Axis) -> Vec3 { [axes.x, axes.y, axes.z][axis] }
+
 // Returns two unit vectors at right angles to a unit vector. Seen from its tip, the second is a
 // quarter turn counterclockwise from the first.
 pub fn plane_of(normal: Vec3) -> (Vec3, Vec3) {

@@ -166,7 +166,7 @@ fn Gizmo.cancel(edit self) -> Response {
 
 // Returns where the handles are while none is held.
 fn lay_out(scene: Scene, options: Options) -> Layout? {
-  selection = try Selection.of(scene, options.axes)
+  selection = try Selection.of(scene, options)
   Layout.of(scene.camera, selection.frame, options)
 }
 
@@ -174,7 +174,7 @@ fn lay_out(scene: Scene, options: Options) -> Layout? {
 fn grab(scene: Scene, options: Options, pointer: Vec2) -> Drag? {
   claim if succeeds and result is some(drag) { are_targets(scene, drag.targets) }
 
-  Selection { targets, frame } = try Selection.of(scene, options.axes)
+  Selection { targets, frame } = try Selection.of(scene, options)
   layout = try Layout.of(scene.camera, frame, options)
   handle = try picking.pick(layout, pointer)
   Drag.new(scene, handle, layout, targets, pointer)

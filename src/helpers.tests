@@ -38,6 +38,8 @@ pub fn turn(x: F64, y: F64, z: F64) -> Quat {
 
 pub fn is_near(a: Vec3, b: Vec3) -> Bool { (a - b).length() < 1e-9 }
 
+pub fn to_five_places(vector: Vec3) -> Vec3 { vector.map(number => number.round_to(5)) }
+
 // Lays out handles along the world's axes.
 pub fn layout_at(
   camera: Camera,

@@ -3,7 +3,7 @@
 import vectors { Axis, vec2 }
 
 import ./camera { Camera, CloseUp }
-import ./geometry { Vec2, Vec3, plane_of }
+import ./geometry { Vec2, Vec3, column, plane_of }
 import ./handle { Handle }
 import ./options { Options }
 import ./selection { Frame }
@@ -39,7 +39,7 @@ pub fn Layout.in_plane(self, first: Vec3, second: Vec3, arm: Vec2) -> Vec2 {
   vec2(arm.cross(along), across.cross(arm)) / across.cross(along)
 }
 
-pub fn Layout.axis(self, axis: Axis) -> Vec3 { [@frame.axes.x, @frame.axes.y, @frame.axes.z][axis] }
+pub fn Layout.axis(self, axis: Axis) -> Vec3 { column(@frame.axes, axis) }
 
 // Returns the two axes other than this one.
 pub fn Layout.sides(self, axis: Axis) -> (Vec3, Vec3) {

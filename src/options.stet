@@ -1,6 +1,7 @@
 // The settings that a caller may change at any time.
 
 import ./handle { Tool }
+import ./pivot { Pivot }
 import ./selection { Axes }
 
 pub type Positive = F64 where it > 0.0 and it.is_finite()
@@ -36,4 +37,6 @@ pub data Options {
   // One drag shrinks an object by no more than this factor, since nothing could scale it back
   // from 0.
   least_factor: Fraction = 0.01,
+  // Where the handles sit, and what the held objects turn and scale about.
+  pivot: Pivot = :mean,
 }

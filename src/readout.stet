@@ -4,7 +4,7 @@ import vectors { vec3 }
 
 import ./geometry { Mat3, Quat, Vec3 }
 import ./scene { Transform }
-import ./selection { Frame, Target }
+import ./selection { Anchor, Frame, Target }
 
 // How far an edge may be from the exact result, as a share of that one's length.
 const tolerance = 1e-3
@@ -52,9 +52,21 @@ internal fn Readout.apply(self, frame: Frame, target: Target) -> Transform {
     }
     :rotated(degrees, axis) => {
       if within_a_turn(degrees) == 0.0 { return target.before }
-      rotate(target, frame.pivot, axis, within_a_turn(degrees).to_radians())
+      turned = rotate(target, frame.pivot, axis, within_a_turn(degrees).to_radians())
+      anchored(target, frame.anchor, turned)
     }
-    :scaled(by) => if by == vec3(1.0, 1.0, 1.0) { target.before } else { scale(target, frame, by) }
+    :scaled(by) => {
+      if by == vec3(1.0, 1.0, 1.0) { return target.before }
+      anchored(target, frame.anchor, scale(target, frame, by))
+    }
+  }
+}
+
+// Gives a target that's been turned or scaled the position that keeps its anchor still.
+fn anchored(target: Target, anchor: Anchor, after: Transform) -> Transform {
+  match anchor {
+    :origins(_) => Transform { ..after, position: target.before.position }
+    :shared => after
   }
 }
 
@@ -70,14 +82,13 @@ internal fn Readout.is_approximate(self, frame: Frame, target: Target, after: Tr
     }
     :scaled(by) => {
       // Taking very skewed axes into their own space would give rounding errors in place of zeros.
-      in_frame = if target.axes == frame.axes {
-        Mat3.identity()
+      stretched = if frame.anchor is :origins(:local) or target.axes == frame.axes {
+        target.axes.times(Mat3.from_scale(by))
       } else {
-        frame.to_axes.times(target.axes)
+        frame.axes.times(Mat3.from_scale(by)).times(frame.to_axes.times(target.axes))
       }
 
-      grown = target.axes.times(Mat3.from_scale(after.scale / target.before.scale))
-      (grown, frame.axes.times(Mat3.from_scale(by)).times(in_frame))
+      (target.axes.times(Mat3.from_scale(after.scale / target.before.scale)), stretched)
     }
   }
 
@@ -111,6 +122,10 @@ fn rotate(target: Target, pivot: Vec3, axis: Vec3, radians: F64) -> Transform {
 // Each of the target's own axes grows as much as that direction does. That's exact if they lie
 // along the frame's axes. Otherwise the exact result is skewed, which a Transform can't hold.
 fn scale(target: Target, frame: Frame, by: Vec3) -> Transform {
+  if frame.anchor is :origins(:local) {
+    return Transform { ..target.before, scale: target.before.scale * by }
+  }
+
   own = vec3(
     factor_along(target.axes.x, frame, by),
     factor_along(target.axes.y, frame, by),

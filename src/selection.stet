@@ -1,6 +1,7 @@
 // Works out which objects a drag changes, and where their handles go.
 
 import ./geometry { Affine, Mat3, Quat, Vec3 }
+import ./options { Options }
 import ./scene { BadScene, Levels, Object, Scene, Transform }
 
 // A step that's taken into a squeezed space comes back out wrong by up to about 2e-15 of its
@@ -28,9 +29,13 @@ pub fn Target.edges(self, rotation: Quat) -> Mat3? {
   @to_world.times(Mat3.from_quat(try rotation.normalize()))
 }
 
+// What a turn or a scaling holds still. With `shared`, every origin goes around the frame's pivot.
+// With `origins`, each stays where it is, and each target goes by the world's axes or by its own.
+pub type Anchor = shared | origins(Axes)
+
 // The handles' center and directions in the world. The axes are unit vectors. Under a parent that's
 // mirrored they may be left-handed, and for a single object in an uneven one they may be skewed.
-pub data Frame { pivot: Vec3, axes: Mat3, to_axes: Mat3 }
+pub data Frame { pivot: Vec3, axes: Mat3, to_axes: Mat3, anchor: Anchor = :shared }
 
 // Returns what's added to a vector in the world by scaling along the frame's axes.
 pub fn Frame.growth(self, vector: Vec3, factors: Vec3) -> Vec3 {
@@ -40,17 +45,18 @@ pub fn Frame.growth(self, vector: Vec3, factors: Vec3) -> Vec3 {
 pub data Selection { targets: List<Target>, frame: Frame }
 
 // Returns none if nothing is selected.
-pub fn Selection.of(scene: Scene, axes: Axes) -> Selection? fails BadScene {
+pub fn Selection.of(scene: Scene, options: Options) -> Selection? fails BadScene {
   claim if succeeds and result is some(selection) { are_targets(scene, selection.targets) }
 
   targets = find_targets(scene)
   last = try targets.last()
+  (pivot, anchor) = match options.pivot {
+    :mean => (mean_origin(targets), Anchor.shared)
+    :last => (last.origin, Anchor.shared)
+    :each => (last.origin, Anchor.origins(options.axes))
+  }
 
-  // Each origin is divided first, since their plain sum could overflow.
-  var pivot = Vec3.zero()
-  for target in targets { pivot += target.origin / F64(targets.size) }
-
-  directions = match axes {
+  directions = match options.axes {
     :world => Mat3.identity()
     :local if targets.size == 1 => last.axes
     // A stretch along axes that are nearly parallel would throw the other objects about.
@@ -58,7 +64,14 @@ pub fn Selection.of(scene: Scene, axes: Axes) -> Selection? fails BadScene {
   }
 
   to_axes = directions.inverse() else fail BadScene.flat_parent(last.id)
-  Selection { targets, frame: Frame { pivot, axes: directions, to_axes } }
+  Selection { targets, frame: Frame { pivot, axes: directions, to_axes, anchor } }
+}
+
+fn mean_origin(targets: [Target]) -> Vec3 {
+  // Each origin is divided first, since their plain sum could overflow.
+  var mean = Vec3.zero()
+  for target in targets { mean += target.origin / F64(targets.size) }
+  mean
 }
 
 // Returns unit vectors at right angles. x stays as it is, y stays in the plane of x and y, and both

@@ -3,7 +3,7 @@ import vectors { vec3 }
 import ./helpers { is_near, object_at, scene_of, turn }
 
 fn frame_of(scene: Scene, axes: Axes) -> Frame {
-  Selection.of(scene, axes)?.frame else panic("something is selected")
+  Selection.of(scene, Options { axes })?.frame else panic("something is selected")
 }
 
 type Id = Int where 0 <= it <= 5
@@ -33,7 +33,7 @@ test "the targets are the selected objects with no selected ancestor" (
 test "the pivot is amid the targets, and a carried child doesn't pull on it" {
   objects = [object_at(2.0, 0.0, 0.0), object_at(0.0, 4.0, 0.0), object_at(9.0, 9.0, 9.0, 0)]
   expect frame_of(scene_of(objects, [0, 1, 2]), :world).pivot == vec3(1.0, 2.0, 0.0)
-  expect Selection.of(scene_of(objects, []), :world) is none
+  expect Selection.of(scene_of(objects, []), Options {}) is none
 }
 
 test "local axes are the last target's, even if it has no size" {
@@ -64,13 +64,13 @@ test "a selected child doesn't make a group of its parent" {
 
 test "an object in a flattened parent is refused, unless the parent carries it" {
   objects = [Object { transform: Transform { scale: vec3(1.0, 0.0, 1.0) } }, Object { parent: 0 }]
-  expect Selection.of(scene_of(objects, [1]), :world) fails :flat_parent(1)
-  expect Selection.of(scene_of(objects, [1, 0]), :world) is not none
+  expect Selection.of(scene_of(objects, [1]), Options {}) fails :flat_parent(1)
+  expect Selection.of(scene_of(objects, [1, 0]), Options {}) is not none
 }
 
 test "a cycle is refused even if all of it is selected" {
   scene = scene_of([Object { parent: 1 }, Object { parent: 0 }], [0, 1])
-  expect Selection.of(scene, :world) fails :parent_cycle(_)
+  expect Selection.of(scene, Options {}) fails :parent_cycle(_)
 }
 
 test "a parent is flat by its proportions, whatever its size" {
@@ -85,8 +85,8 @@ test "a parent is flat by its proportions, whatever its size" {
 
   objects = [Object { transform: Transform { scale: shape * size } }, Object { parent: 0 }]
   if is_flat {
-    expect Selection.of(scene_of(objects, [1]), :world) fails :flat_parent(1)
+    expect Selection.of(scene_of(objects, [1]), Options {}) fails :flat_parent(1)
   } else {
-    expect Selection.of(scene_of(objects, [1]), :world) succeeds
+    expect Selection.of(scene_of(objects, [1]), Options {}) succeeds
   }
 }

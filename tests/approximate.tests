@@ -1,11 +1,11 @@
 // Checks that a response says when its objects haven't done just what the readout says.
 
-import handles { Axes, Event, Object, Options, Response, Snap, Tool, Transform, Vec3 }
+import handles { Axes, Event, Object, Options, Snap, Tool, Transform, Vec3 }
 import random
 import vectors { vec2, vec3 }
 
 import ../src/helpers { camera_at, scene_of, turn }
-import ./editor { Editor }
+import ./editor { Editor, label_of }
 import ./model { exact_vector, tops_of }
 import ./scenes { in_cube, random_options, random_scene, random_snap, skewed_group }
 
@@ -20,8 +20,6 @@ fn turned_box(degrees: F64, scale: Vec3 = vec3(1.0, 1.0, 1.0)) -> Editor {
   transform = Transform { rotation: turn(0.0, 0.0, degrees), scale }
   editor_of([Object { transform }], Options { tool: :scale })
 }
-
-fn label_of(response: Response) -> Text { "{response.readout else panic("a drag has a readout")}" }
 
 test "a stretch is approximate unless it's along one of the object's edges" {
   (degrees, scale, is_approximate) =

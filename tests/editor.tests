@@ -55,6 +55,27 @@ pub fn Editor.drag(edit self, handle: Handle, right: F64, up: F64) -> Response {
   @send(:release(start + vec2(right, -up)))
 }
 
+// Makes a whole drag of a ring that faces the camera, from its right to its top.
+pub fn Editor.quarter_turn(edit self, ring: Handle) -> Response {
+  (center, radius) = (@center(), if ring == :rotate_view { 120.0 } else { 100.0 })
+  expect @send(:press(center + vec2(radius, 0.0))).handle == ring
+  @send(:release(center - vec2(0.0, radius)))
+}
+
+// Returns the pixel that the handles are drawn around.
+fn Editor.center(self) -> Vec2 {
+  shapes = @gizmo.shapes(@scene)
+  middle = shapes.first_where(shape => shape.handle.grip is :center | :outer_ring)
+  outline = middle?.points else panic("there are handles")
+  (outline[0] + outline[outline.size / 2]) / 2.0
+}
+
+pub fn Editor.has_handles_at(self, pixel: Vec2) -> Bool { (@center() - pixel).length() < 1e-6 }
+
+pub fn label_of(response: Response) -> Text {
+  "{response.readout else panic("a drag has a readout")}"
+}
+
 pub fn Editor.transform(self, id: Int) -> Transform { @scene.objects[id].transform }
 
 pub fn Editor.origin(self, id: Int) -> Vec3 { @scene.world(id).at }

@@ -1,7 +1,9 @@
-import handles { Handle, Object, Options, Snap, Transform, Vec3 }
+import handles { Handle, Object, Options, Snap, Transform }
 import vectors { vec2, vec3 }
 
-import ../src/helpers { camera_at, corner_camera, is_near, object_at, scene_of, turn }
+import ../src/helpers {
+  camera_at, corner_camera, is_near, object_at, scene_of, to_five_places, turn,
+}
 import ./editor { Editor }
 
 const scale = Options { tool: :scale }
@@ -116,8 +118,6 @@ fn skewed_editor(selected: [Int]) -> Editor {
   scene = scene_of(objects, selected, camera_at(vec3(0.0, 0.0, 10.0)))
   Editor.new(scene, Options { ..scale, axes: :local, snap: Snap { scale: 0.1 } })
 }
-
-fn to_five_places(vector: Vec3) -> Vec3 { vector.map(number => number.round_to(5)) }
 
 test "scaling a group along a skewed member's axes doesn't throw the others about" {
   var editor = skewed_editor([3, 2])
