@@ -38,6 +38,7 @@ pub type HandleSize = options.HandleSize
 pub type WithdrawAngle = options.WithdrawAngle
 pub type Fraction = options.Fraction
 pub type Reach = options.Reach
+pub type Point = pivot.Point
 
 // What comes back.
 pub type Response = gizmo.Response

@@ -114,7 +114,7 @@ pub fn Drag.follow(edit self, scene: Scene, pointer: Vec2, snap: Snap) -> List<C
 
   changes = @targets.map(target => {
     after = @readout_for(target, readout).apply(@layout.frame, target)
-    Change { id: target.id, before: target.before, after }
+    Change { id: target.id, before: target.before, after: after else fail BadPointer.too_far }
   })
 
   if not changes.all(change => change.is_harmless()) { fail BadPointer.too_far }

@@ -1,5 +1,10 @@
 // What the held objects turn and scale about.
 
+import ./geometry { Vec3 }
+
+pub type Point = Vec3 where it.is_finite()
+
 // `mean` is the mean of the held origins, and `last` is the origin of the one that gives the local
 // axes. `each` has its handles there too, but every object turns and scales about its own origin.
-pub type Pivot = mean | last | each
+// `point` is in the space of the object with that id, scale included, or with none, in the world.
+pub type Pivot = mean | last | each | point(Point, Int?)

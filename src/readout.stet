@@ -40,9 +40,10 @@ fn number(value: F64, places: Places = 3) -> Text {
 }
 
 // Returns the target's new transform. It's worked out from the one at the grab, so errors don't
-// build up over a drag, and a drag that amounts to nothing leaves every bit as it was.
-internal fn Readout.apply(self, frame: Frame, target: Target) -> Transform {
-  claim if @is_nothing() { identical(result, target.before) }
+// build up over a drag, and a drag that amounts to nothing leaves every bit as it was. There's
+// none if rounding has ruined a rotation that the position depends on.
+internal fn Readout.apply(self, frame: Frame, target: Target) -> Transform? {
+  claim if @is_nothing() { result is some(after) and identical(after, target.before) }
 
   match self {
     :moved(by) => if by == Vec3.zero() {
@@ -63,10 +64,14 @@ internal fn Readout.apply(self, frame: Frame, target: Target) -> Transform {
 }
 
 // Gives a target that's been turned or scaled the position that keeps its anchor still.
-fn anchored(target: Target, anchor: Anchor, after: Transform) -> Transform {
+fn anchored(target: Target, anchor: Anchor, after: Transform) -> Transform? {
   match anchor {
     :origins(_) => Transform { ..after, position: target.before.position }
-    :shared => after
+    :hinge(id, point) if id == target.id => {
+      (from, to) = (try target.before.arm(point), try after.arm(point))
+      Transform { ..after, position: target.before.position + (from - to) }
+    }
+    :shared | :loose | :hinge(_, _) => after
   }
 }
 

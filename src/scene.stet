@@ -16,10 +16,15 @@ internal fn Transform.is_finite(self) -> Bool {
   @position.is_finite() and @scale.is_finite() and @rotation.parts.all(part => part.is_finite())
 }
 
+// Returns the step from the object's origin to a point in its own space, in its parent's space.
+internal fn Transform.arm(self, point: Vec3) -> Vec3? {
+  @rotation.normalize()?.rotate(point * @scale)
+}
+
 pub data Object { transform: Transform = Transform {}, parent: Int? = none }
 
-// The ids are the caller's own. Only the selected objects and their ancestors are read, so the rest
-// may be left out.
+// The ids are the caller's own. Only the selected objects, the pivot's object and their ancestors
+// are read, so the rest may be left out.
 pub data Scene { camera: Camera, objects: Map<Int, Object> = Map(), selected: List<Int> = [] }
 
 // `after` is the transform that the object should have now. `before` is the one that it had when

@@ -29,9 +29,16 @@ pub fn Target.edges(self, rotation: Quat) -> Mat3? {
   @to_world.times(Mat3.from_quat(try rotation.normalize()))
 }
 
-// What a turn or a scaling holds still. With `shared`, every origin goes around the frame's pivot.
-// With `origins`, each stays where it is, and each target goes by the world's axes or by its own.
-pub type Anchor = shared | origins(Axes)
+// What a turn or a scaling holds still.
+pub type Anchor =
+  // A place among the targets, which their origins go around.
+  | shared
+  // The same, but at a given point that no target carries.
+  | loose
+  // A point in the space of the target with this id. The others' origins go around it.
+  | hinge(Int, Vec3)
+  // Every target's origin. Each target goes by the world's axes, or by its own.
+  | origins(Axes)
 
 // The handles' center and directions in the world. The axes are unit vectors. Under a parent that's
 // mirrored they may be left-handed, and for a single object in an uneven one they may be skewed.
@@ -50,21 +57,49 @@ pub fn Selection.of(scene: Scene, options: Options) -> Selection? fails BadScene
 
   targets = find_targets(scene)
   last = try targets.last()
-  (pivot, anchor) = match options.pivot {
-    :mean => (mean_origin(targets), Anchor.shared)
-    :last => (last.origin, Anchor.shared)
-    :each => (last.origin, Anchor.origins(options.axes))
-  }
-
+  (pivot, anchor) = locate(scene, targets, last, options)
   directions = match options.axes {
     :world => Mat3.identity()
-    :local if targets.size == 1 => last.axes
-    // A stretch along axes that are nearly parallel would throw the other objects about.
+    :local if targets.size == 1 and anchor is not :loose => last.axes
+    // A stretch along axes that are nearly parallel would throw about what's away from the pivot.
     :local => squared_up(last.axes) else fail BadScene.flat_parent(last.id)
   }
 
   to_axes = directions.inverse() else fail BadScene.flat_parent(last.id)
   Selection { targets, frame: Frame { pivot, axes: directions, to_axes, anchor } }
+}
+
+// Returns where the pivot is in the world, and what it holds still.
+fn locate(scene: Scene, targets: [Target], last: Target, options: Options) -> (Vec3, Anchor) {
+  match options.pivot {
+    :mean => (mean_origin(targets), :shared)
+    :last => (last.origin, :shared)
+    :each => (last.origin, :origins(options.axes))
+    :point(point, space) => {
+      var pivot: Vec3 = point
+      if space is some(id) {
+        pivot = scene.world(id).transform_point(point)
+        if hinge_of(scene, targets, id, point) is some(hinge) { return (pivot, hinge) }
+      }
+
+      // A move would leave a loose point behind.
+      if options.tool == :move { (mean_origin(targets), :shared) } else { (pivot, :loose) }
+    }
+  }
+}
+
+// Takes a point in an object's space up to the target that carries it, if there's one. It doesn't
+// go by way of the world, since there's no way back from there into a target that's flat.
+fn hinge_of(scene: Scene, targets: [Target], id: Int, point: Vec3) -> Anchor? {
+  line = Set.of(scene.lineage([id]))
+  carrier = try targets.first_where(target => line.has(target.id))
+  var hinge = point
+  for below in reverse line.keys() {
+    if below == carrier.id { break }
+    hinge = scene.place(below, Affine.identity()).transform_point(hinge)
+  }
+
+  :hinge(carrier.id, hinge)
 }
 
 fn mean_origin(targets: [Target]) -> Vec3 {
