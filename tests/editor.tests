@@ -5,7 +5,7 @@ import random { Rng }
 import vectors { vec2 }
 
 import ./model { pivot_of, pixel_of }
-import ./scenes { random_options, random_scene }
+import ./scenes { random_camera, random_options, random_pivot, random_scene, skewed_group }
 
 pub data Editor { scene: Scene, gizmo: Gizmo }
 
@@ -15,6 +15,15 @@ pub fn Editor.new(scene: Scene, options: Options = Options {}) -> Editor {
 
 pub fn random_editor(edit rng: Rng, tool: Tool) -> Editor {
   Editor.new(random_scene(edit rng, true), random_options(edit rng, tool))
+}
+
+// The pivot is of any kind, and is in view.
+pub fn pivoted_editor(edit rng: Rng, tool: Tool) -> Editor {
+  var scene = if rng.below(3) == 0 { skewed_group(edit rng) } else { random_scene(edit rng, true) }
+  if rng.below(3) == 0 { scene.selected = copy scene.selected.last_items(1) }
+  options = Options { ..random_options(edit rng, tool), pivot: random_pivot(edit rng, scene) }
+  scene.camera = random_camera(edit rng, pivot_of(scene, options))
+  Editor.new(scene, options)
 }
 
 pub fn Editor.send(edit self, event: Event) -> Response {
@@ -41,7 +50,7 @@ pub fn Editor.grab(edit self, handle: Handle) -> Vec2 {
 // through the pivot, and can't be grabbed there.
 pub fn Editor.grab_any(edit self, edit rng: Rng) -> Vec2 {
   shapes = @gizmo.shapes(@scene)
-  center = pixel_of(@scene.camera, pivot_of(@scene))
+  center = pixel_of(@scene.camera, pivot_of(@scene, @gizmo.options))
   hub = if @gizmo.options.tool == :rotate { @gizmo.options.size / 10.0 } else { 0.0 }
   points = shapes[rng.below(shapes.size)].points.filter(point => (point - center).length() >= hub)
   pointer = points[rng.below(points.size)]

@@ -1,4 +1,4 @@
-import handles { Event, Handle, Object, Options, Transform }
+import handles { Event, Handle, Object, Options, Pivot, Transform }
 import vectors { vec2, vec3 }
 
 import ./editor { Editor }
@@ -16,7 +16,9 @@ fn awkward_editor(handle: Handle) -> Editor {
     Object { transform: child, parent: 0 },
     object_at(-0.0, 0.3, 0.0),
   ]
-  options = Options { tool: handle.tool, axes: each(:world, :local) }
+  point = vec3(0.3, -0.0, 0.1)
+  pivot = each(Pivot.mean, Pivot.last, Pivot.each, Pivot.point(point, 0), Pivot.point(point, 1))
+  options = Options { tool: handle.tool, axes: each(:world, :local), pivot }
   Editor.new(scene_of(objects, [2, 1], corner_camera()), options)
 }
 

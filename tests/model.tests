@@ -1,7 +1,7 @@
 // Says where the handles belong, from README.md and NOTES.md alone. It uses just what a caller can,
 // so that a slip in the package's geometry isn't repeated here.
 
-import handles { Axes, Camera, Readout, Scene, Vec2, Vec3 }
+import handles { Axes, Camera, Options, Pivot, Readout, Scene, Vec2, Vec3 }
 import extra/space
 
 pub type Mat3 = space.Mat3<F64>
@@ -22,27 +22,59 @@ pub fn tops_of(scene: Scene) -> List<Int> {
   Set.of(scene.selected.filter(id => selected_in_line(scene, id) == 1)).keys()
 }
 
-pub fn pivot_of(scene: Scene) -> Vec3 {
+pub fn last_of(scene: Scene) -> Int { tops_of(scene).last() else panic("something is selected") }
+
+// Returns the held object that a point is attached to.
+pub fn carrier_of(scene: Scene, pivot: Pivot) -> Int? {
+  :point(_, some(id)) = pivot else return none
+  tops_of(scene).first_where(top => line_of(scene, id).has(top))
+}
+
+fn is_loose(scene: Scene, pivot: Pivot) -> Bool {
+  pivot is :point(_, _) and carrier_of(scene, pivot) is none
+}
+
+fn pivot_in_use(scene: Scene, options: Options) -> Pivot {
+  if options.tool == :move and is_loose(scene, options.pivot) { :mean } else { options.pivot }
+}
+
+pub fn pivot_of(scene: Scene, options: Options = Options {}) -> Vec3 {
+  match pivot_in_use(scene, options) {
+    :mean => mean_of(scene)
+    :last | :each => scene.world(last_of(scene)).at
+    :point(point, some(id)) => scene.world(id).transform_point(point)
+    :point(point, none) => point
+  }
+}
+
+fn mean_of(scene: Scene) -> Vec3 {
   tops = tops_of(scene)
   var pivot = Vec3.zero()
   for id in tops { pivot += scene.world(id).at / F64(tops.size) }
   pivot
 }
 
-// Returns a unit vector along each of the handles' axes.
-pub fn directions_of(scene: Scene, axes: Axes) -> Mat3 {
-  if axes == :world { return Mat3.identity() }
-  tops = tops_of(scene)
-  last = tops.last() else panic("something is selected")
-  (edges, scale) = (scene.world(last).linear, scene.objects[last].transform.scale)
+// Returns a unit vector along each of the object's edges, ignoring its own scale.
+pub fn own_axes(scene: Scene, id: Int) -> Mat3 {
+  (edges, scale) = (scene.world(id).linear, scene.objects[id].transform.scale)
   x = (edges.x / scale.x).normalize_or_zero()
   y = (edges.y / scale.y).normalize_or_zero()
   z = (edges.z / scale.z).normalize_or_zero()
-  if tops.size == 1 { return Mat3 { x, y, z } }
-
-  square_y = across(y, x)
-  Mat3 { x, y: square_y, z: across(across(z, x), square_y) }
+  Mat3 { x, y, z }
 }
+
+// Returns a unit vector along each of the handles' axes.
+pub fn handle_axes(scene: Scene, options: Options) -> Mat3 {
+  if options.axes == :world { return Mat3.identity() }
+  own = own_axes(scene, last_of(scene))
+  if tops_of(scene).size == 1 and not is_loose(scene, pivot_in_use(scene, options)) { return own }
+
+  square_y = across(own.y, own.x)
+  Mat3 { x: own.x, y: square_y, z: across(across(own.z, own.x), square_y) }
+}
+
+// Returns the same, with the pivot at the mean.
+pub fn directions_of(scene: Scene, axes: Axes) -> Mat3 { handle_axes(scene, Options { axes }) }
 
 // Returns the direction of the part of a vector that's at right angles to a unit vector.
 fn across(vector: Vec3, unit: Vec3) -> Vec3 {

@@ -1,7 +1,7 @@
 // The rules in NOTES.md, tried on random scenes, cameras and gestures.
 
 import handles { Axes, Camera, Event, Lens, Object, Options, Readout, Response, Scene, Snap }
-import handles { Tool, Transform, Vec3 }
+import handles { Pivot, Tool, Transform, Vec3 }
 import random { Rng }
 import vectors { vec2, vec3 }
 
@@ -220,6 +220,9 @@ fn wild_scene(edit rng: Rng) -> Scene {
 
 fn wild_options(edit rng: Rng) -> Options {
   step = if rng.below(2) == 0 { handles.Positive.of(wild(edit rng, 0.5)) } else { none }
+  point =
+    handles.Point.of(in_cube(edit rng, 1.0).map(number => wild(edit rng, number))) else Vec3.zero()
+  id = rng.below(object_count + 1)
   Options {
     tool: Tool.all[rng.below(3)],
     axes: Axes.all[rng.below(2)],
@@ -228,6 +231,7 @@ fn wild_options(edit rng: Rng) -> Options {
     withdraw_degrees: handles.WithdrawAngle.of(wild(edit rng, 10.0)) else 10.0,
     reach: handles.Reach.of(wild(edit rng, 20.0)) else 20.0,
     least_factor: handles.Fraction.of(wild(edit rng, 0.01)) else 0.01,
+    pivot: [Pivot.mean, :last, :each, :point(point, none), :point(point, id)][rng.below(5)],
   }
 }
 

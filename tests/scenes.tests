@@ -1,6 +1,6 @@
 // Makes random scenes, cameras and options.
 
-import handles { Axes, Camera, Lens, Object, Options, Positive, Quat, Scene, Snap, Tool }
+import handles { Axes, Camera, Lens, Object, Options, Pivot, Positive, Quat, Scene, Snap, Tool }
 import handles { Transform, Vec3 }
 import random { Rng }
 import vectors { vec2 }
@@ -55,7 +55,7 @@ pub fn skewed_group(edit rng: Rng) -> Scene {
 fn any_turn(edit rng: Rng) -> Quat { Quat.from_rotation_vector(in_cube(edit rng, 3.0)) }
 
 // The camera is near or far, is rolled, and has the point up to 44 degrees from its middle.
-fn random_camera(edit rng: Rng, point: Vec3) -> Camera {
+pub fn random_camera(edit rng: Rng, point: Vec3) -> Camera {
   distance = 60.0.pow(between(edit rng, -0.2, 1.0))
   eye = point + in_cube(edit rng, 1.0).normalize_or_zero() * distance
   size = between(edit rng, 20.0, 100.0)
@@ -65,7 +65,7 @@ fn random_camera(edit rng: Rng, point: Vec3) -> Camera {
   Camera.look_at(eye, target, lens, viewport, up: in_cube(edit rng, 1.0))
 }
 
-// Nothing is left at its default, apart from `snap`.
+// Nothing is left at its default, apart from `snap` and `pivot`.
 pub fn random_options(edit rng: Rng, tool: Tool) -> Options {
   Options {
     tool,
@@ -75,6 +75,19 @@ pub fn random_options(edit rng: Rng, tool: Tool) -> Options {
     withdraw_degrees: between(edit rng, 1.0, 35.0),
     reach: 30.0.pow(between(edit rng, 0.05, 1.0)),
     least_factor: between(edit rng, 0.001, 0.9),
+  }
+}
+
+// A point may be in the world, or on any object, and is often on the one that was selected last.
+pub fn random_pivot(edit rng: Rng, scene: Scene) -> Pivot {
+  point = in_cube(edit rng, 2.0)
+  match rng.below(7) {
+    0 => :mean
+    1 => :last
+    2 => :each
+    3 => :point(point, none)
+    4 => :point(point, scene.selected.last())
+    else => :point(point, rng.below(scene.objects.size))
   }
 }
 

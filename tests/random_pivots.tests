@@ -1,0 +1,108 @@
+// Checks every kind of pivot against the model, on random scenes, cameras and gestures.
+
+import handles { Grip, Options, Readout, Scene, Tool, Vec3 }
+import random
+import vectors { vec3 }
+
+import ./editor { pivoted_editor }
+import ./model {
+  Mat3, carrier_of, handle_axes, own_axes, pivot_of, pixel_of, tops_of, turned, undo,
+}
+import ./scenes { in_cube }
+
+const corners = [vec3(1.0, 0.0, 0.0), vec3(0.0, 1.0, 0.0), vec3(0.0, 0.0, 1.0)]
+
+// What a drag should do to one held object, and the axes that it goes by.
+data Motion { readout: Readout, axes: Mat3 }
+
+fn Motion.of(start: Scene, options: Options, grip: Grip, readout: Readout, id: Int) -> Motion {
+  if options.pivot != :each or options.axes == :world or readout is :moved(_) {
+    return Motion { readout, axes: handle_axes(start, options) }
+  }
+
+  axes = own_axes(start, id)
+  if readout is :rotated(degrees, _) and grip is :ring(axis) {
+    return Motion { readout: :rotated(degrees, axes.apply(corners[axis])), axes }
+  }
+
+  Motion { readout, axes }
+}
+
+fn Motion.exact(self, vector: Vec3) -> Vec3 {
+  match @readout {
+    :moved(_) => vector
+    :rotated(degrees, axis) => turned(vector, axis, degrees)
+    :scaled(by) => @axes.apply(undo(@axes, vector) * by)
+  }
+}
+
+// Returns what rule 6 makes of an edge, where the exact result may be skewed.
+fn Motion.unskewed(self, parent: Mat3, edge: Vec3) -> Vec3 {
+  if @readout is :rotated(degrees, axis) {
+    own_axis = undo(parent, axis).normalize_or_zero() * parent.determinant().sign()
+    return parent.apply(turned(undo(parent, edge), own_axis, degrees))
+  }
+
+  edge.normalize_or_zero() * @exact(edge).length()
+}
+
+fn is_close(a: Vec3, b: Vec3) -> Bool { (a - b).length() < 1e-7 }
+
+test "about any pivot, each held object does what the readout says, and an attached point stays" (
+  seed: u32,
+) {
+  var rng = random.new(seed)
+  for round in 0..12 {
+    var editor = pivoted_editor(edit rng, [Tool.move, :rotate, :scale][round % 3])
+    (start, options) = (editor.scene, editor.gizmo.options)
+    pivot = pivot_of(start, options)
+    expect editor.has_handles_at(pixel_of(start.camera, pivot))
+
+    pointer = editor.grab_any(edit rng)
+    _ = editor.send(:move(pointer + in_cube(edit rng, 300.0).xy()))
+    response = editor.send(:release(pointer + in_cube(edit rng, 300.0).xy()))
+    (some(handle), some(readout)) = (response.handle, response.readout) else panic("it's a drag")
+    var worst = 0.0
+    for id in tops_of(start) {
+      motion = Motion.of(start, options, handle.grip, readout, id)
+      (was, now) = (start.world(id), editor.scene.world(id))
+      if readout is :moved(by) {
+        expect is_close(now.at, was.at + motion.axes.apply(by))
+      } else if options.pivot == :each {
+        expect editor.transform(id).position == start.objects[id].transform.position
+      } else if carrier_of(start, options.pivot) == id {
+        expect (pivot_of(editor.scene, options) - pivot).length() < 1e-11
+      } else {
+        expect is_close(now.at, pivot + motion.exact(was.at - pivot))
+      }
+
+      parent = start.objects[id].parent.map(above => start.world(above).linear) else Mat3.identity()
+      for corner in corners {
+        (from, to) = (was.transform_vector(corner), now.transform_vector(corner))
+        expect is_close(to, motion.unskewed(parent, from))
+        worst = max(worst, (to - motion.exact(from)).length() / motion.exact(from).length())
+      }
+    }
+
+    expect response.is_approximate == (worst > 1e-3) or worst.is_near(1e-3, 1e-9)
+  }
+}
+
+test "about any pivot, scaling throws nothing about that isn't carrying it" (seed: u32) {
+  var rng = random.new(seed)
+  for _ in 0..10 {
+    var editor = pivoted_editor(edit rng, :scale)
+    (start, options) = (editor.scene, editor.gizmo.options)
+    pivot = pivot_of(start, options)
+    release = editor.send(:release(editor.grab_any(edit rng) + in_cube(edit rng, 300.0).xy()))
+    some(:scaled(by)) = release.readout else panic("it's a scaling")
+    (least, most) = (min(min(by.x, by.y), min(by.z, 1.0)), max(by.max_abs_component(), 1.0))
+    for id in tops_of(start) {
+      grown = editor.transform(id).scale / start.objects[id].transform.scale
+      expect [grown.x, grown.y, grown.z].all(factor => least - 1e-6 <= factor <= most + 1e-6)
+      if carrier_of(start, options.pivot) == id { continue }
+      (from, to) = ((start.world(id).at - pivot).length(), (editor.origin(id) - pivot).length())
+      expect from * least - 1e-6 <= to <= from * most + 1e-6
+    }
+  }
+}
