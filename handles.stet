@@ -44,6 +44,7 @@ pub type Point = pivot.Point
 pub type Response = gizmo.Response
 pub type Phase = gizmo.Phase
 pub type Change = scene.Change
+pub type PivotChange = pivot.PivotChange
 pub type Readout = readout.Readout
 pub type Handle = handle.Handle
 pub type Grip = handle.Grip

@@ -8,6 +8,8 @@ import ./geometry { Vec2, Vec3, column }
 import ./handle { Handle, Tool }
 import ./layout { Layout }
 import ./options { Snap }
+import ./pivot { Pivot, PivotChange }
+import ./placement { Placement }
 import ./readout { Readout }
 import ./scene { BadScene, Change, Scene, are_apart }
 import ./selection { Target, are_targets }
@@ -35,7 +37,11 @@ pub BadPointer is Shown {
 pub type Drag {
   pub readonly handle: Handle,
   pub readonly layout: Layout,
+  // A drag that places the pivot has no targets, and any other has no placement.
   pub readonly targets: List<Target>,
+  placement: Placement?,
+  // The pivot option, as far as it has been placed.
+  pub readonly pivot: Pivot,
   pub readonly ancestry: Ancestry,
   pub readonly readout: Readout,
   pub readonly is_approximate: Bool = false,
@@ -55,20 +61,30 @@ pub fn Drag.new(
   layout: Layout,
   take targets: List<Target>,
   pointer: Vec2,
-) -> Drag {
+) -> Drag fails BadScene {
   proved require layout.offers(handle), are_targets(scene, targets)
 
   readout: Readout = match handle.tool {
-    :move => :moved(Vec3.zero())
+    :move | :place => :moved(Vec3.zero())
     :rotate => :rotated(0.0, layout.ring_axis(handle))
     :scale => :scaled(vec3(1.0, 1.0, 1.0))
   }
 
   ancestry = Ancestry.of(scene, targets)
+  pivot = layout.options.pivot
+  var placement: Placement? = none
+  if handle.tool == :place {
+    last = targets.last() else panic("there are no handles without a target")
+    placement = Placement.of(scene, pivot, layout.frame.pivot, last.id)
+    targets = []
+  }
+
   Drag {
     handle,
     layout,
     targets,
+    placement,
+    pivot,
     ancestry,
     readout,
     grabbed_at: pointer,
@@ -98,7 +114,7 @@ pub fn Drag.follow(edit self, scene: Scene, pointer: Vec2, snap: Snap) -> List<C
 
   var dial = @dial
   readout: Readout = match @handle.tool {
-    :move => {
+    :move | :place => {
       distances = slide.distances(@layout, @handle.grip, pointer - @grabbed_at)
       :moved(slide.snapped(@layout, distances, snap.move) else fail BadPointer.too_far)
     }
@@ -118,6 +134,7 @@ pub fn Drag.follow(edit self, scene: Scene, pointer: Vec2, snap: Snap) -> List<C
   })
 
   if not changes.all(change => change.is_harmless()) { fail BadPointer.too_far }
+  @pivot = @pivot_for(readout) else fail BadPointer.too_far
   @is_approximate = any at, target in @targets {
     @readout_for(target, readout).is_approximate(@layout.frame, target, changes[at].after)
   }
@@ -126,6 +143,19 @@ pub fn Drag.follow(edit self, scene: Scene, pointer: Vec2, snap: Snap) -> List<C
   @pointer = pointer
   @dial = dial
   changes
+}
+
+fn Drag.pivot_for(self, readout: Readout) -> Pivot? {
+  if @placement is some(placement) and readout is :moved(by) and by != Vec3.zero() {
+    return placement.moved(@layout.frame, by)
+  }
+
+  @layout.options.pivot
+}
+
+// Returns what the caller is told of the pivot, if this drag places it.
+pub fn Drag.pivot_change(self, after: Pivot) -> PivotChange? {
+  if @placement is none { none } else { PivotChange { before: @layout.options.pivot, after } }
 }
 
 // Where each target goes by its own axes, a ring stands for a different axis in each.
@@ -158,6 +188,10 @@ pub fn Drag.undo(self) -> List<Change> {
   claim is_one_each(@targets, result) and changes_nothing(result)
 
   @targets.map(target => Change { id: target.id, before: target.before, after: target.before })
+}
+
+pub spec fn Drag.has_targets_of(self, scene: Scene) -> Bool {
+  if @handle.tool == :place { @targets.is_empty() } else { are_targets(scene, @targets) }
 }
 
 // The drag was grabbed at this pixel, and amounts to nothing so far.

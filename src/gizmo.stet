@@ -6,9 +6,10 @@ import ./handle { Handle }
 import ./layout { Layout }
 import ./options { Options }
 import ./picking
+import ./pivot { PivotChange }
 import ./readout { Readout }
 import ./scene { BadScene, Change, Scene, are_apart }
-import ./selection { Selection, Target, are_targets }
+import ./selection { Selection, Target }
 import ./shapes { Shape }
 
 // A position is in pixels from the viewport's top left, and may be outside it.
@@ -32,6 +33,8 @@ pub data Response {
   readout: Readout? = none,
   // Whether some edge of a held object is over a thousandth from where the readout would put it.
   is_approximate: Bool = false,
+  // What a move, a release or a cancel does to the pivot option, while that's being placed.
+  pivot: PivotChange? = none,
 }
 
 // The handles for one viewport. Between drags it remembers nothing about the scene.
@@ -41,7 +44,8 @@ pub fn Gizmo.new(options: Options = Options {}) -> Gizmo { Gizmo { options } }
 
 pub fn Gizmo.is_dragging(self) -> Bool { @drag is not none }
 
-// Handles one event. It's up to the caller to apply the changes, as `Scene.apply` does.
+// Handles one event. It's up to the caller to apply the changes, as `Scene.apply` does, and to set
+// a pivot that's been placed.
 pub fn Gizmo.send(edit self, scene: Scene, event: Event) -> Response fails BadScene | BadPointer {
   spec was_dragging = (old self).is_dragging()
   spec was_held = (old self).held()
@@ -59,8 +63,9 @@ pub fn Gizmo.send(edit self, scene: Scene, event: Event) -> Response fails BadSc
   }
 
   // A drag holds each selected object that has no selected ancestor, and changes each just once.
-  claim if not was_dragging and @is_dragging() {
-    event is :press(_) and are_targets(scene, @held())
+  // One that places the pivot changes none.
+  claim if not was_dragging and @drag is some(drag) {
+    event is :press(_) and drag.has_targets_of(scene)
   }
 
   claim if was_dragging and event is :press(_) | :move(_) {
@@ -132,10 +137,10 @@ pub fn Gizmo.shapes(self, scene: Scene) -> List<Shape> fails BadScene {
 
 fn Gizmo.press(edit self, scene: Scene, pointer: Vec2) -> Response {
   // Starting again would lose the transforms that a cancel has to restore.
-  if @drag is some(held) { return report(:dragging, held, []) }
+  if @drag is some(held) { return report(:dragging, held) }
 
   drag = grab(scene, @options, pointer) else return Response { phase: :ignored }
-  response = report(:grabbed, drag, [])
+  response = report(:grabbed, drag)
   @drag = drag
   response
 }
@@ -143,7 +148,7 @@ fn Gizmo.press(edit self, scene: Scene, pointer: Vec2) -> Response {
 fn Gizmo.move(edit self, scene: Scene, pointer: Vec2) -> Response {
   if edit @drag is some(drag) {
     changes = drag.follow(scene, pointer, @options.snap)
-    return report(:dragging, drag, changes)
+    return report_changes(:dragging, drag, changes)
   }
 
   layout = lay_out(scene, @options) else return Response { phase: :ignored }
@@ -154,14 +159,15 @@ fn Gizmo.move(edit self, scene: Scene, pointer: Vec2) -> Response {
 fn Gizmo.release(edit self, scene: Scene, pointer: Vec2) -> Response {
   edit drag = @drag else return Response { phase: :ignored }
   changes = drag.follow(scene, pointer, @options.snap)
-  response = report(:finished, drag, changes)
+  response = report_changes(:finished, drag, changes)
   @drag = none
   response
 }
 
 fn Gizmo.cancel(edit self) -> Response {
   drag = @drag.take() else return Response { phase: :ignored }
-  Response { phase: :canceled, handle: drag.handle, changes: drag.undo() }
+  pivot = drag.pivot_change(drag.layout.options.pivot)
+  Response { phase: :canceled, handle: drag.handle, changes: drag.undo(), pivot }
 }
 
 // Returns where the handles are while none is held.
@@ -172,7 +178,7 @@ fn lay_out(scene: Scene, options: Options) -> Layout? {
 
 // Returns the drag that a press here would start.
 fn grab(scene: Scene, options: Options, pointer: Vec2) -> Drag? {
-  claim if succeeds and result is some(drag) { are_targets(scene, drag.targets) }
+  claim if succeeds and result is some(drag) { drag.has_targets_of(scene) }
 
   Selection { targets, frame } = try Selection.of(scene, options)
   layout = try Layout.of(scene.camera, frame, options)
@@ -180,14 +186,17 @@ fn grab(scene: Scene, options: Options, pointer: Vec2) -> Drag? {
   Drag.new(scene, handle, layout, targets, pointer)
 }
 
-fn report(phase: Phase, drag: Drag, take changes: List<Change>) -> Response {
+fn report(phase: Phase, drag: Drag) -> Response {
   Response {
     phase,
     handle: drag.handle,
-    changes,
     readout: drag.readout,
     is_approximate: drag.is_approximate,
   }
+}
+
+fn report_changes(phase: Phase, drag: Drag, take changes: List<Change>) -> Response {
+  Response { ..report(phase, drag), changes, pivot: drag.pivot_change(drag.pivot) }
 }
 
 // The objects that the drag is changing, as they were at the grab.

@@ -2,7 +2,8 @@
 
 import vectors { Axis }
 
-pub type Tool = move | rotate | scale
+// `place` moves the pivot, and no object.
+pub type Tool = move | rotate | scale | place
 
 // What a handle lets the pointer do. A plane is named by the axis that it leaves out.
 pub type Grip = line(Axis) | plane(Axis) | center | ring(Axis) | outer_ring
@@ -32,4 +33,11 @@ pub table Handle | tool: Tool | grip: Grip  | color: Int {
   scale_zx       | :scale     | :plane(1)   | green
   scale_xy       | :scale     | :plane(2)   | blue
   scale_all      | :scale     | :center     | gray
+  place_x        | :place     | :line(0)    | red
+  place_y        | :place     | :line(1)    | green
+  place_z        | :place     | :line(2)    | blue
+  place_yz       | :place     | :plane(0)   | red
+  place_zx       | :place     | :plane(1)   | green
+  place_xy       | :place     | :plane(2)   | blue
+  place_view     | :place     | :center     | gray
 }

@@ -17,7 +17,7 @@ pub type Fraction = F64 where 0.0 < it <= 1.0
 pub type Reach = F64 where it > 1.0 and it.is_finite()
 
 // The step that each tool snaps to, or none for a smooth drag. `move` is in world units,
-// `rotate` is in degrees, and `scale` is a share of the size at the grab.
+// `rotate` is in degrees, and `scale` is a share of the size at the grab. Placing uses `move`.
 pub data Snap { move: Positive? = none, rotate: Positive? = none, scale: Positive? = none }
 
 pub data Options {

@@ -8,3 +8,6 @@ pub type Point = Vec3 where it.is_finite()
 // axes. `each` has its handles there too, but every object turns and scales about its own origin.
 // `point` is in the space of the object with that id, scale included, or with none, in the world.
 pub type Pivot = mean | last | each | point(Point, Int?)
+
+// `after` is the pivot option to set now. `before` is the one at the grab, for an undo.
+pub data PivotChange { before: Pivot, after: Pivot }

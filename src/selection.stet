@@ -169,6 +169,18 @@ fn flattens(edges: Mat3) -> Bool {
   not (edges / longest).determinant().abs() >= least_volume
 }
 
+// Returns what takes a step in the world to one in an object's own space. There's none if the
+// object or one of its ancestors is flat.
+pub fn to_own_space(scene: Scene, id: Int) -> Mat3? fails BadScene {
+  var world = Affine.identity()
+  for each_id in scene.lineage([id]) {
+    world = scene.place(each_id, world)
+    if flattens(world.linear) { return none }
+  }
+
+  world.linear.inverse()
+}
+
 fn parent_of(object: Object, placed: Map<Int, Placed>) -> Placed {
   parent = object.parent else return Placed { world: Affine.identity() }
   placed.get(parent) else panic("a lineage has parents before their children")

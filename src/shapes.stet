@@ -103,12 +103,21 @@ fn draw(layout: Layout, pen: Pen, knob: Vec3) -> List<Shape> {
       pen.panel(parallelogram(layout.pixel(knob), across, along))
     }
     :center if is_scaling => pen.panel(square(layout.view.center, center_radius * pen.size))
+    :center if pen.handle.tool == :place => crosshair(pen, layout.view.center)
     :center => pen.panel(circle(layout.view.center, center_radius * pen.size))
     :ring(axis) => [pen.stroke(near_side(layout, layout.axis(axis)), bold_line)]
     :outer_ring => {
       [pen.stroke(circle(layout.view.center, ring_radius(pen.handle) * pen.size), thin_line)]
     }
   }
+}
+
+// The cross stays inside the circle, so this is grabbed just where the move tool's center is.
+fn crosshair(pen: Pen, center: Vec2) -> List<Shape> {
+  radius = center_radius * pen.size
+  arms = [vec2(radius, 0.0), vec2(0.0, radius)]
+  cross = arms.map(arm => pen.stroke([center - arm, center + arm], thin_line))
+  pen.panel(circle(center, radius)) + cross
 }
 
 fn ring_radius(handle: Handle) -> F64 {

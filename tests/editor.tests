@@ -1,6 +1,8 @@
 // A stand-in for a scene editor, which uses the package as a caller would.
 
-import handles { Event, Gizmo, Handle, Options, Response, Scene, Tool, Transform, Vec2, Vec3 }
+import handles {
+  Event, Gizmo, Handle, Options, Pivot, Response, Scene, Tool, Transform, Vec2, Vec3,
+}
 import random { Rng }
 import vectors { vec2 }
 
@@ -29,6 +31,7 @@ pub fn pivoted_editor(edit rng: Rng, tool: Tool) -> Editor {
 pub fn Editor.send(edit self, event: Event) -> Response {
   response = @gizmo.send(@scene, event)
   @scene.apply(response.changes)
+  if response.pivot is some(change) { @gizmo.options.pivot = change.after }
   response
 }
 
@@ -89,11 +92,13 @@ pub fn Editor.transform(self, id: Int) -> Transform { @scene.objects[id].transfo
 
 pub fn Editor.origin(self, id: Int) -> Vec3 { @scene.world(id).at }
 
-// Returns every transform's bits, which tell 0 from -0 where `==` doesn't.
-pub fn Editor.bits(self) -> List<List<u64>> {
-  @scene.objects.map((_, object) => {
+// Returns the pivot, and every transform's bits, which tell 0 from -0 where `==` doesn't.
+pub fn Editor.bits(self) -> (Pivot, List<List<u64>>) {
+  transforms = @scene.objects.map((_, object) => {
     Transform { position, rotation, scale } = object.transform
     numbers = copy [position.x, position.y, position.z, scale.x, scale.y, scale.z][..]
     (numbers + rotation.parts).map(number => number.bits())
   })
+
+  (@gizmo.options.pivot, transforms)
 }

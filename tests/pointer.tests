@@ -180,18 +180,18 @@ test "each move and release snaps to the step that's set then, and follows no ot
 
   for left in reverse 0..4 {
     snap = random_snap(edit rng)
-    snapping.gizmo.options = Options { ..random_options(edit rng, Tool.all[rng.below(3)]), snap }
+    snapping.gizmo.options = Options { ..random_options(edit rng, Tool.all[rng.below(4)]), snap }
     position = pointer + random_travel(edit rng)
     event: Event = if left == 0 { :release(position) } else { :move(position) }
     exact = progress_of(readout_of(smooth.send(event)))
     snapped = progress_of(readout_of(snapping.send(event)))
 
-    step = [snap.move, snap.rotate, snap.scale][Int(tool)] else {
+    step = [snap.move, snap.rotate, snap.scale, snap.move][Int(tool)] else {
       expect snapped == exact
       continue
     }
 
-    if tool == :move {
+    if tool is :move | :place {
       expect (snapped - nearest_in_front(start, options.axes, exact, step)).length() < 1e-9
       continue
     }

@@ -12,7 +12,7 @@ test "a door swings on its hinge, and a drag keeps the pivot that it began with"
   door = Transform { position: vec3(2.0, -0.0, 0.0), scale: vec3(2.0, 1.0, 1.0) }
   options = Options { tool: :rotate, pivot: :point(vec3(-0.5, 0.0, 0.0), 0) }
   var editor = Editor.new(scene_of([Object { transform: door }], [0]), options)
-  before = editor.bits()
+  (_, transforms) = editor.bits()
   expect editor.has_handles_at(vec2(500.0, 300.0))
   expect editor.send(:press(vec2(600.0, 300.0))).handle == :rotate_z
   expect label_of(editor.send(:move(vec2(500.0, 200.0)))) == "90°"
@@ -26,7 +26,7 @@ test "a door swings on its hinge, and a drag keeps the pivot that it began with"
     expect is_near(editor.origin(0), vec3(1.0 + x, y, 0.0))
   }
 
-  expect editor.bits() == before
+  expect editor.bits() == (:mean, transforms)
 }
 
 test "an approximate turn keeps an attached point still, and takes an origin around a loose one" {

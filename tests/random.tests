@@ -46,6 +46,10 @@ test "whatever is selected, or under it, does once what the readout says, and th
       :move => true
       :rotate => not is_uneven
       :scale => response.handle == :scale_all or (options.axes == :local and tops.size == 1)
+      :place => {
+        expect editor.scene.objects == start.objects
+        continue
+      }
     }
 
     for id in 0..object_count {
@@ -224,7 +228,7 @@ fn wild_options(edit rng: Rng) -> Options {
     handles.Point.of(in_cube(edit rng, 1.0).map(number => wild(edit rng, number))) else Vec3.zero()
   id = rng.below(object_count + 1)
   Options {
-    tool: Tool.all[rng.below(3)],
+    tool: Tool.all[rng.below(4)],
     axes: Axes.all[rng.below(2)],
     snap: Snap { move: step, rotate: step, scale: step },
     size: handles.HandleSize.of(wild(edit rng, 100.0)) else 100.0,

@@ -1,14 +1,14 @@
 // Checks every kind of pivot against the model, on random scenes, cameras and gestures.
 
-import handles { Grip, Options, Readout, Scene, Tool, Vec3 }
+import handles { Event, Grip, Options, Readout, Scene, Tool, Vec3 }
 import random
 import vectors { vec3 }
 
 import ./editor { pivoted_editor }
 import ./model {
-  Mat3, carrier_of, handle_axes, own_axes, pivot_of, pixel_of, tops_of, turned, undo,
+  Mat3, carrier_of, handle_axes, last_of, own_axes, pivot_of, pixel_of, tops_of, turned, undo,
 }
-import ./scenes { in_cube }
+import ./scenes { in_cube, random_snap }
 
 const corners = [vec3(1.0, 0.0, 0.0), vec3(0.0, 1.0, 0.0), vec3(0.0, 0.0, 1.0)]
 
@@ -103,6 +103,51 @@ test "about any pivot, scaling throws nothing about that isn't carrying it" (see
       if carrier_of(start, options.pivot) == id { continue }
       (from, to) = ((start.world(id).at - pivot).length(), (editor.origin(id) - pivot).length())
       expect from * least - 1e-6 <= to <= from * most + 1e-6
+    }
+  }
+}
+
+test "a placed pivot is as far from the old one as the readout says, in the space it belongs in" (
+  seed: u32,
+) {
+  var rng = random.new(seed)
+  for _ in 0..10 {
+    var editor = pivoted_editor(edit rng, :place)
+    (start, options) = (editor.scene, editor.gizmo.options)
+    pivot = pivot_of(start, options)
+    expect editor.has_handles_at(pixel_of(start.camera, pivot))
+
+    pointer = editor.grab_any(edit rng)
+    _ = editor.send(:move(pointer + in_cube(edit rng, 300.0).xy()))
+    response = editor.send(:release(pointer + in_cube(edit rng, 300.0).xy()))
+    some(:moved(by)) = response.readout else panic("it's a move")
+    expect response.changes.is_empty() and response.pivot?.before == options.pivot
+
+    space: Int? = if options.pivot is :point(_, given) { given } else { last_of(start) }
+    expect editor.gizmo.options.pivot is :point(_, placed_in) and placed_in == space
+    expected = pivot + handle_axes(start, options).apply(by)
+    expect (pivot_of(start, editor.gizmo.options) - expected).length() < 1e-6 * (1.0 + by.length())
+  }
+}
+
+test "placing has the move tool's handles, step, reach and readout" (seed: u32) {
+  var rng = random.new(seed)
+  var placing = pivoted_editor(edit rng, :place)
+  (scene, options) = (placing.scene, placing.gizmo.options)
+
+  // The move tool wouldn't be at a loose point.
+  if options.pivot is :point(_, _) and carrier_of(scene, options.pivot) is none { return }
+  placing.gizmo.options.snap = random_snap(edit rng)
+  var moving = copy placing
+  moving.gizmo.options.tool = :move
+  center = pixel_of(scene.camera, pivot_of(scene, options))
+  for _ in 0..20 {
+    pointer = center + in_cube(edit rng, options.size * rng.float()).xy()
+    for event in [Event.press(pointer), :move(pointer + in_cube(edit rng, 2000.0).xy()), :cancel] {
+      (placed, moved) = (placing.send(event), moving.send(event))
+      expect placed.phase == moved.phase and placed.readout == moved.readout
+      expect placed.handle?.name.trim_prefix("place") == moved.handle?.name.trim_prefix("move")
+      expect placed.handle?.color == moved.handle?.color
     }
   }
 }
