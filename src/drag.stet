@@ -10,7 +10,7 @@ import ./layout { Layout }
 import ./options { Snap }
 import ./pivot { Pivot, PivotChange }
 import ./placement { Placement }
-import ./readout { Readout }
+import ./readout { Motion, Readout }
 import ./scene { BadScene, Change, Scene, are_apart }
 import ./selection { Target, are_targets }
 import ./slide
@@ -128,15 +128,16 @@ pub fn Drag.follow(edit self, scene: Scene, pointer: Vec2, snap: Snap) -> List<C
     :scale => :scaled(stretch.factors(@layout, @handle, pointer - @grabbed_at, snap.scale))
   }
 
+  motion = Motion.of(readout)
   changes = @targets.map(target => {
-    after = @readout_for(target, readout).apply(@layout.frame, target)
+    after = @motion_for(target, motion).apply(@layout.frame, target)
     Change { id: target.id, before: target.before, after: after else fail BadPointer.too_far }
   })
 
   if not changes.all(change => change.is_harmless()) { fail BadPointer.too_far }
   @pivot = @pivot_for(readout) else fail BadPointer.too_far
   @is_approximate = any at, target in @targets {
-    @readout_for(target, readout).is_approximate(@layout.frame, target, changes[at].after)
+    @motion_for(target, motion).is_approximate(@layout.frame, target, changes[at].after)
   }
 
   @readout = readout
@@ -159,14 +160,14 @@ pub fn Drag.pivot_change(self, after: Pivot) -> PivotChange? {
 }
 
 // Where each target goes by its own axes, a ring stands for a different axis in each.
-fn Drag.readout_for(self, target: Target, readout: Readout) -> Readout {
+fn Drag.motion_for(self, target: Target, motion: Motion) -> Motion {
   if @layout.frame.anchor is :origins(:local)
       and @handle.grip is :ring(axis)
-      and readout is :rotated(degrees, _) {
-    return :rotated(degrees, column(target.axes, axis))
+      and motion.readout is :rotated(degrees, _) {
+    return Motion.of(:rotated(degrees, column(target.axes, axis)))
   }
 
-  readout
+  motion
 }
 
 fn Drag.bearing(self, pointer: Vec2) -> Bearing {

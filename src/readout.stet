@@ -39,13 +39,21 @@ fn number(value: F64, places: Places = 3) -> Text {
   (value.round_to(places) + 0.0).without_exponent()
 }
 
+// A readout, and its turn in the world, which is too slow to work out again for each target.
+pub type Motion { pub readonly readout: Readout, turn: Quat = Quat.identity() }
+
+pub fn Motion.of(readout: Readout) -> Motion {
+  :rotated(degrees, axis) = readout else return Motion { readout }
+  Motion { readout, turn: Quat.from_rotation_vector(axis * within_a_turn(degrees).to_radians()) }
+}
+
 // Returns the target's new transform. It's worked out from the one at the grab, so errors don't
 // build up over a drag, and a drag that amounts to nothing leaves every bit as it was. There's
 // none if rounding has ruined a rotation that the position depends on.
-internal fn Readout.apply(self, frame: Frame, target: Target) -> Transform? {
-  claim if @is_nothing() { result is some(after) and identical(after, target.before) }
+pub fn Motion.apply(self, frame: Frame, target: Target) -> Transform? {
+  claim if @readout.is_nothing() { result is some(after) and identical(after, target.before) }
 
-  match self {
+  match @readout {
     :moved(by) => if by == Vec3.zero() {
       target.before
     } else {
@@ -53,7 +61,7 @@ internal fn Readout.apply(self, frame: Frame, target: Target) -> Transform? {
     }
     :rotated(degrees, axis) => {
       if within_a_turn(degrees) == 0.0 { return target.before }
-      turned = rotate(target, frame.pivot, axis, within_a_turn(degrees).to_radians())
+      turned = rotate(target, frame.pivot, @turn, axis, within_a_turn(degrees).to_radians())
       anchored(target, frame.anchor, turned)
     }
     :scaled(by) => {
@@ -77,13 +85,12 @@ fn anchored(target: Target, anchor: Anchor, after: Transform) -> Transform? {
 
 // Whether this new transform leaves one of the target's edges away from where the exact turn or
 // stretch would put it. The scale that it had is left out of both, so its size can't overflow.
-internal fn Readout.is_approximate(self, frame: Frame, target: Target, after: Transform) -> Bool {
-  (actual, exact) = match self {
+pub fn Motion.is_approximate(self, frame: Frame, target: Target, after: Transform) -> Bool {
+  (actual, exact) = match @readout {
     :moved(_) => return false
-    :rotated(degrees, axis) => {
-      turn = Mat3.from_quat(Quat.from_rotation_vector(axis * within_a_turn(degrees).to_radians()))
+    :rotated(_, _) => {
       was = target.edges(target.before.rotation) else return true
-      (target.edges(after.rotation) else return true, turn.times(was))
+      (target.edges(after.rotation) else return true, Mat3.from_quat(@turn).times(was))
     }
     :scaled(by) => {
       // Taking very skewed axes into their own space would give rounding errors in place of zeros.
@@ -113,9 +120,9 @@ fn shift(target: Target, step: Vec3) -> Transform {
   Transform { ..target.before, position: target.before.position + target.to_parent.apply(step) }
 }
 
-fn rotate(target: Target, pivot: Vec3, axis: Vec3, radians: F64) -> Transform {
+fn rotate(target: Target, pivot: Vec3, in_world: Quat, axis: Vec3, radians: F64) -> Transform {
   arm = target.origin - pivot
-  orbit = Quat.from_rotation_vector(axis * radians).rotate(arm) - arm
+  orbit = in_world.rotate(arm) - arm
 
   // In a mirror, a rotation goes the other way.
   handedness = target.to_parent.determinant().sign()

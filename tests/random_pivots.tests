@@ -13,22 +13,22 @@ import ./scenes { in_cube, random_snap }
 const corners = [vec3(1.0, 0.0, 0.0), vec3(0.0, 1.0, 0.0), vec3(0.0, 0.0, 1.0)]
 
 // What a drag should do to one held object, and the axes that it goes by.
-data Motion { readout: Readout, axes: Mat3 }
+data Expected { readout: Readout, axes: Mat3 }
 
-fn Motion.of(start: Scene, options: Options, grip: Grip, readout: Readout, id: Int) -> Motion {
+fn Expected.of(start: Scene, options: Options, grip: Grip, readout: Readout, id: Int) -> Expected {
   if options.pivot != :each or options.axes == :world or readout is :moved(_) {
-    return Motion { readout, axes: handle_axes(start, options) }
+    return Expected { readout, axes: handle_axes(start, options) }
   }
 
   axes = own_axes(start, id)
   if readout is :rotated(degrees, _) and grip is :ring(axis) {
-    return Motion { readout: :rotated(degrees, axes.apply(corners[axis])), axes }
+    return Expected { readout: :rotated(degrees, axes.apply(corners[axis])), axes }
   }
 
-  Motion { readout, axes }
+  Expected { readout, axes }
 }
 
-fn Motion.exact(self, vector: Vec3) -> Vec3 {
+fn Expected.exact(self, vector: Vec3) -> Vec3 {
   match @readout {
     :moved(_) => vector
     :rotated(degrees, axis) => turned(vector, axis, degrees)
@@ -37,7 +37,7 @@ fn Motion.exact(self, vector: Vec3) -> Vec3 {
 }
 
 // Returns what rule 6 makes of an edge, where the exact result may be skewed.
-fn Motion.unskewed(self, parent: Mat3, edge: Vec3) -> Vec3 {
+fn Expected.unskewed(self, parent: Mat3, edge: Vec3) -> Vec3 {
   if @readout is :rotated(degrees, axis) {
     own_axis = undo(parent, axis).normalize_or_zero() * parent.determinant().sign()
     return parent.apply(turned(undo(parent, edge), own_axis, degrees))
@@ -64,23 +64,23 @@ test "about any pivot, each held object does what the readout says, and an attac
     (some(handle), some(readout)) = (response.handle, response.readout) else panic("it's a drag")
     var worst = 0.0
     for id in tops_of(start) {
-      motion = Motion.of(start, options, handle.grip, readout, id)
+      expected = Expected.of(start, options, handle.grip, readout, id)
       (was, now) = (start.world(id), editor.scene.world(id))
       if readout is :moved(by) {
-        expect is_close(now.at, was.at + motion.axes.apply(by))
+        expect is_close(now.at, was.at + expected.axes.apply(by))
       } else if options.pivot == :each {
         expect editor.transform(id).position == start.objects[id].transform.position
       } else if carrier_of(start, options.pivot) == id {
         expect (pivot_of(editor.scene, options) - pivot).length() < 1e-11
       } else {
-        expect is_close(now.at, pivot + motion.exact(was.at - pivot))
+        expect is_close(now.at, pivot + expected.exact(was.at - pivot))
       }
 
       parent = start.objects[id].parent.map(above => start.world(above).linear) else Mat3.identity()
       for corner in corners {
         (from, to) = (was.transform_vector(corner), now.transform_vector(corner))
-        expect is_close(to, motion.unskewed(parent, from))
-        worst = max(worst, (to - motion.exact(from)).length() / motion.exact(from).length())
+        expect is_close(to, expected.unskewed(parent, from))
+        worst = max(worst, (to - expected.exact(from)).length() / expected.exact(from).length())
       }
     }
 
