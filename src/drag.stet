@@ -54,6 +54,10 @@ pub type Drag {
   claim @ancestry.separates(@targets)
   claim (@readout is :rotated(_, _)) == (@handle.tool == :rotate)
   claim if @readout is :moved(_) { not @is_approximate }
+  claim @layout.anchors_each()
+  claim (@placement is not none) == (@handle.tool == :place)
+  claim if @handle.tool == :place { @targets.is_empty() }
+  claim if @readout.is_nothing() { identical(@pivot, @layout.options.pivot) }
 
 pub fn Drag.new(
   scene: Scene,
@@ -62,7 +66,7 @@ pub fn Drag.new(
   take targets: List<Target>,
   pointer: Vec2,
 ) -> Drag fails BadScene {
-  proved require layout.offers(handle), are_targets(scene, targets)
+  proved require layout.offers(handle), layout.anchors_each(), are_targets(scene, targets)
 
   readout: Readout = match handle.tool {
     :move | :place => :moved(Vec3.zero())
@@ -104,6 +108,7 @@ pub fn Drag.follow(edit self, scene: Scene, pointer: Vec2, snap: Snap) -> List<C
 
   claim if succeeds { are_apart(scene, result) }
   claim if succeeds { stays_within(@handle.tool, result) }
+  claim if succeeds and @is_about_each() { keeps_positions(result) }
   claim if succeeds and @handle.tool == :rotate { @has_turned(old self, pointer, snap) }
   claim if succeeds and (old self).is_at_grab(pointer) {
     @is_at_grab(pointer) and changes_nothing(result)
@@ -195,6 +200,10 @@ pub spec fn Drag.has_targets_of(self, scene: Scene) -> Bool {
   if @handle.tool == :place { @targets.is_empty() } else { are_targets(scene, @targets) }
 }
 
+pub spec fn Drag.is_about_each(self) -> Bool {
+  @layout.options.pivot is :each and @handle.tool is :rotate | :scale
+}
+
 // The drag was grabbed at this pixel, and amounts to nothing so far.
 pub spec fn Drag.is_at_grab(self, pixel: Vec2) -> Bool {
   pixel.is_finite()
@@ -231,6 +240,10 @@ pub spec fn is_one_each(targets: [Target], changes: [Change]) -> Bool {
 
 pub spec fn changes_nothing(changes: [Change]) -> Bool {
   every change in changes { identical(change.after, change.before) }
+}
+
+pub spec fn keeps_positions(changes: [Change]) -> Bool {
+  every change in changes { identical(change.after.position, change.before.position) }
 }
 
 // Only a rotation turns an object, and only a scaling resizes it.

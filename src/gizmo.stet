@@ -1,7 +1,7 @@
 // Takes pointer events, and answers with new transforms and the shapes to draw.
 
-import ./drag { BadPointer, Drag, changes_nothing, is_one_each, stays_within }
-import ./geometry { Vec2 }
+import ./drag { BadPointer, Drag, changes_nothing, is_one_each, keeps_positions, stays_within }
+import ./geometry { Vec2, Vec3 }
 import ./handle { Handle }
 import ./layout { Layout }
 import ./options { Options }
@@ -77,6 +77,7 @@ pub fn Gizmo.send(edit self, scene: Scene, event: Event) -> Response fails BadSc
     drag.handle == was.handle and identical(drag.layout, was.layout)
   }
 
+  claim if not was_dragging and @drag is some(drag) { identical(drag.layout.options, @options) }
   claim if succeeds and event is :release(_) { not @is_dragging() }
 
   claim if succeeds and event is not :press(_) { is_one_each(was_held, result.changes) }
@@ -111,6 +112,29 @@ pub fn Gizmo.send(edit self, scene: Scene, event: Event) -> Response fails BadSc
       and (old @drag) is some(was)
       and was.handle.tool == :rotate {
     @drag is some(drag) and drag.has_turned(was, pointer, @options.snap)
+  }
+
+  // With Each, turning and scaling leave every position as it was.
+  claim if succeeds and (old @drag) is some(was) and was.is_about_each() {
+    keeps_positions(result.changes)
+  }
+
+  // Placing changes no object, and only its moves, release and cancel give a pivot.
+  spec was_placing = (old @drag)?.handle.tool == :place
+
+  claim if succeeds and was_placing { result.changes.is_empty() }
+  claim if succeeds {
+    (result.pivot is not none) == (was_placing and event is not :press(_))
+  }
+
+  claim if succeeds and (old @drag) is some(was) and result.pivot is some(change) {
+    identical(change.before, was.layout.options.pivot)
+  }
+
+  claim if succeeds
+      and result.pivot is some(change)
+      and (event is :cancel or result.readout == :moved(Vec3.zero())) {
+    identical(change.after, change.before)
   }
 
   position = event.position()

@@ -109,3 +109,7 @@ pub fn Layout.handles(self) -> List<Handle> {
   offered = Handle.all.filter(handle => @offers(handle))
   offered.sorted_by(handle => (handle.grip is :center, -@knob(handle).dot(@view.sight)))
 }
+
+pub spec fn Layout.anchors_each(self) -> Bool {
+  (@frame.anchor is :origins(_)) == (@options.pivot is :each)
+}

@@ -105,6 +105,35 @@ pub fn hold_still(edit gizmo: Gizmo, edit scene: Scene, pointer: Vec2, steps: [S
   }
 }
 
+// Grabs a handle, moves along a path, and then cancels, or lets go where it grabbed. If the pivot
+// is set as each response says, it ends as it began after a cancel, or if the pointer never left.
+pub fn pivot_after(edit gizmo: Gizmo, scene: Scene, grab: Vec2, path: [Vec2], cancels: Bool) {
+  require not gizmo.is_dragging()
+
+  spec start = (old gizmo).options.pivot
+  spec stays = every pointer in path { identical(pointer, grab) }
+
+  claim if cancels or stays { identical(gizmo.options.pivot, start) }
+
+  send_and_set(edit gizmo, scene, :press(grab))
+  for pointer in path {
+    invariant if gizmo.current() is some(drag) {
+      identical(drag.layout.options.pivot, start) and (not stays or drag.is_at_grab(grab))
+    }
+
+    invariant if stays or not gizmo.is_dragging() { identical(gizmo.options.pivot, start) }
+
+    send_and_set(edit gizmo, scene, :move(pointer))
+  }
+
+  send_and_set(edit gizmo, scene, if cancels { :cancel } else { :release(grab) })
+}
+
+fn send_and_set(edit gizmo: Gizmo, scene: Scene, event: Event) {
+  response = gizmo.send(scene, event) catch _ { return }
+  if response.pivot is some(change) { gizmo.options.pivot = change.after }
+}
+
 // Returns the responses at two pixels in a row. The first is a press, unless a handle is held.
 pub fn two_in_a_row(
   edit gizmo: Gizmo,
