@@ -1,6 +1,5 @@
-// A program that uses the package. It plays a few gestures on a crate that has a box on its lid,
-// and prints an SVG picture of how each one ends. Both are selected, and the box is the crate's
-// child.
+// A program that uses the package. It plays a few gestures on a crate, a door and a row of chairs,
+// and prints an SVG picture of how each one ends.
 
 import handles { Camera, Event, Gizmo, Object, Options, Scene, Snap, Transform, Vec2, Vec3 }
 import markup
@@ -10,27 +9,52 @@ import ./drawing
 
 const crate = 1
 const box = 2
+const door = 3
 const viewport = vec2(400.0, 340.0)
 const corner = vec3(4.0, 3.5, 6.0)
 
-// The pixel where the crate's handles start out.
+// The pixel where the handles start out.
 const pivot = vec2(200.0, 170.0)
 
-fn new_scene(eye: Vec3) -> Scene {
-  camera = Camera.look_at(eye, Vec3.zero(), :perspective(40.0), viewport)
-  var scene = Scene { camera, selected: [crate, box] }
+fn camera_at(eye: Vec3) -> Camera {
+  Camera.look_at(eye, Vec3.zero(), :perspective(40.0), viewport)
+}
+
+// The crate has a box on its lid. Both are selected, and the box is the crate's child.
+fn crate_scene(eye: Vec3) -> Scene {
+  var scene = Scene { camera: camera_at(eye), selected: [crate, box] }
   scene.objects[crate] = Object {}
   on_lid = Transform { position: vec3(-0.25, 0.7, 0.25), scale: vec3(0.4, 0.4, 0.4) }
   scene.objects[box] = Object { transform: on_lid, parent: crate }
   scene
 }
 
+// The door is 2 wide, and its middle is at `x`.
+fn door_scene(x: F64) -> Scene {
+  var scene = Scene { camera: camera_at(corner), selected: [door] }
+  transform = Transform { position: vec3(x, 0.0, 0.0), scale: vec3(2.0, 1.0, 0.1) }
+  scene.objects[door] = Object { transform }
+  scene
+}
+
+fn chairs_scene() -> Scene {
+  var scene = Scene { camera: camera_at(corner) }
+  for id, x in [-2.5, 2.2, 0.0] {
+    transform = Transform { position: vec3(x, 0.0, 0.0), scale: vec3(0.8, 1.0, 0.4) }
+    scene.objects[id] = Object { transform }
+    scene.selected.push(id)
+  }
+
+  scene
+}
+
 // This is all that an editor has to do: send each event, apply the changes, and draw the shapes.
-fn play(title: Str, eye: Vec3, options: Options, events: [Event]) -> Html {
-  var scene = new_scene(eye), gizmo = Gizmo.new(options), caption = ""
+fn play(title: Str, take scene: Scene, options: Options, events: [Event]) -> Html {
+  var gizmo = Gizmo.new(options), caption = ""
   for event in events {
     response = gizmo.send(scene, event)
     scene.apply(response.changes)
+    if response.pivot is some(change) { gizmo.options.pivot = change.after }
     caption = if response.readout is some(readout) { "{readout}" } else { "" }
   }
 
@@ -52,18 +76,27 @@ fn main() {
   move = Options { snap: Snap { move: 0.25 } }
   rotate = Options { tool: :rotate, snap: Snap { rotate: 15.0 } }
   scale = Options { tool: :scale, snap: Snap { scale: 0.1 } }
+  place = Options { ..move, tool: :place }
+  hinged = Options { ..rotate, pivot: :point(vec3(-0.5, 0.0, 0.0), door) }
+  about_each = Options { ..rotate, pivot: :each }
   (on_x_arrow, on_y_ring) = (vec2(66.0, 19.0), vec2(-50.0, 38.0))
   along_x = pull(on_x_arrow, vec2(80.0, 10.0))
+  to_edge = [Event.press(pivot + on_x_arrow), :release(pivot + on_x_arrow - vec2(45.0, 13.0))]
+  around_y = pull(on_y_ring, vec2(130.0, -10.0))
+  start = crate_scene(corner)
   panels = [
-    play("Move, with the pointer over x", corner, move, [:move(pivot + on_x_arrow)]),
-    play("The box rides along, once", corner, move, along_x),
-    play("End-on handles are withdrawn", vec3(0.7, 0.7, 8.0), move, []),
-    play("Rotate", corner, rotate, []),
-    play("A slanted ring", corner, rotate, pull(on_y_ring, vec2(130.0, -10.0))),
-    play("Whole turns are counted", corner, rotate, wind(48)),
-    play("Scale", corner, scale, []),
-    play("Stretched along x", corner, scale, along_x),
-    play("The same drag, canceled", corner, scale, along_x + [Event.cancel]),
+    play("Move, with the pointer over x", start, move, [:move(pivot + on_x_arrow)]),
+    play("The box rides along, once", start, move, along_x),
+    play("End-on handles are withdrawn", crate_scene(vec3(0.7, 0.7, 8.0)), move, []),
+    play("Rotate", start, rotate, []),
+    play("A slanted ring", start, rotate, around_y),
+    play("Whole turns are counted", start, rotate, wind(48)),
+    play("Scale", start, scale, []),
+    play("Stretched along x", start, scale, along_x),
+    play("The same drag, canceled", start, scale, along_x + [Event.cancel]),
+    play("Placing the pivot on a door's edge", door_scene(0.0), place, to_edge),
+    play("The door swings on that hinge", door_scene(1.0), hinged, around_y),
+    play("Each turns where it stands", chairs_scene(), about_each, around_y),
   ]
 
   Console.print(drawing.sheet(panels, viewport).xml())
