@@ -183,6 +183,7 @@ pub fn move_or_release(gizmo: Gizmo, scene: Scene, pointer: Vec2) -> (Response?,
   claim match result {
     (some(moved), some(released)) => identical(moved.readout, released.readout)
       and identical(moved.changes, released.changes)
+      and identical(moved.pivot, released.pivot)
       and moved.is_approximate == released.is_approximate
     (none, none) => true
     else => false

@@ -6,6 +6,7 @@ import vectors { vec2, vec3 }
 
 import ../src/helpers { camera_at, object_at, scene_of, turn }
 import ./editor { Editor }
+import ./model { pivot_of }
 import ./scenes { between, in_cube }
 
 const on_y_arrow = vec2(400.0, 250.0)
@@ -124,5 +125,24 @@ test "however thin an ancestor is, the object goes where the readout says or is 
 
     // A move is never called approximate, so the scene's own sums have to be within a thousandth.
     expect (editor.origin(editor.scene.selected[0]) - by).length() <= 0.001 * by.length()
+  }
+}
+
+test "however thin a point's space is, it's placed where the readout says" (seed: u32) {
+  var rng = random.new(seed)
+  for _ in 0..20 {
+    squeeze = 1e-24.pow(rng.float())
+    var scene = squeezed_chain(edit rng, squeeze)
+    space = scene.selected[0]
+    scene.objects[space + 1] = Object {}
+    scene.selected = [space + 1]
+    var editor = Editor.new(scene, Options { tool: :place, pivot: :point(Vec3.zero(), space) })
+    _ = editor.send(:press(vec2(400.0, 300.0)))
+    release = editor.send(:release(in_cube(edit rng, 1000.0).xy()))
+    some(:moved(by)) = release.readout else panic("it's a move")
+    expect (pivot_of(scene, editor.gizmo.options) - by).length() <= 0.001 * by.length()
+
+    :point(_, placed_in) = editor.gizmo.options.pivot else panic("it's a point")
+    expect placed_in == space or (placed_in is none and squeeze < 1e-6)
   }
 }
