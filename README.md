@@ -41,15 +41,15 @@ the cup is at x = 1.5
 there are 8 shapes to draw
 ```
 
-[demo/](demo/main.stet) plays nine gestures and draws them:
+[demo/](demo/main.stet) plays twelve gestures and draws them:
 
     stet build demo/main.stet -o tmp/demo && tmp/demo > tmp/demo.svg
 
 **Space** is right-handed, angles are in degrees, and pixels count from the viewport's top left. A
 `Transform` is a position, a quaternion and a scale in the parent's space, in the F64 types of
 `vectors` and extra/space. A lens is `:perspective(vertical_degrees)` or `:orthographic(height)`, and
-`Camera.new` takes a rotation in place of a target. The scene only has to hold the selected objects
-and their ancestors.
+`Camera.new` takes a rotation in place of a target. The scene only has to hold the selected objects,
+the pivot's object if it has one, and their ancestors.
 
 **Events** are `:press`, `:move` and `:release`, each with a pixel, and `:cancel`. The response has:
 
@@ -60,6 +60,7 @@ and their ancestors.
 | `changes` | An `id`, `before` and `after` for each object to update. Those of a `:finished` drag are what an undo needs. |
 | `readout` | The total since the grab: `:moved(distances)`, `:rotated(degrees, axis)` or `:scaled(factors)`. It prints as a label, rounded to three places, or up to nine for a small move. |
 | `is_approximate` | Whether some edge of a held object is over a thousandth from where the readout would put it, so that you can warn of it. It's false for a `:moved` readout, or with none. |
+| `pivot` | The pivot option `before` and `after`, from the `:place` tool's moves, release and cancel. It's otherwise none. |
 
 **Shapes** are lines and filled polygons in pixels, each with a color and an opacity. Draw them over
 the scene in the order given.
@@ -68,8 +69,9 @@ the scene in the order given.
 
 | Option | Default | Range | What it sets |
 |-|-|-|-|
-| `tool` | `:move` | `:move`, `:rotate` or `:scale` | Which handles are shown |
-| `axes` | `:world` | `:world` or `:local` | Whether they follow the world's axes or the object's. A group's are squared up |
+| `tool` | `:move` | `:move`, `:rotate`, `:scale` or `:place` | Which handles are shown |
+| `axes` | `:world` | `:world` or `:local` | Whether they follow the world's axes or the object's. They're squared up for a group, or at a loose point |
+| `pivot` | `:mean` | `:mean`, `:last`, `:each` or a finite `:point` | Where the handles sit, and what objects turn and scale about |
 | `snap` | none | Over 0, or none | A step for each tool, as in `Snap { move: 0.5, rotate: 15.0, scale: 0.1 }` |
 | `size` | 100 | 1 to 1,000,000 | An arrow's length in pixels, at any distance. Perspective stretches it toward the view's edges |
 | `tolerance` | 8 | 0 or more | How many pixels the pointer may miss a handle by |
@@ -78,16 +80,36 @@ the scene in the order given.
 | `least_factor` | 0.01 | Over 0, up to 1 | The smallest factor that one drag can scale by |
 
 Setting a number that's out of range or isn't finite panics, so check one that a person typed.
-`Snap { move: Positive.of(step) }` turns snapping off for a step of 0.
+`Snap { move: Positive.of(step) }` turns snapping off for a step of 0, and `Point.of(vector)` is none if
+that isn't finite.
+
+**The pivot** goes by the held objects, which are those that are selected and have no selected ancestor.
+
+| Pivot | Where it is |
+|-|-|
+| `:mean` | The mean of their origins |
+| `:last` | The origin of the one that was selected last, which also gives the local axes |
+| `:each` | The handles sit as for `:last`, but every object turns and scales about its own origin, and with local axes, on its own axes |
+| `:point(vector, none)` | A point in the world |
+| `:point(vector, id)` | A point in that object's own space, scale included, as in `:point(vec3(-0.5, 0.0, 0.0), door)` for a hinge |
+
+A point is *attached* if its object is held or is under one that is, and then no turn or scaling shifts
+it. Any other is *loose*. A move would leave that behind, so the move tool uses `:mean` instead.
+
+The `:place` tool moves the pivot by hand, with the move tool's handles, step and readout, and changes no
+object. A point stays in its space, and the others become a point in the last object's, or either becomes
+one in the world if that space is flat. As with changes, it's yours to apply:
+
+    if response.pivot is some(change) { gizmo.options.pivot = change.after }
 
 **Failures** leave the gizmo as it was. They are `BadCamera`, `BadScene` (an unknown id, a cycle of
 parents, a broken transform, an ancestor that's scaled flat or a parent that changed during the drag)
-and `BadPointer` (a position that isn't finite, or a drag so extreme that a transform's numbers
-couldn't hold it). A cancel never fails.
+and `BadPointer` (a position that isn't finite, or a drag so extreme that a transform's or a point's
+numbers couldn't hold it). A cancel never fails.
 
 **A drag works from the objects as they were at the grab.** Its next change overwrites your edit of a
 held object's transform, and takes no account of an edit to an ancestor's. If you change the parent of
-either, moves and releases fail with `bad_transform(id)` until you put it back or cancel. Keep them in
+either, moves and releases fail with `changed_parent(id)` until you put it back or cancel. Keep them in
 the scene that you send, even if the selection changes, since one that's left out counts as deleted.
 
 A transform can't hold a skew, so two cases are approximate: scaling along an axis that isn't one of
@@ -104,10 +126,15 @@ drag. That a press finds a handle, and that a drag succeeds and moves anything, 
   happens to the camera, the options or the selection.
 - **A cancel is exact.** After any presses, moves, and changes of camera, options or selection, it
   leaves every object as it was, if each response was passed to `Scene.apply`.
-- **A child is moved once.** A drag changes exactly the objects that were selected at the grab and had
-  no selected ancestor, with one change for each. Whatever parents you change during the drag, no move
-  or release changes both an object and one of its ancestors. That other edits let the drag go on, and
-  which object a failure names, are only tested.
+- **A child is moved once.** Moving, turning or scaling changes exactly the objects that were selected at
+  the grab and had no selected ancestor, with one change for each. Whatever parents you change during the
+  drag, no move or release changes both an object and one of its ancestors. That other edits let the drag
+  go on, and which object a failure names, are only tested.
+- **Each keeps every position.** A turn or a scaling that begins with `:each` gives every object just the
+  position that it had at the grab. That an attached point stays still is only tested.
+- **Placing changes no object,** and no other tool gives a pivot. `before` is the pivot at the grab, and
+  `after` is exactly that on a cancel, while all three distances are 0, or if the pointer hasn't left the
+  grab. Where the pivot goes otherwise is only tested.
 - **A ring's readout never wraps.** From the grab or a move to the next move or release, it changes by
   at most half a turn (give or take 0.001°), for up to a million turns. Snapping adds at most one
   step, if that's from 0.001° to 360° and is the same for both events.
@@ -118,8 +145,8 @@ drag. That a press finds a handle, and that a drag succeeds and moves anything, 
   ring to catch up, so it can end short after tight circles on a slanted ring, or in leaps of over 60°.
 - **A handle keeps to its tool.** Only a ring changes an object's rotation, and only a scale handle
   changes its scale. Keeping to the handle's axes is only tested.
-- **A release is a last move.** It gives the changes, the readout and the `is_approximate` that a move
-  to that pixel would, and fails just when that would.
+- **A release is a last move.** It gives the changes, the pivot, the readout and the `is_approximate` that
+  a move to that pixel would, and fails just when that would.
 - **Only a turn or a stretch is called approximate.** Deciding which of them are is only tested.
 - **A withdrawn handle can't be grabbed.** Deciding which handles to withdraw is only tested.
 
@@ -131,10 +158,13 @@ Only tested, with examples and with random scenes, cameras and options:
 - A ring that faces the camera keeps up with a circle of any size, in steps of up to 60°, or holds
   still if that's within a tenth of an arrow's length of the pivot.
 - Objects move as far as the readout says. In the two approximate cases their origins do, and the
-  rest of them does what rule 6 in NOTES.md says.
+  rest of them does what rule 6 in NOTES.md says. That goes for every kind of pivot, except that an object
+  which carries an attached point goes wherever keeps that still.
+- A placed pivot is as far from the old one as the readout says, and is in the right space.
 - A response is approximate just when an edge is over a thousandth from the exact turn or stretch.
 - Scaling a group changes no member's distance from the pivot, or any of its scales, by more than the
-  readout's factor.
+  readout's factor, and nor does scaling one object about a loose point. The distance of an object that
+  carries the pivot is let off.
 - An object under a flat ancestor is refused. Under a very thin one, a move is right to a thousandth
   by `Scene.world`, and to 1% by sums that round differently.
 - Handles are withdrawn at the set angle, are drawn at the set size, and can be grabbed where they're
