@@ -6,6 +6,10 @@
   the world, as for any flat space.
 - **Should a drag fail if an attached point's object gets a new parent?** It goes on about the same place,
   as it does if that object is deleted, unless the object is held. So the point may no longer be there.
+- **May an attached point carry a skewed object far?** Rule 9 is taken to outrank rule 5. Say that an
+  object is turned 45° in a parent that's scaled (10, 0.1, 10), and its point is 2 units above it in the
+  world. "x 1.1×" on local axes then moves it 10 units. Squaring up its axes would stop that, but would
+  make the stretch approximate.
 
 ## Rules that must always hold
 1. Grabbing a handle never moves the object.

@@ -157,3 +157,11 @@ test "a point that's too far off for the world's numbers has no handles" {
   editor = Editor.new(scene_of([huge], [0]), options)
   expect editor.gizmo.shapes(editor.scene).is_empty()
 }
+
+test "keeping an attached point still may take a skewed object a long way" {
+  point = vec3(1.0, 1.0, 0.0) * 200.0.sqrt()
+  var editor = skewed_editor(:scale, :point(point, 2))
+  expect not editor.drag(:scale_x, 10.0, 0.0).is_approximate
+  expect is_near(editor.origin(2), vec3(-10.0, -0.1, 0.0))
+  expect is_near(editor.scene.world(2).transform_point(point), vec3(0.0, 2.0, 0.0))
+}
