@@ -1,15 +1,9 @@
 # Notes
 
 ## Open questions
-- **Is a point's object "broken" if it's under a flat ancestor?** It's taken not to be, though a held
-  object there is refused. The point still has a place in the world, and placing it makes it a point in
-  the world, as for any flat space.
-- **Should a drag fail if an attached point's object gets a new parent?** It goes on about the same place,
-  as it does if that object is deleted, unless the object is held. So the point may no longer be there.
-- **May an attached point carry a skewed object far?** Rule 9 is taken to outrank rule 5. Say that an
-  object is turned 45° in a parent that's scaled (10, 0.1, 10), and its point is 2 units above it in the
-  world. "x 1.1×" on local axes then moves it 10 units. Squaring up its axes would stop that, but would
-  make the stretch approximate.
+- **Should a click on a handle put an object on the grid?** Rule 1 is taken to outrank the grid, so nothing
+  moves until the pointer has left the pixel of the grab. After that the grid applies everywhere, even
+  back on that pixel, so only a cancel returns the object to a place that's off the grid.
 
 ## Rules that must always hold
 1. Grabbing a handle never moves the object.
@@ -35,6 +29,9 @@
    outranks what rules 5 to 8 say of where an origin goes, though it still has to be finite.
 10. With Each, turning or scaling leaves every position exactly as it was.
 11. Placing the pivot never changes an object. Grabbing or canceling leaves the pivot exactly as it was.
+12. When a drag with the grid has moved the handles, their center is on the grid, to within rounding, along
+    each axis that the held handle moves.
+13. With the grid off, no answer depends on where its lines are.
 
 ## Other rules
 - A readout is approximate when some edge of a held object, as a vector in the world, differs from the
@@ -57,6 +54,7 @@
   The readout's axis is that of the ring that's drawn.
 - A point is attached if its object is held or is under one that is, and is otherwise loose. With a loose
   point the move tool uses Mean, though it still fails if the point's object is missing or broken.
+- A point's object isn't broken for being under a flat ancestor, though a held object there is refused.
 - A point whose place in the world is too far off for its numbers to hold has no handles.
 - Placing keeps a point in its space, and makes Mean, Last or Each a point in the last object's space.
   It gives a point in the world instead if a child of that object would be refused for a flat ancestor.
@@ -68,10 +66,15 @@
   mirror.
 - An ancestor counts as flat if, in the world, it has under 5e-13 of the volume of a cube on its
   longest edge. So a scale of (1, 1e-12, 1) or (1, 1e-6, 1e-6) is allowed, and (1, 1e-13, 1) isn't.
-- Snapping counts steps from the grab, and not from the world's origin. A snapped drag of the center
-  steps along all three axes, so it may leave the view's plane.
-- A move never takes the pivot behind the camera. If the nearest step would, it snaps to the nearest
-  one that's in front.
+- Snapping counts steps from the grab, unless the grid applies. It does when it's on, there's a move step,
+  and the drag moves or places along the world's axes.
+- The grid's lines are the whole multiples of the move step, from the world's origin. The handles' center
+  goes to the line that's nearest to where a smooth drag would put it, and a tie goes away from 0. Every
+  held object goes the same distance, which is the readout.
+- A center that's within rounding of its line already stays just where it is, so that distance is 0.
+- A snapped drag of the center steps along all three axes, so it may leave the view's plane.
+- A move never takes the pivot behind the camera. If the nearest step or line would, it snaps to the
+  nearest one that's in front, of those within a step along each axis.
 - A drag keeps the camera, the selection and the options that it began with, apart from `snap`.
 - A press during a drag changes nothing, and the drag goes on. So does a release that fails.
 - A move or a release fails, and names the object, while a held object or an ancestor of one has a
@@ -80,6 +83,8 @@
 - Deleting an object during a drag is no failure, and nor is editing a transform. One that's deleted
   stays deleted, and the ancestors that it had at the grab still have to keep their parents. If it's a
   point's object, the drag goes on about the same place, and placing still gives a point in its space.
+- Nor is it a failure if a point's object gets a new parent, unless it's held or is an ancestor of one
+  that is. The drag goes on about the same place, so the point may no longer be there.
 - A ring follows the pointer's angle about the pivot, and holds still while the pointer is within a
   tenth of an arrow's length of it, where it can't be grabbed either. Only a slanted ring's near
   side is drawn or grabbed.
