@@ -96,6 +96,10 @@ that isn't finite.
 A point is *attached* if its object is held or is under one that is, and then no turn or scaling shifts
 it. Any other is *loose*. A move would leave that behind, so the move tool uses `:mean` instead.
 
+**An attached point can carry a skewed object far,** since the object goes wherever keeps the point still.
+Say that it's turned 45° in a parent that's scaled (10, 0.1, 10), and its point is 2 units above it in the
+world. "x 1.1×" on local axes then moves it 10 units. That stretch is exact, so `is_approximate` is false.
+
 The `:place` tool moves the pivot by hand, with the move tool's handles, step and readout, and changes no
 object. A point stays in its space, and the others become a point in the last object's, or either becomes
 one in the world if that space is flat. As with changes, it's yours to apply:
