@@ -47,6 +47,8 @@ pub type Drag {
   pub readonly is_approximate: Bool = false,
   pub readonly grabbed_at: Vec2,
   pub readonly pointer: Vec2,
+  // Whether the pointer has been anywhere but where it grabbed.
+  pub readonly has_left_grab: Bool = false,
   pub readonly dial: Dial,
 }
   // A handle that's withdrawn is never grabbed.
@@ -119,10 +121,7 @@ pub fn Drag.follow(edit self, scene: Scene, pointer: Vec2, snap: Snap) -> List<C
 
   var dial = @dial
   readout: Readout = match @handle.tool {
-    :move | :place => {
-      distances = slide.distances(@layout, @handle.grip, pointer - @grabbed_at)
-      :moved(slide.snapped(@layout, distances, snap.move) else fail BadPointer.too_far)
-    }
+    :move | :place => :moved(@distances(pointer, snap) else fail BadPointer.too_far)
     :rotate => {
       if not @layout.is_at_hub(pointer) {
         dial = dial.turned_to(@bearing(pointer), @sweep(pointer))
@@ -147,9 +146,27 @@ pub fn Drag.follow(edit self, scene: Scene, pointer: Vec2, snap: Snap) -> List<C
 
   @readout = readout
   @pointer = pointer
+  @has_left_grab = @is_under_way(pointer)
   @dial = dial
   changes
 }
+
+// Returns how far a move goes along each of the frame's axes.
+fn Drag.distances(self, pointer: Vec2, snap: Snap) -> Vec3? {
+  smooth = slide.distances(@layout, @handle.grip, pointer - @grabbed_at)
+
+  // The grid waits for the pointer to move, or a mere click would pull the object onto it.
+  if snap.grid
+      and snap.move is some(step)
+      and @layout.options.axes == :world
+      and @is_under_way(pointer) {
+    return slide.snapped_to_grid(@layout, @handle.grip, smooth, step)
+  }
+
+  slide.snapped(@layout, smooth, snap.move)
+}
+
+fn Drag.is_under_way(self, pointer: Vec2) -> Bool { @has_left_grab or pointer != @grabbed_at }
 
 fn Drag.pivot_for(self, readout: Readout) -> Pivot? {
   if @placement is some(placement) and readout is :moved(by) and by != Vec3.zero() {

@@ -18,7 +18,14 @@ pub type Reach = F64 where it > 1.0 and it.is_finite()
 
 // The step that each tool snaps to, or none for a smooth drag. `move` is in world units,
 // `rotate` is in degrees, and `scale` is a share of the size at the grab. Placing uses `move`.
-pub data Snap { move: Positive? = none, rotate: Positive? = none, scale: Positive? = none }
+pub data Snap {
+  move: Positive? = none,
+  rotate: Positive? = none,
+  scale: Positive? = none,
+  // Whether steps of `move` count from the world's origin, and not from the grab, so that the
+  // handles' center lands on their multiples. It makes no difference with local axes.
+  grid: Bool = false,
+}
 
 pub data Options {
   tool: Tool = :move,

@@ -9,7 +9,7 @@ import ./geometry { Vec2, Vec3, unit }
 import ./handle { Grip }
 import ./layout { Layout }
 import ./options { Positive }
-import ./snap { to_step }
+import ./snap { gap_to_line, to_step }
 
 // A share of the pivot's depth at the grab. Any nearer, and rounding could hide which side it's on.
 const least_depth = 1e-9
@@ -48,15 +48,50 @@ pub fn snapped(layout: Layout, smooth: Vec3, step: Positive?) -> Vec3? {
   nearest = smooth.map(distance => to_step(distance, step))
   if nearest == Vec3.zero() or is_in_front(layout, nearest) { return nearest }
 
-  // One of the corners around the smooth place is at least as far from the camera as that is.
-  size = try step
-  (low, high) = ((smooth / size).map(F64.floor) * size, (smooth / size).map(F64.ceil) * size)
-  corners = List.filled_by(8, at => {
+  in_front = corners_around(smooth, try step).filter(corner => is_in_front(layout, corner))
+  in_front.min_by(corner => (corner - smooth).length_squared())
+}
+
+// Does the same with steps that count from the world's origin, along just the axes that the grip
+// moves. The frame's axes have to be the world's.
+pub fn snapped_to_grid(layout: Layout, grip: Grip, smooth: Vec3, step: Positive) -> Vec3? {
+  // Along any other axis, the pivot counts as being at 0, where it's on a line and stays there.
+  start = part_moved(grip, layout.frame.pivot)
+  goal = start + smooth
+  nearest = gaps(start, goal.map(place => to_step(place, step)), step)
+  if is_in_front(layout, nearest) { return nearest }
+
+  corners = corners_around(goal, step)
+  in_front = corners.filter(corner => is_in_front(layout, gaps(start, corner, step)))
+
+  // A tie goes away from 0 here too.
+  best = try in_front.min_by(corner => ((corner - goal).length_squared(), -corner.length_squared()))
+  gaps(start, best, step)
+}
+
+fn part_moved(grip: Grip, place: Vec3) -> Vec3 {
+  match grip {
+    :line(axis) => place * unit(axis)
+    :plane(axis) => place * (1.0 - unit(axis))
+    :center => place
+    :ring(_) | :outer_ring => panic("a ring doesn't slide")
+  }
+}
+
+fn gaps(start: Vec3, lines: Vec3, step: Positive) -> Vec3 {
+  vec3(
+    gap_to_line(start.x, lines.x, step),
+    gap_to_line(start.y, lines.y, step),
+    gap_to_line(start.z, lines.z, step),
+  )
+}
+
+// Lists the whole steps around a place. One of them is at least as far from the camera as it is.
+fn corners_around(place: Vec3, step: Positive) -> List<Vec3> {
+  (low, high) = ((place / step).map(F64.floor) * step, (place / step).map(F64.ceil) * step)
+  List.filled_by(8, at => {
     vec3([low.x, high.x][at % 2], [low.y, high.y][at / 2 % 2], [low.z, high.z][at / 4])
   })
-
-  in_front = corners.filter(corner => is_in_front(layout, corner))
-  in_front.min_by(corner => (corner - smooth).length_squared())
 }
 
 fn is_in_front(layout: Layout, moved: Vec3) -> Bool {

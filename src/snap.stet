@@ -1,5 +1,4 @@
-// Rounds a drag to whole steps. They count from the grab and not from the origin, since otherwise
-// grabbing an object that's off the grid would move it.
+// Rounds a drag to whole steps.
 
 import ./options { Fraction, Positive }
 
@@ -16,6 +15,13 @@ pub fn to_step(amount: F64, step: Positive?) -> F64 {
 
   size = step else return amount
   (amount / size).round() * size
+}
+
+// Returns how far it is from `start` to a line of the grid. That's 0 if only rounding parts them,
+// as it does 0.3 from three steps of 0.1, so that what's on the grid already is left alone.
+pub fn gap_to_line(start: F64, line: F64, step: Positive) -> F64 {
+  rounding = max(slack * min(step, 1.0), 1e-15 * start.abs())
+  if (line - start).abs() <= rounding { 0.0 } else { line - start }
 }
 
 // Returns the nearest factor that's a whole number of steps from 1, is over 0, and isn't under
