@@ -1,7 +1,8 @@
 // Says where the handles belong, from README.md and NOTES.md alone. It uses just what a caller can,
 // so that a slip in the package's geometry isn't repeated here.
 
-import handles { Axes, Camera, Options, Pivot, Readout, Scene, Vec2, Vec3 }
+import handles { Axes, Camera, Handle, Options, Pivot, Readout, Scene, Vec2, Vec3 }
+import vectors { vec3 }
 import extra/space
 
 pub type Mat3 = space.Mat3<F64>
@@ -100,6 +101,33 @@ pub fn exact_vector(readout: Readout, start: Scene, axes: Axes, vector: Vec3) ->
     :scaled(by) => directions.apply(undo(directions, vector) * by)
     :rotated(degrees, axis) => turned(vector, axis, degrees)
   }
+}
+
+// Returns 1 for each axis that a handle moves, and 0 for the others.
+pub fn axes_moved_by(handle: Handle) -> Vec3 {
+  named = handle.name.cut('_').1 else panic("a handle's name has two words")
+  moves =
+    ["x", "y", "z"].map(letter => if named == "view" or named.contains(letter) { 1.0 } else { 0.0 })
+  vec3(moves[0], moves[1], moves[2])
+}
+
+// Returns what a smooth move's distances snap to, by trying every place that's within a step of
+// them along each axis.
+pub fn snapped_move(scene: Scene, options: Options, handle: Handle, smooth: Vec3) -> Vec3 {
+  step = options.snap.move else return smooth
+  (pivot, directions) = (pivot_of(scene, options), handle_axes(scene, options))
+
+  // These distances would take the pivot to where the steps count from.
+  has_grid = options.snap.grid and options.axes == :world
+  zero = if has_grid { -pivot * axes_moved_by(handle) } else { Vec3.zero() }
+  middle = ((smooth - zero) / step).map(F64.round)
+  around = List.filled_by(27, at => middle + vec3(F64(at % 3), F64(at / 3 % 3), F64(at / 9)) - 1.0)
+  places = around.map(steps => zero + steps * step).filter(place => {
+    (place - smooth).max_abs_component() < step
+      and scene.camera.project(pivot + directions.apply(place)) is not none
+  })
+
+  places.min_by(place => (place - smooth).length()) else panic("one is farther from the camera")
 }
 
 pub fn pixel_of(camera: Camera, point: Vec3) -> Vec2 {

@@ -1,14 +1,18 @@
 // Checks the readout against the pointer, on random scenes, cameras and options.
 
-import handles { Axes, Event, Options, Readout, Response, Scene, Tool, Vec2, Vec3 }
+import handles { Event, Handle, Options, Readout, Response, Tool, Vec2, Vec3 }
 import random { Rng }
 import vectors { vec2, vec3 }
 
 import ./editor { random_editor }
-import ./model { depth_of, directions_of, heading_of, pivot_of, pixel_of, spoke_to, turned }
+import ./model {
+  depth_of, directions_of, heading_of, pivot_of, pixel_of, snapped_move, spoke_to, turned,
+}
 import ./scenes { between, in_cube, random_options, random_snap }
 
 fn readout_of(response: Response) -> Readout { response.readout else panic("a drag has a readout") }
+
+fn handle_of(response: Response) -> Handle { response.handle else panic("a drag has a handle") }
 
 // From a pixel or so to a few screens.
 fn random_travel(edit rng: Rng) -> Vec2 {
@@ -134,35 +138,24 @@ fn progress_of(readout: Readout) -> Vec3 {
   }
 }
 
-// Tries every place that's within a step of these distances along each axis.
-fn nearest_in_front(scene: Scene, axes: Axes, distances: Vec3, step: F64) -> Vec3 {
-  (pivot, directions) = (pivot_of(scene), directions_of(scene, axes))
-  middle = (distances / step).map(F64.round)
-  around = List.filled_by(27, at => middle + vec3(F64(at % 3), F64(at / 3 % 3), F64(at / 9)) - 1.0)
-  places = around.map(steps => steps * step).filter(place => {
-    (place - distances).max_abs_component() < step
-      and scene.camera.project(pivot + directions.apply(place)) is not none
-  })
-
-  places.min_by(place => (place - distances).length()) else panic("one is farther from the camera")
-}
-
 test "a snapped move never leaves the pivot behind the camera, however coarse the step" (
   seed: u32,
+  grid: Bool,
 ) {
   var rng = random.new(seed)
   var smooth = random_editor(edit rng, :move)
-  (start, axes) = (smooth.scene, smooth.gizmo.options.axes)
+  start = smooth.scene
   step = (pivot_of(start) - start.camera.eye).length() * between(edit rng, 0.1, 3.0)
   pointer = smooth.grab_any(edit rng)
   var snapping = copy smooth
-  snapping.gizmo.options.snap.move = step
+  snapping.gizmo.options.snap = handles.Snap { move: step, grid }
   for _ in 0..20 {
     event = Event.move(pointer + in_cube(edit rng, 2000.0).xy())
     exact = progress_of(readout_of(smooth.send(event)))
-    snapped = progress_of(readout_of(snapping.send(event)))
+    response = snapping.send(event)
+    expected = snapped_move(start, snapping.gizmo.options, handle_of(response), exact)
     expect start.camera.project(pivot_of(snapping.scene)) is not none
-    expect (snapped - nearest_in_front(start, axes, exact, step)).length() < 1e-9
+    expect (progress_of(readout_of(response)) - expected).length() < 1e-9
   }
 }
 
@@ -184,7 +177,8 @@ test "each move and release snaps to the step that's set then, and follows no ot
     position = pointer + random_travel(edit rng)
     event: Event = if left == 0 { :release(position) } else { :move(position) }
     exact = progress_of(readout_of(smooth.send(event)))
-    snapped = progress_of(readout_of(snapping.send(event)))
+    response = snapping.send(event)
+    snapped = progress_of(readout_of(response))
 
     step = [snap.move, snap.rotate, snap.scale, snap.move][Int(tool)] else {
       expect snapped == exact
@@ -192,7 +186,8 @@ test "each move and release snaps to the step that's set then, and follows no ot
     }
 
     if tool is :move | :place {
-      expect (snapped - nearest_in_front(start, options.axes, exact, step)).length() < 1e-9
+      expected = snapped_move(start, Options { ..options, snap }, handle_of(response), exact)
+      expect (snapped - expected).length() < 1e-9
       continue
     }
 

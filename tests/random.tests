@@ -230,7 +230,7 @@ fn wild_options(edit rng: Rng) -> Options {
   Options {
     tool: Tool.all[rng.below(4)],
     axes: Axes.all[rng.below(2)],
-    snap: Snap { move: step, rotate: step, scale: step },
+    snap: Snap { move: step, rotate: step, scale: step, grid: rng.below(2) == 0 },
     size: handles.HandleSize.of(wild(edit rng, 100.0)) else 100.0,
     withdraw_degrees: handles.WithdrawAngle.of(wild(edit rng, 10.0)) else 10.0,
     reach: handles.Reach.of(wild(edit rng, 20.0)) else 20.0,

@@ -1,14 +1,15 @@
 // Checks every kind of pivot against the model, on random scenes, cameras and gestures.
 
-import handles { Event, Grip, Options, Readout, Scene, Tool, Vec3 }
+import handles { Event, Grip, Options, Readout, Scene, Snap, Tool, Vec3 }
 import random
 import vectors { vec3 }
 
 import ./editor { pivoted_editor }
 import ./model {
-  Mat3, carrier_of, handle_axes, last_of, own_axes, pivot_of, pixel_of, tops_of, turned, undo,
+  Mat3, axes_moved_by, carrier_of, handle_axes, last_of, own_axes, pivot_of, pixel_of, snapped_move,
+  tops_of, turned, undo,
 }
-import ./scenes { in_cube, random_snap }
+import ./scenes { between, in_cube, random_snap }
 
 const corners = [vec3(1.0, 0.0, 0.0), vec3(0.0, 1.0, 0.0), vec3(0.0, 0.0, 1.0)]
 
@@ -148,6 +149,38 @@ test "placing has the move tool's handles, step, reach and readout" (seed: u32) 
       expect placed.phase == moved.phase and placed.readout == moved.readout
       expect placed.handle?.name.trim_prefix("place") == moved.handle?.name.trim_prefix("move")
       expect placed.handle?.color == moved.handle?.color
+    }
+  }
+}
+
+test "with the grid, any pivot lands on the nearest lines, and every held object goes as far" (
+  seed: u32,
+) {
+  var rng = random.new(seed)
+  for round in 0..10 {
+    var editor = pivoted_editor(edit rng, [Tool.move, :place][round % 2])
+    editor.gizmo.options.axes = :world
+    pointer = editor.grab_any(edit rng)
+    var smooth = copy editor
+    step = 10.0.pow(between(edit rng, -2.0, 1.0))
+    editor.gizmo.options.snap = Snap { move: step, grid: true }
+    (start, options) = (editor.scene, editor.gizmo.options)
+
+    event = Event.release(pointer + in_cube(edit rng, 300.0).xy())
+    some(:moved(exact)) = smooth.send(event).readout else panic("it's a move")
+    response = editor.send(event)
+    (some(handle), some(:moved(by))) = (response.handle, response.readout) else panic("it's a move")
+    expect is_close(by, snapped_move(start, options, handle, exact))
+
+    (was, now) = (pivot_of(start, options), pivot_of(editor.scene, editor.gizmo.options))
+    moves = axes_moved_by(handle)
+    expect is_close(now * moves, (now / step).map(F64.round) * step * moves)
+    expect is_close(now * (1.0 - moves), was * (1.0 - moves))
+    for id in tops_of(start) {
+      expect is_close(
+        editor.origin(id) - start.world(id).at,
+        if options.tool == :move { by } else { Vec3.zero() },
+      )
     }
   }
 }

@@ -91,12 +91,13 @@ pub fn random_pivot(edit rng: Rng, scene: Scene) -> Pivot {
   }
 }
 
-// Each tool has a step of its own half of the time.
+// Each tool has a step of its own half of the time, and the grid is on half of the time.
 pub fn random_snap(edit rng: Rng) -> Snap {
   Snap {
     move: random_step(edit rng, 2.0),
     rotate: random_step(edit rng, 50.0),
     scale: random_step(edit rng, 0.7),
+    grid: rng.below(2) == 0,
   }
 }
 
