@@ -41,7 +41,7 @@ the cup is at x = 1.5
 there are 8 shapes to draw
 ```
 
-[demo/](demo/main.stet) plays twelve gestures and draws them:
+[demo/](demo/main.stet) plays fifteen gestures and draws them:
 
     stet build demo/main.stet -o tmp/demo && tmp/demo > tmp/demo.svg
 

@@ -1,5 +1,5 @@
-// A program that uses the package. It plays a few gestures on a crate, a door and a row of chairs,
-// and prints an SVG picture of how each one ends.
+// A program that uses the package. It plays a few gestures on a crate, a door, some chairs and a
+// wall, and prints an SVG picture of how each one ends.
 
 import handles { Camera, Event, Gizmo, Object, Options, Scene, Snap, Transform, Vec2, Vec3 }
 import markup
@@ -10,6 +10,7 @@ import ./drawing
 const crate = 1
 const box = 2
 const door = 3
+const wall = 4
 const viewport = vec2(400.0, 340.0)
 const corner = vec3(4.0, 3.5, 6.0)
 
@@ -48,6 +49,19 @@ fn chairs_scene() -> Scene {
   scene
 }
 
+// Two walls stand on the floor's line at x = 1. The one that belongs between them is at x = -0.25.
+fn walls_scene() -> Scene {
+  start = vec3(-0.25, 0.0, 0.0)
+  camera = Camera.look_at(start + vec3(0.0, 8.0, 3.0), start, :orthographic(5.0), viewport)
+  var scene = Scene { camera, selected: [wall] }
+  for at, position in [start, vec3(1.0, 0.0, -1.0), vec3(1.0, 0.0, 1.0)] {
+    transform = Transform { position, scale: vec3(0.2, 1.0, 1.0) }
+    scene.objects[wall + at] = Object { transform }
+  }
+
+  scene
+}
+
 // This is all that an editor has to do: send each event, apply the changes, and draw the shapes.
 fn play(title: Str, take scene: Scene, options: Options, events: [Event]) -> Html {
   var gizmo = Gizmo.new(options), caption = ""
@@ -79,10 +93,13 @@ fn main() {
   place = Options { ..move, tool: :place }
   hinged = Options { ..rotate, pivot: :point(vec3(-0.5, 0.0, 0.0), door) }
   about_each = Options { ..rotate, pivot: :each }
+  by_steps = Options { snap: Snap { move: 0.5 } }
+  on_grid = Options { snap: Snap { move: 0.5, grid: true } }
   (on_x_arrow, on_y_ring) = (vec2(66.0, 19.0), vec2(-50.0, 38.0))
   along_x = pull(on_x_arrow, vec2(80.0, 10.0))
   to_edge = [Event.press(pivot + on_x_arrow), :release(pivot + on_x_arrow - vec2(45.0, 13.0))]
   around_y = pull(on_y_ring, vec2(130.0, -10.0))
+  to_gap = pull(vec2(80.0, 0.0), vec2(90.0, 0.0))
   start = crate_scene(corner)
   panels = [
     play("Move, with the pointer over x", start, move, [:move(pivot + on_x_arrow)]),
@@ -97,6 +114,9 @@ fn main() {
     play("Placing the pivot on a door's edge", door_scene(0.0), place, to_edge),
     play("The door swings on that hinge", door_scene(1.0), hinged, around_y),
     play("Each turns where it stands", chairs_scene(), about_each, around_y),
+    play("A wall is off the grid", walls_scene(), by_steps, []),
+    play("Steps from the grab miss the gap", walls_scene(), by_steps, to_gap),
+    play("The same drag, with the grid on", walls_scene(), on_grid, to_gap),
   ]
 
   Console.print(drawing.sheet(panels, viewport).xml())

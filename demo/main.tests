@@ -11,4 +11,7 @@ test "each gesture finds its handle" {
 
   // The crate, the door and the chairs are turned by the same gesture.
   expect picture.count(">75°<") == 3
+
+  // The wall goes three steps, as the crate does, but with the grid it stops at x = 1.
+  expect picture.count(">x 1.5, y 0, z 0<") == 2 and picture.count(">x 1.25, y 0, z 0<") == 1
 }
