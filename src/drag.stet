@@ -112,8 +112,8 @@ pub fn Drag.follow(edit self, scene: Scene, pointer: Vec2, snap: Snap) -> List<C
   claim if succeeds { stays_within(@handle.tool, result) }
   claim if succeeds and @is_about_each() { keeps_positions(result) }
   claim if succeeds and @handle.tool == :rotate { @has_turned(old self, pointer, snap) }
-  claim if succeeds and (old self).is_at_grab(pointer) {
-    @is_at_grab(pointer) and changes_nothing(result)
+  claim if succeeds and (old self).is_at_grab(pointer) and not (snap.grid and old @has_left_grab) {
+    @is_at_grab(pointer) and changes_nothing(result) and @has_left_grab == old @has_left_grab
   }
 
   @ancestry.check(scene)
@@ -153,6 +153,10 @@ pub fn Drag.follow(edit self, scene: Scene, pointer: Vec2, snap: Snap) -> List<C
 
 // Returns how far a move goes along each of the frame's axes.
 fn Drag.distances(self, pointer: Vec2, snap: Snap) -> Vec3? {
+  claim if @is_at_grab(pointer) and not (snap.grid and @has_left_grab) {
+    result is some(by) and by == Vec3.zero()
+  }
+
   smooth = slide.distances(@layout, @handle.grip, pointer - @grabbed_at)
 
   // The grid waits for the pointer to move, or a mere click would pull the object onto it.

@@ -53,13 +53,17 @@ pub fn Gizmo.send(edit self, scene: Scene, event: Event) -> Response fails BadSc
   claim if fails { identical(self, old self) }
   claim identical(@options, old @options)
 
-  // Grabbing moves nothing, and only a drag does.
+  // Grabbing moves nothing, and only a drag does. With the grid, coming back to the grab is a drag.
   claim if succeeds and (event is :press(_) or not was_dragging) { result.changes.is_empty() }
   claim if succeeds
       and (old @drag) is some(was)
       and event.position() is some(pointer)
-      and was.is_at_grab(pointer) {
-    changes_nothing(result.changes) and if @drag is some(drag) { drag.is_at_grab(pointer) }
+      and was.is_at_grab(pointer)
+      and not (@options.snap.grid and was.has_left_grab) {
+    changes_nothing(result.changes)
+      and if @drag is some(drag) {
+        drag.is_at_grab(pointer) and drag.has_left_grab == was.has_left_grab
+      }
   }
 
   // A drag holds each selected object that has no selected ancestor, and changes each just once.
@@ -98,7 +102,7 @@ pub fn Gizmo.send(edit self, scene: Scene, event: Event) -> Response fails BadSc
   // The readout is the drag's own, and a ring's comes from a dial that starts at 0 and never wraps.
   claim if succeeds and event is not :release(_) { identical(result.readout, @drag?.readout) }
   claim if not was_dragging and @drag is some(drag) {
-    event is :press(pointer) and drag.is_at_grab(pointer)
+    event is :press(pointer) and drag.is_at_grab(pointer) and not drag.has_left_grab
   }
 
   // Only a turn or a stretch is ever approximate.

@@ -79,7 +79,9 @@ pub fn hold_still(edit gizmo: Gizmo, edit scene: Scene, pointer: Vec2, steps: [S
     }
 
     invariant can_restore(old scene.objects, scene.objects, gizmo.held())
-    invariant if gizmo.current() is some(drag) { drag.is_at_grab(pointer) }
+    invariant if gizmo.current() is some(drag) {
+      drag.is_at_grab(pointer) and not drag.has_left_grab
+    }
 
     event: Event = match step {
       :press => :press(pointer)
@@ -118,7 +120,8 @@ pub fn pivot_after(edit gizmo: Gizmo, scene: Scene, grab: Vec2, path: [Vec2], ca
   send_and_set(edit gizmo, scene, :press(grab))
   for pointer in path {
     invariant if gizmo.current() is some(drag) {
-      identical(drag.layout.options.pivot, start) and (not stays or drag.is_at_grab(grab))
+      identical(drag.layout.options.pivot, start)
+        and (not stays or (drag.is_at_grab(grab) and not drag.has_left_grab))
     }
 
     invariant if stays or not gizmo.is_dragging() { identical(gizmo.options.pivot, start) }
