@@ -111,6 +111,7 @@ pub fn Drag.follow(edit self, scene: Scene, pointer: Vec2, snap: Snap) -> List<C
   claim if succeeds { are_apart(scene, result) }
   claim if succeeds { stays_within(@handle.tool, result) }
   claim if succeeds and @is_about_each() { keeps_positions(result) }
+  claim if succeeds and pointer.is_finite() { @keeps_to_grid(@readout, snap) }
   claim if succeeds and @handle.tool == :rotate { @has_turned(old self, pointer, snap) }
   claim if succeeds and (old self).is_at_grab(pointer) and not (snap.grid and old @has_left_grab) {
     @is_at_grab(pointer) and changes_nothing(result) and @has_left_grab == old @has_left_grab
@@ -156,6 +157,8 @@ fn Drag.distances(self, pointer: Vec2, snap: Snap) -> Vec3? {
   claim if @is_at_grab(pointer) and not (snap.grid and @has_left_grab) {
     result is some(by) and by == Vec3.zero()
   }
+
+  claim if pointer.is_finite() and result is some(by) { @keeps_to_grid(:moved(by), snap) }
 
   smooth = slide.distances(@layout, @handle.grip, pointer - @grabbed_at)
 
@@ -232,6 +235,14 @@ pub spec fn Drag.is_at_grab(self, pixel: Vec2) -> Bool {
     and @pointer == pixel
     and @dial.degrees() == 0.0
     and @readout.is_nothing()
+}
+
+// If the grid applies, and this readout moves the handles, it takes their center onto the grid.
+pub spec fn Drag.keeps_to_grid(self, readout: Readout, snap: Snap) -> Bool {
+  (:moved(by), some(step)) = (readout, snap.move) else return true
+  not (snap.grid and @layout.options.axes == :world)
+    or by == Vec3.zero()
+    or slide.lands_on_grid(@layout.frame.pivot, @handle.grip, by, step)
 }
 
 // That's 6 degrees for each hundredth of an arrow's length that the pointer travels, up to 180.

@@ -118,6 +118,11 @@ pub fn Gizmo.send(edit self, scene: Scene, event: Event) -> Response fails BadSc
     @drag is some(drag) and drag.has_turned(was, pointer, @options.snap)
   }
 
+  // With the grid, a move or a release that takes the handles anywhere leaves their center on it.
+  claim if succeeds and event is :move(_) | :release(_) and (old @drag) is some(was) {
+    result.readout is some(readout) and was.keeps_to_grid(readout, @options.snap)
+  }
+
   // With Each, turning and scaling leave every position as it was.
   claim if succeeds and (old @drag) is some(was) and was.is_about_each() {
     keeps_positions(result.changes)

@@ -3,13 +3,13 @@
 // The pivot keeps pace with the pointer on the screen, wherever on the handle it was grabbed. So no
 // travel means no movement, and the pivot can't pass behind the camera.
 
-import vectors { vec3 }
+import vectors { Axis, vec3 }
 
 import ./geometry { Vec2, Vec3, unit }
 import ./handle { Grip }
 import ./layout { Layout }
 import ./options { Positive }
-import ./snap { gap_to_line, to_step }
+import ./snap { gap_to_line, is_whole, lands_on_line, to_step }
 
 // A share of the pivot's depth at the grab. Any nearer, and rounding could hide which side it's on.
 const least_depth = 1e-9
@@ -48,20 +48,27 @@ pub fn snapped(layout: Layout, smooth: Vec3, step: Positive?) -> Vec3? {
   nearest = smooth.map(distance => to_step(distance, step))
   if nearest == Vec3.zero() or is_in_front(layout, nearest) { return nearest }
 
-  in_front = corners_around(smooth, try step).filter(corner => is_in_front(layout, corner))
+  size = try step
+  corners = corners_around(smooth / size).map(counts => counts * size)
+  in_front = corners.filter(corner => is_in_front(layout, corner))
   in_front.min_by(corner => (corner - smooth).length_squared())
 }
 
 // Does the same with steps that count from the world's origin, along just the axes that the grip
 // moves. The frame's axes have to be the world's.
 pub fn snapped_to_grid(layout: Layout, grip: Grip, smooth: Vec3, step: Positive) -> Vec3? {
+  claim if result is some(by) { lands_on_grid(layout.frame.pivot, grip, by, step) }
+
   // Along any other axis, the pivot counts as being at 0, where it's on a line and stays there.
   start = part_moved(grip, layout.frame.pivot)
-  goal = start + smooth
-  nearest = gaps(start, goal.map(place => to_step(place, step)), step)
+  goal = (start + smooth) / step
+  counts = goal.map(F64.round)
+  prove are_whole(counts)
+  nearest = gaps(start, counts, step)
+  prove lands_on_grid(start, :center, nearest, step)
   if is_in_front(layout, nearest) { return nearest }
 
-  corners = corners_around(goal, step)
+  corners = corners_around(goal)
   in_front = corners.filter(corner => is_in_front(layout, gaps(start, corner, step)))
 
   // A tie goes away from 0 here too.
@@ -70,25 +77,38 @@ pub fn snapped_to_grid(layout: Layout, grip: Grip, smooth: Vec3, step: Positive)
 }
 
 fn part_moved(grip: Grip, place: Vec3) -> Vec3 {
+  vec3(
+    if moves(grip, 0) { place.x } else { 0.0 },
+    if moves(grip, 1) { place.y } else { 0.0 },
+    if moves(grip, 2) { place.z } else { 0.0 },
+  )
+}
+
+fn moves(grip: Grip, axis: Axis) -> Bool {
   match grip {
-    :line(axis) => place * unit(axis)
-    :plane(axis) => place * (1.0 - unit(axis))
-    :center => place
+    :line(along) => axis == along
+    :plane(left_out) => axis != left_out
+    :center => true
     :ring(_) | :outer_ring => panic("a ring doesn't slide")
   }
 }
 
-fn gaps(start: Vec3, lines: Vec3, step: Positive) -> Vec3 {
+fn gaps(start: Vec3, counts: Vec3, step: Positive) -> Vec3 {
+  claim if are_whole(counts) { lands_on_grid(start, :center, result, step) }
+
   vec3(
-    gap_to_line(start.x, lines.x, step),
-    gap_to_line(start.y, lines.y, step),
-    gap_to_line(start.z, lines.z, step),
+    gap_to_line(start.x, counts.x, step),
+    gap_to_line(start.y, counts.y, step),
+    gap_to_line(start.z, counts.z, step),
   )
 }
 
-// Lists the whole steps around a place. One of them is at least as far from the camera as it is.
-fn corners_around(place: Vec3, step: Positive) -> List<Vec3> {
-  (low, high) = ((place / step).map(F64.floor) * step, (place / step).map(F64.ceil) * step)
+// Lists the whole counts of steps around a place that's given in steps. One of them is at least as
+// far from the camera as it is.
+fn corners_around(place: Vec3) -> List<Vec3> {
+  claim every corner in result { are_whole(corner) }
+
+  (low, high) = (place.map(F64.floor), place.map(F64.ceil))
   List.filled_by(8, at => {
     vec3([low.x, high.x][at % 2], [low.y, high.y][at / 2 % 2], [low.z, high.z][at / 4])
   })
@@ -114,4 +134,15 @@ fn perspective_gain(toward_horizon: F64, reach: F64) -> F64 {
   } else {
     (reach - 1.0) / toward_horizon
   }
+}
+
+// A move from `start` ends on a line along each axis that the grip moves.
+pub spec fn lands_on_grid(start: Vec3, grip: Grip, by: Vec3, step: Positive) -> Bool {
+  (grip is :line(1 | 2) | :plane(0) or lands_on_line(start.x, by.x, step))
+    and (grip is :line(0 | 2) | :plane(1) or lands_on_line(start.y, by.y, step))
+    and (grip is :line(0 | 1) | :plane(2) or lands_on_line(start.z, by.z, step))
+}
+
+spec fn are_whole(counts: Vec3) -> Bool {
+  is_whole(counts.x) and is_whole(counts.y) and is_whole(counts.z)
 }

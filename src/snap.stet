@@ -17,9 +17,12 @@ pub fn to_step(amount: F64, step: Positive?) -> F64 {
   (amount / size).round() * size
 }
 
-// Returns how far it is from `start` to a line of the grid. That's 0 if only rounding parts them,
-// as it does 0.3 from three steps of 0.1, so that what's on the grid already is left alone.
-pub fn gap_to_line(start: F64, line: F64, step: Positive) -> F64 {
+// Returns how far it is from `start` to the line that's this many steps from 0. That's 0 if only
+// rounding parts them, as it does 0.3 from three steps of 0.1, so what's on the grid is left alone.
+pub fn gap_to_line(start: F64, count: F64, step: Positive) -> F64 {
+  claim if is_whole(count) { lands_on_line(start, result, step) }
+
+  line = count * step
   rounding = max(slack * min(step, 1.0), 1e-15 * start.abs())
   if (line - start).abs() <= rounding { 0.0 } else { line - start }
 }
@@ -34,3 +37,16 @@ pub fn to_factor(factor: F64, step: Positive?, least: Fraction) -> F64 {
   // Rounding can leave the last step a hair under `least`.
   max(1.0 + to_step(factor - 1.0, size), max(last_step, least))
 }
+
+// Going this far from `start` ends within 1e-8 of a whole multiple of the step, if neither is over
+// a million.
+pub spec fn lands_on_line(start: F64, distance: F64, step: Positive) -> Bool {
+  opaque
+
+  not (start.abs() <= 1e6 and distance.abs() <= 1e6) or any count: F64 {
+    count == count.floor() and (start + distance - count * step).abs() <= 1e-8
+  }
+}
+
+// This is what rounding gives, so it covers a NaN or an infinity.
+pub spec fn is_whole(count: F64) -> Bool { count == count.floor() or not count.is_finite() }
