@@ -31,7 +31,6 @@
 11. Placing the pivot never changes an object. Grabbing or canceling leaves the pivot exactly as it was.
 12. When a drag with the grid has moved the handles, their center is on the grid, to within rounding, along
     each axis that the held handle moves.
-13. With the grid off, no answer depends on where its lines are.
 
 ## Other rules
 - A readout is approximate when some edge of a held object, as a vector in the world, differs from the

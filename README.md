@@ -72,7 +72,7 @@ the scene in the order given.
 | `tool` | `:move` | `:move`, `:rotate`, `:scale` or `:place` | Which handles are shown |
 | `axes` | `:world` | `:world` or `:local` | Whether they follow the world's axes or the object's. They're squared up for a group, or at a loose point |
 | `pivot` | `:mean` | `:mean`, `:last`, `:each` or a finite `:point` | Where the handles sit, and what objects turn and scale about |
-| `snap` | none | Over 0, or none | A step for each tool, as in `Snap { move: 0.5, rotate: 15.0, scale: 0.1 }` |
+| `snap` | none | Over 0, or none | A step for each tool, as in `Snap { move: 0.5, rotate: 15.0, scale: 0.1 }`, and a `grid` switch that's off by default |
 | `size` | 100 | 1 to 1,000,000 | An arrow's length in pixels, at any distance. Perspective stretches it toward the view's edges |
 | `tolerance` | 8 | 0 or more | How many pixels the pointer may miss a handle by |
 | `withdraw_degrees` | 10 | 1 to 35 | How near to end-on or edge-on a handle is withdrawn |
@@ -82,6 +82,13 @@ the scene in the order given.
 Setting a number that's out of range or isn't finite panics, so check one that a person typed.
 `Snap { move: Positive.of(step) }` turns snapping off for a step of 0, and `Point.of(vector)` is none if
 that isn't finite.
+
+**Steps count from the grab,** so with a step of 0.5, a wall at x = 0.13 goes to 0.63 or 1.13. With
+`Snap { move: 0.5, grid: true }` they count from the world's origin, and it goes to 0.5 or 1. It's the
+handles' center that lands on the grid, along each axis that the held handle moves. Every held object goes
+the same distance, and the readout is that distance, so it needn't be a whole number of steps. The grid
+applies to placing too, and like the step, it can be switched during a drag. It makes no difference with
+local axes, with no move step, or to turning and scaling. A click with no travel still moves nothing.
 
 **The pivot** goes by the held objects, which are those that are selected and have no selected ancestor.
 
@@ -100,9 +107,9 @@ it. Any other is *loose*. A move would leave that behind, so the move tool uses 
 Say that it's turned 45° in a parent that's scaled (10, 0.1, 10), and its point is 2 units above it in the
 world. "x 1.1×" on local axes then moves it 10 units. That stretch is exact, so `is_approximate` is false.
 
-The `:place` tool moves the pivot by hand, with the move tool's handles, step and readout, and changes no
-object. A point stays in its space, and the others become a point in the last object's, or either becomes
-one in the world if that space is flat. As with changes, it's yours to apply:
+The `:place` tool moves the pivot by hand, with the move tool's handles, step, grid and readout, and
+changes no object. A point stays in its space, and the others become a point in the last object's, or either
+becomes one in the world if that space is flat. As with changes, it's yours to apply:
 
     if response.pivot is some(change) { gizmo.options.pivot = change.after }
 
@@ -139,6 +146,10 @@ drag. That a press finds a handle, and that a drag succeeds and moves anything, 
 - **Placing changes no object,** and no other tool gives a pivot. `before` is the pivot at the grab, and
   `after` is exactly that on a cancel, while all three distances are 0, or if the pointer hasn't left the
   grab. Where the pivot goes otherwise is only tested.
+- **The grid is kept.** With the grid on, a move step and world axes, a readout that isn't all zeros takes
+  the handles' center at the grab to within 1e-8 of a line, along each axis that the held handle moves.
+  That's for coordinates and distances of up to a million. That it's the nearest line, that the other
+  axes stay, and that objects and a placed pivot go where the readout says, are only tested.
 - **A ring's readout never wraps.** From the grab or a move to the next move or release, it changes by
   at most half a turn (give or take 0.001°), for up to a million turns. Snapping adds at most one
   step, if that's from 0.001° to 360° and is the same for both events.
@@ -158,7 +169,8 @@ Checked on every call: a drag fails if it would give a transform a NaN or an inf
 to 0 or change its sign, or move the pivot to a depth that it works out to be behind the camera.
 
 Only tested, with examples and with random scenes, cameras and options:
-- The readout follows the pointer, and snaps to the nearest step that's allowed.
+- The readout follows the pointer, and snaps to the nearest step or line that's allowed. The grid makes
+  no difference with local axes, with no move step, or to turning and scaling.
 - A ring that faces the camera keeps up with a circle of any size, in steps of up to 60°, or holds
   still if that's within a tenth of an arrow's length of the pivot.
 - Objects move as far as the readout says. In the two approximate cases their origins do, and the
