@@ -131,7 +131,8 @@ on world x reads "x 2×, y 1×", and grows by 1.58 on both. [NOTES.md](NOTES.md)
 ## What's proved, and what's tested
 
 These are proved for calls that return, and the first two only if you don't edit the objects during the
-drag. That a press finds a handle, and that a drag succeeds and moves anything, are only tested.
+drag. They all leave three things to the tests: that the handles sit at the pivot that you chose, that a
+press finds a handle, and that a drag succeeds and moves anything.
 - **Grabbing moves nothing.** A press returns no changes, and nor does any event when nothing is held.
   No presses, moves or releases change an object while the pointer stays on one pixel, whatever
   happens to the camera, the options or the selection.
@@ -143,21 +144,23 @@ drag. That a press finds a handle, and that a drag succeeds and moves anything, 
   go on, and which object a failure names, are only tested.
 - **Each keeps every position.** A turn or a scaling that begins with `:each` gives every object just the
   position that it had at the grab. That an attached point stays still is only tested.
-- **Placing changes no object,** and no other tool gives a pivot. `before` is the pivot at the grab, and
-  `after` is exactly that on a cancel, while all three distances are 0, or if the pointer hasn't left the
-  grab. Where the pivot goes otherwise is only tested.
-- **The grid is kept.** With the grid on, a move step and world axes, a readout that isn't all zeros takes
-  the handles' center at the grab to within 1e-8 of a line, along each axis that the held handle moves.
-  That's for coordinates and distances of up to a million. That it's the nearest line, that the other
-  axes stay, and that objects and a placed pivot go where the readout says, are only tested.
+- **Placing changes no object,** and no other tool changes the pivot. A response's `pivot.before` is the
+  pivot at the grab. So is its `pivot.after` on a cancel, while the readout is all zeros, and until the
+  pointer first moves. Where the pivot goes otherwise is only tested.
+- **The readout leads onto the grid.** Say that the grid is on, with a move step and world axes. Then each
+  move's or release's readout is either all zeros, or leads from where the handles' center was at the grab
+  to within 1e-8 of a line, along each axis that the held handle moves. That's for coordinates and
+  distances of up to a million. That it's the nearest line, that the other axes stay, and that objects and
+  a placed pivot go where the readout says, are only tested.
 - **A ring's readout never wraps.** From the grab or a move to the next move or release, it changes by
   at most half a turn (give or take 0.001°), for up to a million turns. Snapping adds at most one
   step, if that's from 0.001° to 360° and is the same for both events.
-- **A ring never outruns the pointer.** Before snapping, its readout goes toward the pointer's count of
-  degrees, which never wraps either. It stops there, or after 6° for each hundredth of an arrow's
-  length that the pointer traveled, or after half a turn. It holds still near the pivot. Finding the
-  pointer's angle, and whether it's near the pivot, are only tested. A release doesn't wait for the
-  ring to catch up, so it can end short after tight circles on a slanted ring, or in leaps of over 60°.
+- **A ring never outruns the pointer.** Before snapping, each event takes the readout toward the angle that
+  the pointer has gone around, whole turns included. It goes all the way, unless that's over half a turn,
+  or over 6° for each pixel that the pointer traveled (at the default `size`). It holds still near the
+  pivot. Finding the pointer's angle, and whether it's near the pivot, are only tested. A release doesn't
+  wait for the ring to catch up, so it can end short after tight circles on a slanted ring, or in leaps
+  of over 60°.
 - **A handle keeps to its tool.** Only a ring changes an object's rotation, and only a scale handle
   changes its scale. Keeping to the handle's axes is only tested.
 - **A release is a last move.** It gives the changes, the pivot, the readout and the `is_approximate` that
