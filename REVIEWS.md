@@ -49,3 +49,40 @@ These were tried too, and the owner has already chosen to keep them:
 - An edit to an ancestor is ignored. Grab a child at x = 0.13, scale its parent by 2, and drag 40 pixels
   with the grid on. It reads "x 0.37", which would be x = 0.5, but the child is at 1 in the world.
 - From (0, 2, 10), 99 pixels on the z arrow move an object 198 units, and the last pixel is 26 of them.
+
+## 2027-01-09, at 7880a22
+The code is the same as above, so that bug and those questions still stand. Tried through a separate program:
+- 180,000 drags, three to a scene, with every tool and pivot. Each was repeated in units from 1e-9 to 1e9
+  times as large, with other ids and the objects in another order, and gave the same result. A hover and
+  a press always picked the same handle, and undoing by `before` was exact.
+- Turning and scaling under very thin ancestors, with attached points, which stayed still.
+- Straight drags across slanted rings at several event rates, handles on skewed axes, cameras that look
+  almost along `up`, a zoom during a drag, and extreme labels.
+- A caller's own test with 40,000 objects, and a few gestures built as JavaScript, which read the same.
+
+### Bug: under a very thin ancestor, a ring can turn the object backward
+This takes an ancestor that's 1e-9 as thick as it's wide, or thinner, so few users will meet it. But NOTES.md
+allows one down to 1e-12, and a tiny scale is the natural way around the refusal of a scale of 0.
+
+The camera is at (6, -6, 3) and looks at the origin, with an orthographic lens 6 high and an 800 by 600
+viewport. Object 1 has the rotation (1, 1, 0, 2) and the scale (1, 1, 1e-9), so it's a sheet that faces the
+camera. Its child 2 has the rotation (1, 2, 0, 4). Object 3 is a plain child of 2, and the only one selected.
+With the rotate tool, press the outer ring at (520, 300), and release at (400, 180).
+- Right: a quarter turn counterclockwise, by rule 6. That's exact, since it's in the sheet's own plane. The
+  point (1, 0, 0) of object 3 goes from the pixel (447, 255) to (355, 253), as it does with a scale of 1e-8.
+- Seen: it reads "90°", but the object turns a quarter turn **clockwise**, and the point is at (445, 347).
+  `is_approximate` is true. With 2,000 random pairs of rotations, none went wrong at 1e-8, 156 did at 1e-9,
+  865 at 1e-10 and 1,021 at 1e-12.
+
+### For the owner to decide
+The lens and the viewport are as above.
+- **Should a straight drag on a slanted ring end short?** NOTES.md allows it, but README.md warns only of
+  tight circles and leaps. From (0, 2, 10), grab the y ring at (412, 319), go straight up a pixel at a time,
+  and release at (412, 295). It ends at 77°, where the pointer has gone around 148°. If the hand trembles by
+  a pixel there instead, the object turns the other 70°. This happens at 30° from edge-on too, by up to 30°.
+- **Should the limit of 0.1 a pixel on a scale factor hold with local axes?** README.md gives it for the
+  default options. From (0, 0, 10), select an object that's turned 45° about z in a parent scaled (10, 1, 1).
+  Its xy plane, grabbed at (400, 288), changes by 0.12 a pixel, so 9 pixels down shrink it to "0.01×".
+- **Should one object under a flat parent take away the whole selection's handles?** A parent scaled
+  (1, 1, 0) is a common way to make flat art. Select its child along with an ordinary object, and `shapes`
+  fails with `flat_parent`, even for a user who only wants to slide them in that plane.
