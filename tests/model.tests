@@ -111,6 +111,9 @@ pub fn axes_moved_by(handle: Handle) -> Vec3 {
   vec3(moves[0], moves[1], moves[2])
 }
 
+// Returns the whole number of steps that this many snaps to, where nothing is in the way.
+pub fn whole_steps(steps: F64) -> F64 { steps.sign() * (steps.abs() + 0.5 + 1e-9).floor() }
+
 // Returns what a smooth move's distances snap to, by trying every place that's within a step of
 // them along each axis.
 pub fn snapped_move(scene: Scene, options: Options, handle: Handle, smooth: Vec3) -> Vec3 {
@@ -120,14 +123,25 @@ pub fn snapped_move(scene: Scene, options: Options, handle: Handle, smooth: Vec3
   // These distances would take the pivot to where the steps count from.
   has_grid = options.snap.grid and options.axes == :world
   zero = if has_grid { -pivot * axes_moved_by(handle) } else { Vec3.zero() }
-  middle = ((smooth - zero) / step).map(F64.round)
+  goal = (smooth - zero) / step
+  middle = goal.map(whole_steps)
   around = List.filled_by(27, at => middle + vec3(F64(at % 3), F64(at / 3 % 3), F64(at / 9)) - 1.0)
-  places = around.map(steps => zero + steps * step).filter(place => {
-    (place - smooth).max_abs_component() < step
-      and scene.camera.project(pivot + directions.apply(place)) is not none
+  allowed = around.filter(steps => {
+    (steps - goal).max_abs_component() < 1.0
+      and scene.camera.project(pivot + directions.apply(zero + steps * step)) is not none
   })
 
-  places.min_by(place => (place - smooth).length()) else panic("one is farther from the camera")
+  nearest = allowed.filter(steps => {
+    allowed.all(other => miss(steps, goal) <= miss(other, goal) + 2e-9)
+  })
+
+  farthest = nearest.max_by(steps => steps.length()) else panic("one is farther from the camera")
+  zero + farthest * step
+}
+
+// Returns the square of the distance in steps, where a tie is half a step from either side.
+fn miss(steps: Vec3, goal: Vec3) -> F64 {
+  (steps - goal).map(gap => if gap.abs().is_near(0.5, 1e-9) { 0.5 } else { gap }).length_squared()
 }
 
 pub fn pixel_of(camera: Camera, point: Vec3) -> Vec2 {

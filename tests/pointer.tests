@@ -7,6 +7,7 @@ import vectors { vec2, vec3 }
 import ./editor { random_editor }
 import ./model {
   depth_of, directions_of, heading_of, pivot_of, pixel_of, snapped_move, spoke_to, turned,
+  whole_steps,
 }
 import ./scenes { between, in_cube, random_options, random_snap }
 
@@ -192,7 +193,7 @@ test "each move and release snaps to the step that's set then, and follows no ot
     }
 
     for axis in 0..3 {
-      var expected = (exact.component(axis) / step).round() * step
+      var expected = whole_steps(exact.component(axis) / step) * step
       if tool == :scale and 1.0 + expected < options.least_factor { expected += step }
       expect snapped.component(axis).is_near(expected, 1e-9)
     }
