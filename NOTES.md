@@ -31,6 +31,7 @@
 11. Placing the pivot never changes an object. Grabbing or canceling leaves the pivot exactly as it was.
 12. When a drag with the grid has moved the handles, their center is on the grid, to within rounding, along
     each axis that the held handle moves.
+13. A tie snaps the same way, whatever the camera, the direction of the drag or the size of the group.
 
 ## Other rules
 - A readout is approximate when some edge of a held object, as a vector in the world, differs from the
@@ -68,12 +69,13 @@
 - Snapping counts steps from the grab, unless the grid applies. It does when it's on, there's a move step,
   and the drag moves or places along the world's axes.
 - The grid's lines are the whole multiples of the move step, from the world's origin. The handles' center
-  goes to the line that's nearest to where a smooth drag would put it, and a tie goes away from 0. Every
-  held object goes the same distance, which is the readout.
+  goes to the line that's nearest to where a smooth drag would put it. Every held object goes the same
+  distance, which is the readout.
 - A center that's within rounding of its line already stays just where it is, so that distance is 0.
 - A snapped drag of the center steps along all three axes, so it may leave the view's plane.
 - A move never takes the pivot behind the camera. If the nearest step or line would, it snaps to the
-  nearest one that's in front, of those within a step along each axis.
+  nearest one that's in front, of those within a step along each axis. If several tie for that, it takes
+  the one that's farthest from where the steps count from.
 - A drag keeps the camera, the selection and the options that it began with, apart from `snap`.
 - A press during a drag changes nothing, and the drag goes on. So does a release that fails.
 - A move or a release fails, and names the object, while a held object or an ancestor of one has a

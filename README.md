@@ -90,6 +90,10 @@ the same distance, and the readout is that distance, so it needn't be a whole nu
 applies to placing too, and like the step, it can be switched during a drag. It makes no difference with
 local axes, with no move step, or to turning and scaling. A click with no travel still moves nothing.
 
+**Anything within a billionth of a step of halfway is a tie,** in moving, placing, turning and scaling. A
+tie goes away from 0 on the grid, and away from the grab where steps count from there. Staying in front of
+the camera, and `least_factor`, come first. Millions of steps from 0, rounding alone can exceed that limit.
+
 **The pivot** goes by the held objects, which are those that are selected and have no selected ancestor.
 
 | Pivot | Where it is |
@@ -172,8 +176,9 @@ Checked on every call: a drag fails if it would give a transform a NaN or an inf
 to 0 or change its sign, or move the pivot to a depth that it works out to be behind the camera.
 
 Only tested, with examples and with random scenes, cameras and options:
-- The readout follows the pointer, and snaps to the nearest step or line that's allowed. The grid makes
-  no difference with local axes, with no move step, or to turning and scaling.
+- The readout follows the pointer, and snaps to the nearest step or line that's allowed. A tie goes the
+  same way with any camera, drag or group. The grid makes no difference with local axes, with no move
+  step, or to turning and scaling.
 - A ring that faces the camera keeps up with a circle of any size, in steps of up to 60°, or holds
   still if that's within a tenth of an arrow's length of the pivot.
 - Objects move as far as the readout says. In the two approximate cases their origins do, and the

@@ -7,7 +7,7 @@ import ./gizmo { Event, Gizmo, Response }
 import ./options { Options, Positive }
 import ./scene { Object, Scene }
 import ./selection { Target, has_id }
-import ./snap { to_step }
+import ./snap { is_rounded, to_step }
 
 // All that may happen before a cancel, short of a release or the caller's own edit of an object.
 pub type Step =
@@ -176,6 +176,21 @@ proof fn no_jump(from: F64, earlier: Dial, later: Dial, most: F64, step: Positiv
   claim if identical(later, earlier) or later.follows(earlier, most) {
     is_no_jump(from, to_step(later.degrees(), step), step)
   }
+
+  if step is some(size)
+      and 0.001 <= size <= 360.0
+      and (identical(later, earlier) or later.follows(earlier, most)) {
+    prove earlier.degrees().abs() <= 361e6
+    to = to_step(later.degrees(), step)
+    snapping_adds_a_step(earlier.degrees(), later.degrees(), from, to, size)
+  }
+}
+
+proof fn snapping_adds_a_step(earlier: F64, later: F64, from: F64, to: F64, size: F64) {
+  require 0.001 <= size <= 360.0, earlier.abs() <= 361e6, (later - earlier).abs() <= 180.0001
+  require is_rounded(earlier, from, size), is_rounded(later, to, size)
+
+  claim (to - from).abs() <= 180.001 + size
 }
 
 // Returns the responses to a move and to a release, each in place of the other, or none for one

@@ -102,11 +102,19 @@ fn hinge_of(scene: Scene, targets: [Target], id: Int, point: Vec3) -> Anchor? {
   :hinge(carrier.id, hinge)
 }
 
+// What each addition loses to rounding goes into the next, or a large group would drift off a tie.
 fn mean_origin(targets: [Target]) -> Vec3 {
-  // Each origin is divided first, since their plain sum could overflow.
-  var mean = Vec3.zero()
-  for target in targets { mean += target.origin / F64(targets.size) }
-  mean
+  // The plain sum could overflow, so each origin is divided by a power of two, which is exact.
+  divisor = 2.0.powi((targets.size - 1).bit_width())
+  var sum = Vec3.zero(), lost = Vec3.zero()
+  for target in targets {
+    share = target.origin / divisor + lost
+    total = sum + share
+    lost = share - (total - sum)
+    sum = total
+  }
+
+  sum / (F64(targets.size) / divisor)
 }
 
 // Returns unit vectors at right angles. x stays as it is, y stays in the plane of x and y, and both

@@ -9,7 +9,7 @@ import ./geometry { Vec2, Vec3, unit }
 import ./handle { Grip }
 import ./layout { Layout }
 import ./options { Positive }
-import ./snap { gap_to_line, is_whole, lands_on_line, to_step }
+import ./snap { gap_to_line, in_steps, is_whole, lands_on_line, nearest_of, to_step }
 
 // A share of the pivot's depth at the grab. Any nearer, and rounding could hide which side it's on.
 const least_depth = 1e-9
@@ -49,9 +49,10 @@ pub fn snapped(layout: Layout, smooth: Vec3, step: Positive?) -> Vec3? {
   if nearest == Vec3.zero() or is_in_front(layout, nearest) { return nearest }
 
   size = try step
-  corners = corners_around(smooth / size).map(counts => counts * size)
-  in_front = corners.filter(corner => is_in_front(layout, corner))
-  in_front.min_by(corner => (corner - smooth).length_squared())
+  goal = smooth.map(distance => in_steps(distance, size))
+  in_front = corners_around(goal).filter(corner => is_in_front(layout, corner * size))
+  best = try nearest_of(in_front, goal)
+  best * size
 }
 
 // Does the same with steps that count from the world's origin, along just the axes that the grip
@@ -61,7 +62,7 @@ pub fn snapped_to_grid(layout: Layout, grip: Grip, smooth: Vec3, step: Positive)
 
   // Along any other axis, the pivot counts as being at 0, where it's on a line and stays there.
   start = part_moved(grip, layout.frame.pivot)
-  goal = (start + smooth) / step
+  goal = (start + smooth).map(place => in_steps(place, step))
   counts = goal.map(F64.round)
   prove are_whole(counts)
   nearest = gaps(start, counts, step)
@@ -70,9 +71,7 @@ pub fn snapped_to_grid(layout: Layout, grip: Grip, smooth: Vec3, step: Positive)
 
   corners = corners_around(goal)
   in_front = corners.filter(corner => is_in_front(layout, gaps(start, corner, step)))
-
-  // A tie goes away from 0 here too.
-  best = try in_front.min_by(corner => ((corner - goal).length_squared(), -corner.length_squared()))
+  best = try nearest_of(in_front, goal)
   gaps(start, best, step)
 }
 
