@@ -5,8 +5,8 @@ import random { Rng }
 import vectors { vec2, vec3 }
 
 import ../src/helpers { camera_at, object_at, scene_of, turn }
-import ./editor { Editor }
-import ./model { pivot_of }
+import ./editor { Editor, label_of }
+import ./model { pivot_of, pixel_of }
 import ./scenes { between, in_cube }
 
 const on_y_arrow = vec2(400.0, 250.0)
@@ -145,4 +145,20 @@ test "however thin a point's space is, it's placed where the readout says" (seed
     :point(_, placed_in) = editor.gizmo.options.pivot else panic("it's a point")
     expect placed_in == space or (placed_in is none and squeeze < 1e-6)
   }
+}
+
+test "a ring turns the grandchild of a very thin sheet the way that it reads" {
+  scale = vec3(1.0, 1.0, each(1e-8, 1e-9, -1e-9, 1e-10))
+  objects = [
+    Object { transform: Transform { rotation: Quat { parts: [1.0, 1.0, 0.0, 2.0] }, scale } },
+    Object { transform: Transform { rotation: Quat { parts: [1.0, 2.0, 0.0, 4.0] } }, parent: 0 },
+    Object { parent: 1 },
+  ]
+
+  camera = camera_at(vec3(6.0, -6.0, 3.0), :orthographic(6.0))
+  var editor = Editor.new(scene_of(objects, [2], camera), Options { tool: :rotate })
+  expect pixel_of(camera, editor.scene.world(2).linear.x).map(F64.round) == vec2(447.0, 255.0)
+  response = editor.quarter_turn(:rotate_view)
+  expect pixel_of(camera, editor.scene.world(2).linear.x).map(F64.round) == vec2(355.0, 253.0)
+  expect label_of(response) == "90°" and not response.is_approximate
 }
