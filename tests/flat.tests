@@ -1,13 +1,13 @@
 // Checks that an object in a flattened space is refused, and isn't moved to somewhere wrong.
 
-import handles { Axes, BadScene, Object, Options, Quat, Scene, Tool, Transform, Vec3 }
+import handles { Axes, BadScene, Object, Options, Pivot, Quat, Scene, Tool, Transform, Vec3 }
 import random { Rng }
 import vectors { vec2, vec3 }
 
 import ../src/helpers { camera_at, object_at, scene_of, turn }
 import ./editor { Editor, label_of }
 import ./model { pivot_of, pixel_of }
-import ./scenes { between, in_cube }
+import ./scenes { between, in_cube, random_camera }
 
 const on_y_arrow = vec2(400.0, 250.0)
 
@@ -161,4 +161,41 @@ test "a ring turns the grandchild of a very thin sheet the way that it reads" {
   response = editor.quarter_turn(:rotate_view)
   expect pixel_of(camera, editor.scene.world(2).linear.x).map(F64.round) == vec2(355.0, 253.0)
   expect label_of(response) == "90°" and not response.is_approximate
+}
+
+// One ancestor is a sheet, a wire or a ribbon that's anything short of flat. It may be a mirror,
+// and the whole chain may be tiny or huge.
+fn thin_chain(edit rng: Rng) -> Scene {
+  var scene = squeezed_chain(edit rng, 1.0)
+  (volume, share) = (1e-12.pow(min(2.0 * rng.float(), 1.0)), [0.0, 0.5, rng.float()][rng.below(3)])
+  shape = vec3(volume.pow(share), 1.0, volume.pow(1.0 - share))
+  edit thin = scene.objects[rng.below(scene.selected[0])].transform
+  thin.scale = thin.scale * shape * in_cube(edit rng, 1.0).map(F64.sign)
+  scene.objects[0].transform.scale *= [1.0, 1e-75, 1e75][rng.below(3)]
+  scene.camera = random_camera(edit rng, Vec3.zero())
+  scene
+}
+
+test "under any ancestors that aren't flat, every ring turns an object the way that it reads" (
+  seed: u32,
+  axes: Axes,
+) {
+  var rng = random.new(seed)
+  for _ in 0..20 {
+    start = thin_chain(edit rng)
+    pivot = [Pivot.mean, :each, :point(Vec3.zero(), none)][rng.below(3)]
+    var editor = Editor.new(start, Options { tool: :rotate, axes, pivot })
+    release = editor.send(:release(editor.grab_any(edit rng) + in_cube(edit rng, 300.0).xy()))
+    some(:rotated(degrees, axis)) = release.readout else panic("it's a rotation")
+
+    // Near no turn or half a turn, rounding hides the direction.
+    sine = degrees.to_radians().sin()
+    if sine.abs() < 0.05 { continue }
+
+    // However skewed the edges are, they sweep an area that's positive if they go counterclockwise.
+    (was, now) =
+      (start.world(start.selected[0]).linear, editor.scene.world(start.selected[0]).linear)
+    swept = was.x.cross(now.x) + was.y.cross(now.y) + was.z.cross(now.z)
+    expect swept.dot(axis).sign() == sine.sign()
+  }
 }
