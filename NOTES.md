@@ -32,6 +32,7 @@
 12. When a drag with the grid has moved the handles, their center is on the grid, to within rounding, along
     each axis that the held handle moves.
 13. A tie snaps the same way, whatever the camera, the direction of the drag or the size of the group.
+14. Under any ancestors that aren't flat, a ring turns an object in the readout's direction.
 
 ## Other rules
 - A readout is approximate when some edge of a held object, as a vector in the world, differs from the

@@ -190,7 +190,8 @@ Only tested, with examples and with random scenes, cameras and options:
   readout's factor, and nor does scaling one object about a loose point. The distance of an object that
   carries the pivot is let off.
 - An object under a flat ancestor is refused. Under a very thin one, a move is right to a thousandth
-  by `Scene.world`, and to 1% by sums that round differently.
+  by `Scene.world`, and to 1% by sums that round differently. A ring turns it in the readout's direction,
+  mirrored or not.
 - Handles are withdrawn at the set angle, are drawn at the set size, and can be grabbed where they're
   drawn.
 - Near end-on, each pixel of a long drag is a small change. With the default options, in the middle

@@ -124,8 +124,9 @@ fn rotate(target: Target, pivot: Vec3, in_world: Quat, axis: Vec3, radians: F64)
   arm = target.origin - pivot
   orbit = in_world.rotate(arm) - arm
 
-  // In a mirror, a rotation goes the other way.
-  handedness = target.to_parent.determinant().sign()
+  // In a mirror, a rotation goes the other way. The inverse can't tell that, since for a thin
+  // parent, its determinant is lost in rounding.
+  handedness = target.to_world.determinant().sign()
   own_axis = target.to_parent.apply(axis)
   turn = Quat.from_rotation_vector(own_axis * (handedness * radians / own_axis.length()))
   Transform { ..shift(target, orbit), rotation: turn.times(target.before.rotation) }
