@@ -1,10 +1,5 @@
 # Notes
 
-## Open questions
-- **Should a click on a handle put an object on the grid?** Rule 1 is taken to outrank the grid, so nothing
-  moves until the pointer has left the pixel of the grab. After that the grid applies everywhere, even
-  back on that pixel, so only a cancel returns the object to a place that's off the grid.
-
 ## Rules that must always hold
 1. Grabbing a handle never moves the object.
 2. Canceling a drag puts every object back exactly as it was.
@@ -33,6 +28,7 @@
     each axis that the held handle moves.
 13. A tie snaps the same way, whatever the camera, the direction of the drag or the size of the group.
 14. Under any ancestors that aren't flat, a ring turns an object in the readout's direction.
+15. While the pivot's object is missing, every tool works as with Mean, and the pivot option survives.
 
 ## Other rules
 - A readout is approximate when some edge of a held object, as a vector in the world, differs from the
@@ -54,8 +50,11 @@
   is judged approximate by those. The outer ring's axis, and a move's direction, are the same for all.
   The readout's axis is that of the ring that's drawn.
 - A point is attached if its object is held or is under one that is, and is otherwise loose. With a loose
-  point the move tool uses Mean, though it still fails if the point's object is missing or broken.
-- A point's object isn't broken for being under a flat ancestor, though a held object there is refused.
+  point the move tool uses Mean, though it still fails if the point's object is broken or lacks an ancestor.
+- A drag that begins while a point's object is missing goes by Mean to its end, even if the object returns.
+  Placing then gives a point as it does from Mean, and the pivot at the grab is still the old point.
+- A point's object isn't broken for being under a flat ancestor, though a held object there is refused,
+  and the whole selection with it.
 - A point whose place in the world is too far off for its numbers to hold has no handles.
 - Placing keeps a point in its space, and makes Mean, Last or Each a point in the last object's space.
   It gives a point in the world instead if a child of that object would be refused for a flat ancestor.
@@ -72,6 +71,8 @@
 - The grid's lines are the whole multiples of the move step, from the world's origin. The handles' center
   goes to the line that's nearest to where a smooth drag would put it. Every held object goes the same
   distance, which is the readout.
+- The grid moves nothing until the pointer has left the pixel of the grab. After that it applies everywhere,
+  even back on that pixel.
 - A center that's within rounding of its line already stays just where it is, so that distance is 0.
 - A snapped drag of the center steps along all three axes, so it may leave the view's plane.
 - A move never takes the pivot behind the camera. If the nearest step or line would, it snaps to the
