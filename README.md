@@ -107,6 +107,11 @@ the camera, and `least_factor`, come first. Millions of steps from 0, rounding a
 A point is *attached* if its object is held or is under one that is, and then no turn or scaling shifts
 it. Any other is *loose*. A move would leave that behind, so the move tool uses `:mean` instead.
 
+**While a point's object isn't in the scene,** every tool works as it does with `:mean`. The option stays,
+so the point applies again once its object is back. A drag keeps the pivot that it began with. Placing gives
+a point as it does from `:mean`, but `before` is the old point, and so is `after` on a cancel or while all
+three distances are 0. A point's object that's there but broken, or lacks an ancestor, is a `BadScene`.
+
 **An attached point can carry a skewed object far,** since the object goes wherever keeps the point still.
 Say that it's turned 45° in a parent that's scaled (10, 0.1, 10), and its point is 2 units above it in the
 world. "x 1.1×" on local axes then moves it 10 units. That stretch is exact, so `is_approximate` is false.
@@ -185,6 +190,7 @@ Only tested, with examples and with random scenes, cameras and options:
   rest of them does what rule 6 in NOTES.md says. That goes for every kind of pivot, except that an object
   which carries an attached point goes wherever keeps that still.
 - A placed pivot is as far from the old one as the readout says, and is in the right space.
+- While a point's object is missing, every tool works as with `:mean`, and the option stays.
 - A response is approximate just when an edge is over a thousandth from the exact turn or stretch.
 - Scaling a group changes no member's distance from the pivot, or any of its scales, by more than the
   readout's factor, and nor does scaling one object about a loose point. The distance of an object that

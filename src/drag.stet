@@ -81,7 +81,7 @@ pub fn Drag.new(
   var placement: Placement? = none
   if handle.tool == :place {
     last = targets.last() else panic("there are no handles without a target")
-    placement = Placement.of(scene, pivot, layout.frame.pivot, last.id)
+    placement = Placement.of(scene, pivot.in_scene(scene), layout.frame.pivot, last.id)
     targets = []
   }
 

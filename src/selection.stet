@@ -71,7 +71,7 @@ pub fn Selection.of(scene: Scene, options: Options) -> Selection? fails BadScene
 
 // Returns where the pivot is in the world, and what it holds still.
 fn locate(scene: Scene, targets: [Target], last: Target, options: Options) -> (Vec3, Anchor) {
-  match options.pivot {
+  match options.pivot.in_scene(scene) {
     :mean => (mean_origin(targets), :shared)
     :last => (last.origin, :shared)
     :each => (last.origin, :origins(options.axes))

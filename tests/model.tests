@@ -36,6 +36,7 @@ fn is_loose(scene: Scene, pivot: Pivot) -> Bool {
 }
 
 fn pivot_in_use(scene: Scene, options: Options) -> Pivot {
+  if options.pivot is :point(_, some(id)) and not scene.objects.has(id) { return :mean }
   if options.tool == :move and is_loose(scene, options.pivot) { :mean } else { options.pivot }
 }
 

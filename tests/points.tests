@@ -115,15 +115,14 @@ test "a skewed object is scaled along its own edges about an attached point" {
   expect editor.transform(2).scale == vec3(1.1, 1.0, 1.0)
 }
 
-test "a point's object that's missing or broken is refused by every tool, if anything is selected" {
+test "a point's object that's broken or lacks an ancestor is refused, if anything is selected" {
   options = Options { tool: each(Tool.all), pivot: :point(Vec3.zero(), 9) }
   var editor = Editor.new(scene_of([Object {}, Object {}], [1]), options)
   press = handles.Event.press(vec2(500.0, 300.0))
-  expect editor.send(press) fails :unknown_object(9)
-  expect editor.gizmo.shapes(editor.scene) fails :unknown_object(9)
-
   editor.scene.objects[9] = Object { parent: 8 }
   expect editor.send(press) fails :unknown_object(8)
+  expect editor.gizmo.shapes(editor.scene) fails :unknown_object(8)
+
   editor.scene.objects[9] = Object { parent: 9 }
   expect editor.send(press) fails :parent_cycle(9)
   editor.scene.objects[9] = Object { transform: Transform { rotation: Quat { parts: [0.0; 4] } } }
