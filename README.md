@@ -62,6 +62,12 @@ the pivot's object if it has one, and their ancestors.
 | `is_approximate` | Whether some edge of a held object is over a thousandth from where the readout would put it, so that you can warn of it. It's false for a `:moved` readout, or with none. |
 | `pivot` | The pivot option `before` and `after`, from the `:place` tool's moves, release and cancel. It's otherwise none. |
 
+**A ring can end short of the pointer.** It turns by at most 6° for each pixel of travel (at the default
+`size`), and a release doesn't wait for it to catch up. It falls behind in leaps of over 60°, and on a slanted
+ring, in tight circles or in a straight drag that passes near the pivot. Such a drag can read 77° where the
+pointer has gone around 148°. **A tremble can then turn the object the rest of the way,** since any travel
+lets the ring catch up, even back and forth over one pixel.
+
 **Shapes** are lines and filled polygons in pixels, each with a color and an opacity. Draw them over
 the scene in the order given.
 
@@ -125,7 +131,8 @@ becomes one in the world if that space is flat. As with changes, it's yours to a
 **Failures** leave the gizmo as it was. They are `BadCamera`, `BadScene` (an unknown id, a cycle of
 parents, a broken transform, an ancestor that's scaled flat or a parent that changed during the drag)
 and `BadPointer` (a position that isn't finite, or a drag so extreme that a transform's or a point's
-numbers couldn't hold it). A cancel never fails.
+numbers couldn't hold it). A cancel never fails, and restores no parent. One held object under a flat
+ancestor is enough to refuse the whole selection.
 
 **A drag works from the objects as they were at the grab.** Its next change overwrites your edit of a
 held object's transform, and takes no account of an edit to an ancestor's. If you change the parent of
@@ -168,8 +175,7 @@ press finds a handle, and that a drag succeeds and moves anything.
   the pointer has gone around, whole turns included. It goes all the way, unless that's over half a turn,
   or over 6° for each pixel that the pointer traveled (at the default `size`). It holds still near the
   pivot. Finding the pointer's angle, and whether it's near the pivot, are only tested. A release doesn't
-  wait for the ring to catch up, so it can end short after tight circles on a slanted ring, or in leaps
-  of over 60°.
+  wait for the ring to catch up, so it can end short, as "Events" above warns.
 - **A handle keeps to its tool.** Only a ring changes an object's rotation, and only a scale handle
   changes its scale. Keeping to the handle's axes is only tested.
 - **A release is a last move.** It gives the changes, the pivot, the readout and the `is_approximate` that
@@ -204,5 +210,6 @@ Only tested, with examples and with random scenes, cameras and options:
   of a 60° or an orthographic view, that's at most 6° on a ring, under 0.1 on a scale factor, and
   under 0.06 of an arrow's length on a move. With perspective, that last limit grows with the square
   of the pivot's depth as it recedes, so a pixel near the horizon is a long way. `reach` stops it there.
+  Other options may exceed these limits, as local axes in an uneven parent do on a scale factor.
 - No scene, camera or event causes a panic, even with huge, tiny or broken numbers.
 - All the rest of the geometry.

@@ -160,6 +160,20 @@ test "turns that are made too tightly to keep up with are still counted" {
   expect degrees_of(editor.move_around(0.0)) == 3600.0
 }
 
+test "a straight drag past a slanted ring's pivot ends short, unless the hand trembles there" {
+  camera = camera_at(vec3(0.0, 2.0, 10.0), :orthographic(6.0))
+  var editor = Editor.new(scene_of([Object {}], [0], camera), rotate)
+  expect editor.send(:press(vec2(412.0, 319.0))).handle == :rotate_y
+  for y in reverse 295..319 { _ = editor.send(:move(vec2(412.0, F64(y)))) }
+
+  (trembles, degrees) = each((0, 77.0), (6, 148.0))
+  for _ in 0..trembles {
+    for y in [296.0, 295.0] { _ = editor.send(:move(vec2(412.0, y))) }
+  }
+
+  expect degrees_of(editor.send(:release(vec2(412.0, 295.0)))).round() == degrees
+}
+
 test "two circles near the pivot read as two turns or as none" {
   (radius, label) = each((6.0, "0°"), (11.0, "720°"))
   var editor = Editor.new(scene_of([Object {}], [0], camera_at(vec3(0.0, 0.0, 10.0))), rotate)
