@@ -21,6 +21,10 @@ pub fn in_steps(amount: F64, step: Positive) -> F64 {
 
 // Returns the choice that's nearest to a goal from `in_steps`, or in a tie, the farthest from 0.
 pub fn nearest_of(choices: [Vec3], goal: Vec3) -> Vec3? {
+  claim if result is some(best) {
+    any choice in choices { identical(choice, best) }
+  }
+
   least = try choices.map(choice => (choice - goal).length_squared()).min()
 
   // Going past halfway between two neighbors parts their squared distances by twice as much.
