@@ -79,10 +79,10 @@ the scene in the order given.
 | `axes` | `:world` | `:world` or `:local` | Whether they follow the world's axes or the object's. They're squared up for a group, or at a loose point |
 | `pivot` | `:mean` | `:mean`, `:last`, `:each` or a finite `:point` | Where the handles sit, and what objects turn and scale about |
 | `snap` | none | Over 0, or none | A step for each tool, as in `Snap { move: 0.5, rotate: 15.0, scale: 0.1 }`, and a `grid` switch that's off by default |
-| `size` | 100 | 1 to 1,000,000 | An arrow's length in pixels, at any distance. Perspective stretches it toward the view's edges |
+| `size` | 100 | 1 to 1,000,000 | An arrow's length in pixels, at any distance. Perspective stretches it toward the view's edges, to 141 at the side of a 60° view that's 16 by 9 |
 | `tolerance` | 8 | 0 or more | How many pixels the pointer may miss a handle by |
 | `withdraw_degrees` | 10 | 1 to 35 | How near to end-on or edge-on a handle is withdrawn |
-| `reach` | 20 | Over 1 | A drag toward the horizon stops at this many times the depth where it began, before snapping |
+| `reach` | 20 | Over 1 | A drag toward the horizon stops at this many times the depth where it began. Snapping may add half a step |
 | `least_factor` | 0.01 | Over 0, up to 1 | The smallest factor that one drag can scale by |
 
 Setting a number that's out of range or isn't finite panics, so check one that a person typed.
@@ -124,7 +124,8 @@ world. "x 1.1×" on local axes then moves it 10 units. That stretch is exact, so
 
 The `:place` tool moves the pivot by hand, with the move tool's handles, step, grid and readout, and
 changes no object. A point stays in its space, and the others become a point in the last object's, or either
-becomes one in the world if that space is flat. As with changes, it's yours to apply:
+becomes one in the world if that space is flat. While all three distances are 0, the pivot is the one at the
+grab. As with changes, it's yours to apply:
 
     if response.pivot is some(change) { gizmo.options.pivot = change.after }
 
