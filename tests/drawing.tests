@@ -1,11 +1,11 @@
 // Checks that what's drawn keeps up with the options and the drag.
 
-import handles { Object, Options, Tool }
+import handles { Camera, Handle, Object, Options, Tool, Transform, Vec2, Vec3 }
 import random
 import vectors { vec2, vec3 }
 
-import ../src/helpers { camera_at, scene_of }
-import ./editor { Editor, random_editor }
+import ../src/helpers { camera_at, scene_of, turn }
+import ./editor { Editor, label_of, random_editor }
 import ./model { directions_of, heading_of, pivot_of, pixel_of }
 import ./scenes { in_cube }
 
@@ -90,4 +90,33 @@ test "after a release, the highlight goes by where the pointer let go" {
   _ = editor.send(:press(vec2(450.0, 300.0)))
   _ = editor.send(:release(vec2(450.0, 500.0)))
   expect editor.gizmo.shapes(editor.scene).all(shape => shape.color == shape.handle.color)
+}
+
+// Returns the pixel at the tip of an arrow's head, if that arrow is drawn.
+fn Editor.tip_of(self, arrow: Handle) -> Vec2? {
+  head = @gizmo.shapes(@scene).first_where(shape => shape.handle == arrow and shape.paint == :fill)
+  head?.points[0].map(F64.round)
+}
+
+test "a held arrow is drawn by the new camera, while the drag goes by the old one" {
+  var editor = Editor.new(scene_of([Object {}], [0]))
+  _ = editor.send(:press(vec2(480.0, 300.0)))
+  _ = editor.send(:move(vec2(580.0, 300.0)))
+  editor.scene.camera = camera_at(vec3(0.0, 0.0, 10.0), :orthographic(12.0))
+  expect editor.tip_of(:move_x) == vec2(550.0, 300.0)
+  expect editor.gizmo.shapes(editor.scene)[0].points == [vec2(400.0, 300.0), vec2(450.0, 300.0)]
+
+  expect label_of(editor.send(:move(vec2(680.0, 300.0)))) == "x 2, y 0, z 0"
+  expect editor.tip_of(:move_x) == vec2(600.0, 300.0)
+}
+
+test "perspective stretches an arrow at the side of a wide view" {
+  camera =
+    Camera.look_at(vec3(0.0, 0.0, 10.0), Vec3.zero(), :perspective(60.0), vec2(1600.0, 900.0))
+  transform = Transform { position: vec3(10.0, 0.0, 0.0), rotation: turn(0.0, -45.0, 0.0) }
+  editor = Editor.new(scene_of([Object { transform }], [0], camera), Options { axes: :local })
+  center = pixel_of(camera, transform.position)
+  expect editor.has_handles_at(center) and center.map(F64.round) == vec2(1579.0, 450.0)
+  expect editor.tip_of(:move_x) == vec2(1721.0, 450.0)
+  expect editor.tip_of(:move_y) == vec2(1579.0, 350.0) and editor.tip_of(:move_z) is none
 }

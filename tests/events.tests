@@ -1,4 +1,4 @@
-import handles { Event, Handle, Object, Options, Pivot, Transform }
+import handles { Camera, Event, Handle, Object, Options, Pivot, Quat, Transform }
 import vectors { vec2, vec3 }
 
 import ./editor { Editor }
@@ -124,4 +124,38 @@ test "only the held handle is drawn, and it stays when the drag brings it end-on
 
   _ = editor.send(:release(pointer))
   expect editor.gizmo.shapes(editor.scene).all(shape => shape.handle != :move_z)
+}
+
+test "a drag can be finished after the camera has turned its back on it" {
+  var editor = Editor.new(scene_of([Object {}], [0]))
+  _ = editor.send(:press(vec2(480.0, 300.0)))
+  (eye, behind) = (vec3(0.0, 0.0, 10.0), vec3(0.0, 0.0, 20.0))
+  editor.scene.camera = Camera.look_at(eye, behind, :perspective(60.0), vec2(800.0, 600.0))
+  expect editor.gizmo.shapes(editor.scene).is_empty()
+  expect editor.send(:release(vec2(580.0, 300.0))).phase == :finished
+  expect editor.origin(0) == vec3(1.0, 0.0, 0.0)
+}
+
+test "with nothing held, a broken scene fails a move, and a release or a cancel is ignored" {
+  unturned = Transform { rotation: Quat { parts: [0.0; 4] } }
+  flat = Object { transform: Transform { scale: vec3(1.0, 0.0, 1.0) } }
+  (object, message) = each(
+    (none, "there's no object 1"),
+    (some(Object { parent: 1 }), "object 1 is its own ancestor"),
+    (
+      some(Object { transform: unturned }),
+      "object 1 has a transform that isn't finite, or a rotation of all zeros",
+    ),
+    (
+      some(Object { parent: 0 }),
+      "object 1 can't be moved freely, since an ancestor's scale flattens it",
+    ),
+  )
+
+  var editor = Editor.new(scene_of([flat], [1]))
+  if object is some(broken) { editor.scene.objects[1] = broken }
+  pointer = vec2(480.0, 300.0)
+  answer = "{editor.send(:move(pointer)).phase}" catch e { "{e}" }
+  expect answer == message
+  expect editor.send(each(Event.release(pointer), :cancel)).phase == :ignored
 }

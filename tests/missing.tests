@@ -1,6 +1,6 @@
 // Checks what the tools do while the object that holds the pivot isn't in the scene.
 
-import handles { Event, Options, Pivot, PivotChange, Tool, Vec3 }
+import handles { Event, Object, Options, Pivot, PivotChange, Tool, Transform, Vec3 }
 import random
 import vectors { vec2, vec3 }
 
@@ -108,4 +108,21 @@ test "every shape and response is as with Mean, but for the pivot that's kept" (
 
   placed = with_mean.gizmo.options.pivot
   expect editor.gizmo.options.pivot == if placed == :mean { point } else { placed }
+}
+
+test "placing still gives a point in the door's space if the door is deleted midway" {
+  door = Object {
+    transform: Transform { position: vec3(2.0, 0.0, 0.0), scale: vec3(2.0, 1.0, 1.0) },
+  }
+
+  scene = scene_of([Object {}, door, Object {}], [2])
+  var editor = Editor.new(scene, Options { tool: :place, pivot: hinge })
+  _ = editor.send(:press(vec2(580.0, 300.0)))
+  _ = editor.scene.objects.swap_remove(1)
+  response = editor.send(:release(vec2(680.0, 300.0)))
+  expect label_of(response) == "x 1, y 0, z 0" and response.pivot?.after == :point(Vec3.zero(), 1)
+  expect editor.has_handles_at(vec2(400.0, 300.0))
+
+  editor.scene.objects[1] = door
+  expect editor.has_handles_at(vec2(600.0, 300.0))
 }

@@ -110,3 +110,11 @@ test "a small move's label has enough places to show it" {
   var editor = Editor.new(scene_of([Object {}], [0], camera))
   expect editor.drag(:move_x, pixels, 0.0).readout is some(readout) and "{readout}" == label
 }
+
+test "without perspective, an object that's behind the camera can be moved, and snaps" {
+  scene = scene_of([object_at(0.0, 0.0, 20.0)], [0])
+  var editor = Editor.new(scene, Options { snap: Snap { move: 0.5 } })
+  _ = editor.send(:press(vec2(480.0, 300.0)))
+  _ = editor.send(:release(vec2(560.0, 300.0)))
+  expect editor.origin(0) == vec3(1.0, 0.0, 20.0)
+}

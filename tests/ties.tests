@@ -64,6 +64,17 @@ test "a tie in scaling goes away from the size at the grab" {
   expect label_of(editor.send(:move(vec2(to, 300.0)))) == label
 }
 
+test "a tie in turning goes away from the grab, after a whole turn too" {
+  (way, label) = each((1.0, "450°"), (-1.0, "-450°"))
+  var editor = holding([Object {}], Options { tool: :rotate, snap: Snap { rotate: 90.0 } }, 500.0)
+  for (x, up) in [(400.0, 100.0), (300.0, 0.0), (400.0, -100.0), (500.0, 0.0)] {
+    _ = editor.send(:move(vec2(x, 300.0 - way * up)))
+  }
+
+  expect label_of(editor.send(:move(vec2(500.0, 300.0 - way * 100.0)))) == label
+  expect to_five_places(editor.scene.world(0).linear.x) == vec3(0.0, way, 0.0)
+}
+
 // In steps. The first and the last aren't ties.
 const past_halfway = [-1.2e-9, -0.8e-9, 0.0, 0.8e-9, 1.2e-9]
 
