@@ -4,13 +4,14 @@ import vectors { vec3 }
 
 import ./ancestry { Ancestry }
 import ./dial { Bearing, Dial, Sweep }
-import ./geometry { Vec2, Vec3, column }
+import ./geometry { Vec2, Vec3 }
 import ./handle { Handle, Tool }
 import ./layout { Layout }
+import ./motion { Motion }
 import ./options { Snap }
 import ./pivot { Pivot, PivotChange }
 import ./placement { Placement }
-import ./readout { Motion, Readout }
+import ./readout { Readout }
 import ./scene { BadScene, Change, Scene, are_apart }
 import ./selection { Target, are_targets }
 import ./slide
@@ -133,16 +134,16 @@ pub fn Drag.follow(edit self, scene: Scene, pointer: Vec2, snap: Snap) -> List<C
     :scale => :scaled(stretch.factors(@layout, @handle, pointer - @grabbed_at, snap.scale))
   }
 
-  motion = Motion.of(readout)
+  motion = Motion.of(readout, @layout.frame, @handle.grip)
   changes = @targets.map(target => {
-    after = @motion_for(target, motion).apply(@layout.frame, target)
+    after = motion.apply(@layout.frame, target)
     Change { id: target.id, before: target.before, after: after else fail BadPointer.too_far }
   })
 
   if not changes.all(change => change.is_harmless()) { fail BadPointer.too_far }
   @pivot = @pivot_for(readout) else fail BadPointer.too_far
   @is_approximate = any at, target in @targets {
-    @motion_for(target, motion).is_approximate(@layout.frame, target, changes[at].after)
+    motion.is_approximate(@layout.frame, target, changes[at].after)
   }
 
   @readout = readout
@@ -186,17 +187,6 @@ fn Drag.pivot_for(self, readout: Readout) -> Pivot? {
 // Returns what the caller is told of the pivot, if this drag places it.
 pub fn Drag.pivot_change(self, after: Pivot) -> PivotChange? {
   if @placement is none { none } else { PivotChange { before: @layout.options.pivot, after } }
-}
-
-// Where each target goes by its own axes, a ring stands for a different axis in each.
-fn Drag.motion_for(self, target: Target, motion: Motion) -> Motion {
-  if @layout.frame.anchor is :origins(:local)
-      and @handle.grip is :ring(axis)
-      and motion.readout is :rotated(degrees, _) {
-    return Motion.of(:rotated(degrees, column(target.axes, axis)))
-  }
-
-  motion
 }
 
 fn Drag.bearing(self, pointer: Vec2) -> Bearing {
