@@ -29,7 +29,7 @@ pub type Event = gizmo.Event
 // The settings, and the ranges of their numbers.
 pub type Options = options.Options
 pub type Tool = handle.Tool
-pub type Axes = selection.Axes
+pub type Axes = options.Axes
 pub type Pivot = pivot.Pivot
 pub type Snap = options.Snap
 pub type Positive = options.Positive

@@ -82,7 +82,7 @@ pub fn Drag.new(
   var placement: Placement? = none
   if handle.tool == :place {
     last = targets.last() else panic("there are no handles without a target")
-    placement = Placement.of(scene, pivot.in_scene(scene), layout.frame.pivot, last.id)
+    placement = Placement.of(scene, pivot.in_scene(scene), layout.frame.center, last.id)
     targets = []
   }
 
@@ -232,7 +232,7 @@ pub spec fn Drag.keeps_to_grid(self, readout: Readout, snap: Snap) -> Bool {
   (:moved(by), some(step)) = (readout, snap.move) else return true
   not (snap.grid and @layout.options.axes == :world)
     or by == Vec3.zero()
-    or slide.lands_on_grid(@layout.frame.pivot, @handle.grip, by, step)
+    or slide.lands_on_grid(@layout.frame.center, @handle.grip, by, step)
 }
 
 // That's 6 degrees for each hundredth of an arrow's length that the pointer travels, up to 180.

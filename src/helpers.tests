@@ -46,6 +46,6 @@ pub fn layout_at(
   options: Options = Options {},
   pivot: Vec3 = Vec3.zero(),
 ) -> Layout {
-  frame = Frame { pivot, axes: Mat3.identity(), to_axes: Mat3.identity() }
+  frame = Frame { center: pivot, axes: Mat3.identity(), to_axes: Mat3.identity() }
   Layout.of(camera, frame, options) else panic("the pivot is in front")
 }

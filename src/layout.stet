@@ -23,7 +23,7 @@ pub data Layout { frame: Frame, view: CloseUp, right: Vec3, up: Vec3, options: O
 // Returns none if the pivot is behind the camera, or so nearly level with it that perspective would
 // smear the handles without limit.
 pub fn Layout.of(camera: Camera, frame: Frame, options: Options) -> Layout? {
-  view = try camera.close_up(frame.pivot)
+  view = try camera.close_up(frame.center)
   if view.sight.dot(camera.forward) < least_cosine { return none }
   Layout { frame, view, right: camera.right, up: camera.up, options }
 }

@@ -58,7 +58,7 @@ fn shift(target: Target, step: Vec3) -> Transform {
 
 fn Turn.apply(self, frame: Frame, target: Target) -> Transform? {
   if @degrees == 0.0 { return target.before }
-  arm = target.origin - frame.pivot
+  arm = target.origin - frame.center
   orbit = @in_world.rotate(arm) - arm
 
   // In a mirror, a rotation goes the other way. The inverse can't tell that, since for a thin
@@ -79,7 +79,7 @@ fn scale(target: Target, frame: Frame, by: Vec3) -> Transform {
     factor_along(target.axes.z, frame, by),
   )
 
-  spread = frame.growth(target.origin - frame.pivot, by)
+  spread = frame.growth(target.origin - frame.center, by)
   Transform { ..shift(target, spread), scale: target.before.scale * own }
 }
 

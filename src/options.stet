@@ -2,7 +2,6 @@
 
 import ./handle { Tool }
 import ./pivot { Pivot }
-import ./selection { Axes }
 
 pub type Positive = F64 where it > 0.0 and it.is_finite()
 pub type NotNegative = F64 where it >= 0.0 and it.is_finite()
@@ -15,6 +14,11 @@ pub type WithdrawAngle = F64 where 1.0 <= it <= 35.0
 
 pub type Fraction = F64 where 0.0 < it <= 1.0
 pub type Reach = F64 where it > 1.0 and it.is_finite()
+
+// Whether the handles follow the world's axes, or those of the last selected object that has no
+// selected ancestor. With `local` and the pivot `each`, every object turns and scales on its own
+// axes.
+pub type Axes = world | local
 
 // The step that each tool snaps to, or none for a smooth drag. `move` is in world units,
 // `rotate` is in degrees, and `scale` is a share of the size at the grab. Placing uses `move`.

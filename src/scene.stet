@@ -79,12 +79,12 @@ pub fn Scene.apply(edit self, changes: [Change]) {
 // Returns the transform from an object's own space to the world.
 pub fn Scene.world(self, id: Int) -> Affine fails BadScene {
   var world = Affine.identity()
-  for each_id in @lineage([id]) { world = @place(each_id, world) }
+  for each_id in @lineage([id]) { world = @world_under(each_id, world) }
   world
 }
 
 // Returns an object's transform to the world, given its parent's.
-internal fn Scene.place(self, id: Int, parent: Affine) -> Affine fails BadScene {
+internal fn Scene.world_under(self, id: Int, parent: Affine) -> Affine fails BadScene {
   Transform { position, rotation, scale } = @objects[id].transform
 
   // A rotation that was stored in F32s is slightly off a length of 1.

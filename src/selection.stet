@@ -8,10 +8,6 @@ import ./scene { BadScene, Levels, Object, Scene, Transform }
 // length, divided by the share of its volume that the space keeps. At this share, that's under 1%.
 const least_volume = 5e-13
 
-// Whether the handles follow the world's axes, or those of the last selected object that has no
-// selected ancestor.
-pub type Axes = world | local
-
 // An object that a drag changes, as it was before the drag.
 pub data Target {
   id: Int,
@@ -38,11 +34,11 @@ pub type Anchor =
   // A point in the space of the target with this id. The others' origins go around it.
   | hinge(Int, Vec3)
   // Every target's origin. Each target goes by the world's axes, or by its own.
-  | origins(Axes)
+  | origins(options.Axes)
 
 // The handles' center and directions in the world. The axes are unit vectors. Under a parent that's
 // mirrored they may be left-handed, and for a single object in an uneven one they may be skewed.
-pub data Frame { pivot: Vec3, axes: Mat3, to_axes: Mat3, anchor: Anchor = :shared }
+pub data Frame { center: Vec3, axes: Mat3, to_axes: Mat3, anchor: Anchor = :shared }
 
 // Returns what's added to a vector in the world by scaling along the frame's axes.
 pub fn Frame.growth(self, vector: Vec3, factors: Vec3) -> Vec3 {
@@ -66,7 +62,7 @@ pub fn Selection.of(scene: Scene, options: Options) -> Selection? fails BadScene
   }
 
   to_axes = directions.inverse() else fail BadScene.flat_parent(last.id)
-  Selection { targets, frame: Frame { pivot, axes: directions, to_axes, anchor } }
+  Selection { targets, frame: Frame { center: pivot, axes: directions, to_axes, anchor } }
 }
 
 // Returns where the pivot is in the world, and what it holds still.
@@ -96,7 +92,7 @@ fn hinge_of(scene: Scene, targets: [Target], id: Int, point: Vec3) -> Anchor? {
   var hinge = point
   for below in reverse line.keys() {
     if below == carrier.id { break }
-    hinge = scene.place(below, Affine.identity()).transform_point(hinge)
+    hinge = scene.world_under(below, Affine.identity()).transform_point(hinge)
   }
 
   :hinge(carrier.id, hinge)
@@ -130,7 +126,7 @@ fn find_targets(scene: Scene) -> List<Target> fails BadScene {
   claim if succeeds { are_targets(scene, result) }
 
   selected = Set.of(scene.selected)
-  placed = place_lineage(scene, selected)
+  nodes = trace_lineage(scene, selected)
   var targets = List<Target>()
   for id in selected {
     invariant every target in targets { is_target(scene, target) and not _rest.has(target.id) }
@@ -142,7 +138,7 @@ fn find_targets(scene: Scene) -> List<Target> fails BadScene {
 
     proof carried_by_parent(scene, id)
     object = scene.objects[id]
-    parent = parent_of(object, placed)
+    parent = parent_of(object, nodes)
     if not parent.moves { targets.push(Target.new(id, object.transform, parent)) }
   }
 
@@ -152,23 +148,23 @@ fn find_targets(scene: Scene) -> List<Target> fails BadScene {
 // `moves` says that the object or one of its ancestors is selected, and `is_flat` that one of them
 // is flat in the world. That's passed down, since rounding can leave a flat object's descendants a
 // sliver of volume, which their own scales may enlarge.
-type Placed { world: Affine, moves: Bool = false, is_flat: Bool = false }
+type Node { world: Affine, moves: Bool = false, is_flat: Bool = false }
 
-fn place_lineage(scene: Scene, selected: Set<Int>) -> Map<Int, Placed> fails BadScene {
+fn trace_lineage(scene: Scene, selected: Set<Int>) -> Map<Int, Node> fails BadScene {
   proved require every id: Int { selected.has(id) == scene.selected.has(id) }
 
   claim if succeeds { is_sound(scene, result) }
 
-  var placed = Map<Int, Placed>()
+  var nodes = Map<Int, Node>()
   for id in scene.lineage(scene.selected) {
     proof carried_by_parent(scene, id)
-    parent = parent_of(scene.objects[id], placed)
-    world = scene.place(id, parent.world)
+    parent = parent_of(scene.objects[id], nodes)
+    world = scene.world_under(id, parent.world)
     moves = parent.moves or selected.has(id)
-    placed[id] = Placed { world, moves, is_flat: parent.is_flat or flattens(world.linear) }
+    nodes[id] = Node { world, moves, is_flat: parent.is_flat or flattens(world.linear) }
   }
 
-  placed
+  nodes
 }
 
 // Compares the volume with that of a cube on the longest edge, so that size alone doesn't count.
@@ -182,19 +178,19 @@ fn flattens(edges: Mat3) -> Bool {
 pub fn to_own_space(scene: Scene, id: Int) -> Mat3? fails BadScene {
   var world = Affine.identity()
   for each_id in scene.lineage([id]) {
-    world = scene.place(each_id, world)
+    world = scene.world_under(each_id, world)
     if flattens(world.linear) { return none }
   }
 
   world.linear.inverse()
 }
 
-fn parent_of(object: Object, placed: Map<Int, Placed>) -> Placed {
-  parent = object.parent else return Placed { world: Affine.identity() }
-  placed.get(parent) else panic("a lineage has parents before their children")
+fn parent_of(object: Object, nodes: Map<Int, Node>) -> Node {
+  parent = object.parent else return Node { world: Affine.identity() }
+  nodes.get(parent) else panic("a lineage has parents before their children")
 }
 
-fn Target.new(id: Int, before: Transform, parent: Placed) -> Target fails BadScene {
+fn Target.new(id: Int, before: Transform, parent: Node) -> Target fails BadScene {
   if parent.is_flat { fail BadScene.flat_parent(id) }
   to_parent = parent.world.linear.inverse() else fail BadScene.flat_parent(id)
   rotation = before.rotation.normalize() else fail BadScene.bad_transform(id)
@@ -248,9 +244,9 @@ pub spec fn has_no_repeats(targets: [Target]) -> Bool {
   }
 }
 
-spec fn is_sound(scene: Scene, placed: Map<Int, Placed>) -> Bool {
-  every id, place in placed {
-    place.moves == (scene.selected.has(id) or is_carried(scene, id))
+spec fn is_sound(scene: Scene, nodes: Map<Int, Node>) -> Bool {
+  every id, node in nodes {
+    node.moves == (scene.selected.has(id) or is_carried(scene, id))
   }
 }
 

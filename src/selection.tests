@@ -1,6 +1,7 @@
 import vectors { vec3 }
 
 import ./helpers { is_near, object_at, scene_of, turn }
+import ./options { Axes }
 
 fn frame_of(scene: Scene, axes: Axes) -> Frame {
   Selection.of(scene, Options { axes })?.frame else panic("something is selected")
@@ -32,7 +33,7 @@ test "the targets are the selected objects with no selected ancestor" (
 
 test "the pivot is amid the targets, and a carried child doesn't pull on it" {
   objects = [object_at(2.0, 0.0, 0.0), object_at(0.0, 4.0, 0.0), object_at(9.0, 9.0, 9.0, 0)]
-  expect frame_of(scene_of(objects, [0, 1, 2]), :world).pivot == vec3(1.0, 2.0, 0.0)
+  expect frame_of(scene_of(objects, [0, 1, 2]), :world).center == vec3(1.0, 2.0, 0.0)
   expect Selection.of(scene_of(objects, []), Options {}) is none
 }
 

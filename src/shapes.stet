@@ -44,7 +44,7 @@ pub fn draw_all(layout: Layout, hovered: Handle? = none) -> List<Shape> {
 pub fn draw_drag(camera: Camera, drag: Drag) -> List<Shape> {
   start = drag.layout.frame
   frame = match drag.readout {
-    :moved(by) => Frame { ..start, pivot: start.pivot + start.axes.apply(by) }
+    :moved(by) => Frame { ..start, center: start.center + start.axes.apply(by) }
     :rotated(_, _) | :scaled(_) => start
   }
 
@@ -52,7 +52,7 @@ pub fn draw_drag(camera: Camera, drag: Drag) -> List<Shape> {
   pen = Pen.new(layout, drag.handle, true)
   knob = layout.knob(drag.handle)
   match drag.readout {
-    :moved(_) => trail(layout, pen, camera.project(start.pivot)) + draw(layout, pen, knob)
+    :moved(_) => trail(layout, pen, camera.project(start.center)) + draw(layout, pen, knob)
     :rotated(degrees, axis) => {
       spoke = drag.layout.spoke(drag.handle, drag.grabbed_at) * ring_radius(drag.handle)
       protractor(layout, pen, spoke, axis.cross(spoke), degrees)

@@ -58,10 +58,10 @@ pub fn snapped(layout: Layout, smooth: Vec3, step: Positive?) -> Vec3? {
 // Does the same with steps that count from the world's origin, along just the axes that the grip
 // moves. The frame's axes have to be the world's.
 pub fn snapped_to_grid(layout: Layout, grip: Grip, smooth: Vec3, step: Positive) -> Vec3? {
-  claim if result is some(by) { lands_on_grid(layout.frame.pivot, grip, by, step) }
+  claim if result is some(by) { lands_on_grid(layout.frame.center, grip, by, step) }
 
   // Along any other axis, the pivot counts as being at 0, where it's on a line and stays there.
-  start = part_moved(grip, layout.frame.pivot)
+  start = part_moved(grip, layout.frame.center)
   goal = (start + smooth).map(place => in_steps(place, step))
   counts = goal.map(F64.round)
   prove are_whole(counts)
