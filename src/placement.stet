@@ -1,9 +1,10 @@
 // Turns a move of the handles into a new pivot option.
 
+import ./flatness { Space }
 import ./geometry { Mat3, Vec3 }
 import ./pivot { Pivot, Point }
 import ./scene { BadScene, Scene }
-import ./selection { Frame, to_own_space }
+import ./selection { Frame }
 
 // The pivot at the grab, as a point in the space where it's to be placed.
 pub type Placement { start: Vec3, space: Int?, to_space: Mat3 }
@@ -13,13 +14,9 @@ pub fn Placement.of(scene: Scene, pivot: Pivot, at: Vec3, last: Int) -> Placemen
   in_world = Placement { start: at, space: none, to_space: Mat3.identity() }
   space: Int? = if pivot is :point(_, given) { given } else { last }
   id = space else return in_world
-  to_space = to_own_space(scene, id) else return in_world
-  start: Vec3 = if pivot is :point(point, _) {
-    point
-  } else {
-    to_space.apply(at - scene.world(id).at)
-  }
-
+  own = Space.of(scene, id)
+  to_space = own.inward() else return in_world
+  start: Vec3 = if pivot is :point(point, _) { point } else { to_space.apply(at - own.world.at) }
   Placement { start, space, to_space }
 }
 

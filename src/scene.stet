@@ -78,8 +78,18 @@ pub fn Scene.apply(edit self, changes: [Change]) {
 
 // Returns the transform from an object's own space to the world.
 pub fn Scene.world(self, id: Int) -> Affine fails BadScene {
+  @descend_to(id, _ => {})
+}
+
+// Does the same, and shows `visit` each transform to the world on the way down from the farthest
+// ancestor, ending with the object's own.
+internal fn Scene.descend_to(self, id: Int, visit: fn(Affine)) -> Affine fails BadScene {
   var world = Affine.identity()
-  for each_id in @lineage([id]) { world = @world_under(each_id, world) }
+  for each_id in @lineage([id]) {
+    world = @world_under(each_id, world)
+    visit(world)
+  }
+
   world
 }
 

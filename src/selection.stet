@@ -1,12 +1,9 @@
 // Works out which objects a drag changes, and where their handles go.
 
+import ./flatness { Space }
 import ./geometry { Affine, Mat3, Quat, Vec3 }
 import ./options { Options }
 import ./scene { BadScene, Levels, Object, Scene, Transform }
-
-// A step that's taken into a squeezed space comes back out wrong by up to about 2e-15 of its
-// length, divided by the share of its volume that the space keeps. At this share, that's under 1%.
-const least_volume = 5e-13
 
 // An object that a drag changes, as it was before the drag.
 pub data Target {
@@ -139,16 +136,14 @@ fn find_targets(scene: Scene) -> List<Target> fails BadScene {
     proof carried_by_parent(scene, id)
     object = scene.objects[id]
     parent = parent_of(object, nodes)
-    if not parent.moves { targets.push(Target.new(id, object.transform, parent)) }
+    if not parent.moves { targets.push(Target.new(id, object.transform, parent.space)) }
   }
 
   targets
 }
 
-// `moves` says that the object or one of its ancestors is selected, and `is_flat` that one of them
-// is flat in the world. That's passed down, since rounding can leave a flat object's descendants a
-// sliver of volume, which their own scales may enlarge.
-type Node { world: Affine, moves: Bool = false, is_flat: Bool = false }
+// An object in the selection's lineage. `moves` says that it or one of its ancestors is selected.
+type Node { space: Space, moves: Bool = false }
 
 fn trace_lineage(scene: Scene, selected: Set<Int>) -> Map<Int, Node> fails BadScene {
   proved require every id: Int { selected.has(id) == scene.selected.has(id) }
@@ -159,40 +154,20 @@ fn trace_lineage(scene: Scene, selected: Set<Int>) -> Map<Int, Node> fails BadSc
   for id in scene.lineage(scene.selected) {
     proof carried_by_parent(scene, id)
     parent = parent_of(scene.objects[id], nodes)
-    world = scene.world_under(id, parent.world)
-    moves = parent.moves or selected.has(id)
-    nodes[id] = Node { world, moves, is_flat: parent.is_flat or flattens(world.linear) }
+    space = parent.space.child(scene.world_under(id, parent.space.world))
+    nodes[id] = Node { space, moves: parent.moves or selected.has(id) }
   }
 
   nodes
 }
 
-// Compares the volume with that of a cube on the longest edge, so that size alone doesn't count.
-fn flattens(edges: Mat3) -> Bool {
-  longest = max(edges.x.length(), max(edges.y.length(), edges.z.length()))
-  not (edges / longest).determinant().abs() >= least_volume
-}
-
-// Returns what takes a step in the world to one in an object's own space. There's none if the
-// object or one of its ancestors is flat.
-pub fn to_own_space(scene: Scene, id: Int) -> Mat3? fails BadScene {
-  var world = Affine.identity()
-  for each_id in scene.lineage([id]) {
-    world = scene.world_under(each_id, world)
-    if flattens(world.linear) { return none }
-  }
-
-  world.linear.inverse()
-}
-
 fn parent_of(object: Object, nodes: Map<Int, Node>) -> Node {
-  parent = object.parent else return Node { world: Affine.identity() }
+  parent = object.parent else return Node { space: Space.root() }
   nodes.get(parent) else panic("a lineage has parents before their children")
 }
 
-fn Target.new(id: Int, before: Transform, parent: Node) -> Target fails BadScene {
-  if parent.is_flat { fail BadScene.flat_parent(id) }
-  to_parent = parent.world.linear.inverse() else fail BadScene.flat_parent(id)
+fn Target.new(id: Int, before: Transform, parent: Space) -> Target fails BadScene {
+  to_parent = parent.inward() else fail BadScene.flat_parent(id)
   rotation = before.rotation.normalize() else fail BadScene.bad_transform(id)
 
   // The object's own scale is left out, so that one with a scale of 0 still has three axes.
