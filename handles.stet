@@ -13,7 +13,6 @@ import ./src/options
 import ./src/pivot
 import ./src/readout
 import ./src/scene
-import ./src/selection
 import ./src/shapes
 
 pub type Gizmo = gizmo.Gizmo

@@ -82,7 +82,7 @@ pub fn Drag.new(
   var placement: Placement? = none
   if handle.tool == :place {
     last = targets.last() else panic("there are no handles without a target")
-    placement = Placement.of(scene, pivot.in_scene(scene), layout.frame.center, last.id)
+    placement = Placement.of(scene, layout.frame, last.id)
     targets = []
   }
 

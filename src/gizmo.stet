@@ -1,6 +1,7 @@
 // Takes pointer events, and answers with new transforms and the shapes to draw.
 
 import ./drag { BadPointer, Drag, changes_nothing, is_one_each, keeps_positions, stays_within }
+import ./frame { Frame }
 import ./geometry { Vec2, Vec3 }
 import ./handle { Handle }
 import ./layout { Layout }
@@ -9,7 +10,7 @@ import ./picking
 import ./pivot { PivotChange }
 import ./readout { Readout }
 import ./scene { BadScene, Change, Scene, are_apart }
-import ./selection { Selection, Target }
+import ./selection { Target, find_targets }
 import ./shapes { Shape }
 
 // A position is in pixels from the viewport's top left, and may be outside it.
@@ -163,7 +164,7 @@ pub fn Gizmo.send(edit self, scene: Scene, event: Event) -> Response fails BadSc
 pub fn Gizmo.shapes(self, scene: Scene) -> List<Shape> fails BadScene {
   if @drag is some(drag) { return shapes.draw_drag(scene.camera, drag) }
 
-  layout = lay_out(scene, @options) else return []
+  layout = lay_out(scene, find_targets(scene), @options) else return []
   pointer = @pointer else return shapes.draw_all(layout)
   shapes.draw_all(layout, hovered: picking.pick(layout, pointer))
 }
@@ -184,7 +185,7 @@ fn Gizmo.move(edit self, scene: Scene, pointer: Vec2) -> Response {
     return report_changes(:dragging, drag, changes)
   }
 
-  layout = lay_out(scene, @options) else return Response { phase: :ignored }
+  layout = lay_out(scene, find_targets(scene), @options) else return Response { phase: :ignored }
   handle = picking.pick(layout, pointer)
   Response { phase: if handle is none { :ignored } else { :hovering }, handle }
 }
@@ -204,17 +205,16 @@ fn Gizmo.cancel(edit self) -> Response {
 }
 
 // Returns where the handles are while none is held.
-fn lay_out(scene: Scene, options: Options) -> Layout? {
-  selection = try Selection.of(scene, options)
-  Layout.of(scene.camera, selection.frame, options)
+fn lay_out(scene: Scene, targets: [Target], options: Options) -> Layout? {
+  Layout.of(scene.camera, try Frame.of(scene, targets, options), options)
 }
 
 // Returns the drag that a press here would start.
 fn grab(scene: Scene, options: Options, pointer: Vec2) -> Drag? {
   claim if succeeds and result is some(drag) { drag.has_targets_of(scene) }
 
-  Selection { targets, frame } = try Selection.of(scene, options)
-  layout = try Layout.of(scene.camera, frame, options)
+  targets = find_targets(scene)
+  layout = try lay_out(scene, targets, options)
   handle = try picking.pick(layout, pointer)
   Drag.new(scene, handle, layout, targets, pointer)
 }

@@ -3,11 +3,11 @@
 import vectors { vec2, vec3 }
 
 import ./camera { Camera, Lens }
+import ./frame { Frame }
 import ./geometry { Mat3, Quat, Vec3 }
 import ./layout { Layout }
 import ./options { Options }
 import ./scene { Object, Scene, Transform }
-import ./selection { Frame }
 
 // The viewport is 800 by 600, so the origin is at (400, 300).
 pub fn camera_at(eye: Vec3, lens: Lens = :perspective(60.0)) -> Camera {

@@ -3,10 +3,10 @@
 import vectors { Axis, vec2 }
 
 import ./camera { Camera, CloseUp }
+import ./frame { Frame }
 import ./geometry { Vec2, Vec3, column, plane_of }
 import ./handle { Handle }
 import ./options { Options }
-import ./selection { Frame }
 
 // A handle that's about to be withdrawn can still be grabbed, so it has to stay easy to see.
 const faintest = 0.35

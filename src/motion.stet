@@ -2,11 +2,13 @@
 
 import vectors { Axis, vec3 }
 
+import ./frame { Frame }
 import ./geometry { Mat3, Quat, Vec3, column }
 import ./handle { Grip }
 import ./readout { Readout }
 import ./scene { Transform }
-import ./selection { Anchor, Frame, Target }
+import ./selection { Target }
+import ./site { Anchor }
 
 // How far an edge may be from the exact result, as a share of that one's length.
 const tolerance = 1e-3

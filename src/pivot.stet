@@ -1,7 +1,6 @@
 // What the held objects turn and scale about.
 
 import ./geometry { Vec3 }
-import ./scene { Scene }
 
 pub type Point = Vec3 where it.is_finite()
 
@@ -10,11 +9,6 @@ pub type Point = Vec3 where it.is_finite()
 // `point` is in the space of the object with that id, scale included, or with none, in the world.
 // Beware that keeping a point still can carry a skewed object far, even in a small turn or scaling.
 pub type Pivot = mean | last | each | point(Point, Int?)
-
-// Returns the pivot that the tools go by, which is `mean` while a point's object is missing.
-internal fn Pivot.in_scene(self, scene: Scene) -> Pivot {
-  if self is :point(_, some(id)) and not scene.objects.has(id) { :mean } else { self }
-}
 
 // `after` is the pivot option to set now. `before` is the one at the grab, for an undo.
 pub data PivotChange { before: Pivot, after: Pivot }

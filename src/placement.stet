@@ -1,22 +1,27 @@
 // Turns a move of the handles into a new pivot option.
 
 import ./flatness { Space }
+import ./frame { Frame }
 import ./geometry { Mat3, Vec3 }
 import ./pivot { Pivot, Point }
 import ./scene { BadScene, Scene }
-import ./selection { Frame }
 
 // The pivot at the grab, as a point in the space where it's to be placed.
 pub type Placement { start: Vec3, space: Int?, to_space: Mat3 }
 
-// `at` is where the pivot is in the world, and `last` is the last target's id.
-pub fn Placement.of(scene: Scene, pivot: Pivot, at: Vec3, last: Int) -> Placement fails BadScene {
-  in_world = Placement { start: at, space: none, to_space: Mat3.identity() }
-  space: Int? = if pivot is :point(_, given) { given } else { last }
+// `last` is the last target's id.
+pub fn Placement.of(scene: Scene, frame: Frame, last: Int) -> Placement fails BadScene {
+  in_world = Placement { start: frame.center, space: none, to_space: Mat3.identity() }
+  space: Int? = if frame.pivot is :point(_, given) { given } else { last }
   id = space else return in_world
   own = Space.of(scene, id)
   to_space = own.inward() else return in_world
-  start: Vec3 = if pivot is :point(point, _) { point } else { to_space.apply(at - own.world.at) }
+  start: Vec3 = if frame.pivot is :point(point, _) {
+    point
+  } else {
+    to_space.apply(frame.center - own.world.at)
+  }
+
   Placement { start, space, to_space }
 }
 

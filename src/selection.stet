@@ -1,8 +1,7 @@
-// Works out which objects a drag changes, and where their handles go.
+// Finds the held objects, which are the targets of a drag.
 
 import ./flatness { Space }
-import ./geometry { Affine, Mat3, Quat, Vec3 }
-import ./options { Options }
+import ./geometry { Mat3, Quat, Vec3 }
 import ./scene { BadScene, Levels, Object, Scene, Transform }
 
 // An object that a drag changes, as it was before the drag.
@@ -22,104 +21,8 @@ pub fn Target.edges(self, rotation: Quat) -> Mat3? {
   @to_world.times(Mat3.from_quat(try rotation.normalize()))
 }
 
-// What a turn or a scaling holds still.
-pub type Anchor =
-  // A place among the targets, which their origins go around.
-  | shared
-  // The same, but at a given point that no target carries.
-  | loose
-  // A point in the space of the target with this id. The others' origins go around it.
-  | hinge(Int, Vec3)
-  // Every target's origin. Each target goes by the world's axes, or by its own.
-  | origins(options.Axes)
-
-// The handles' center and directions in the world. The axes are unit vectors. Under a parent that's
-// mirrored they may be left-handed, and for a single object in an uneven one they may be skewed.
-pub data Frame { center: Vec3, axes: Mat3, to_axes: Mat3, anchor: Anchor = :shared }
-
-// Returns what's added to a vector in the world by scaling along the frame's axes.
-pub fn Frame.growth(self, vector: Vec3, factors: Vec3) -> Vec3 {
-  @axes.apply(@to_axes.apply(vector) * (factors - 1.0))
-}
-
-pub data Selection { targets: List<Target>, frame: Frame }
-
-// Returns none if nothing is selected.
-pub fn Selection.of(scene: Scene, options: Options) -> Selection? fails BadScene {
-  claim if succeeds and result is some(selection) { are_targets(scene, selection.targets) }
-
-  targets = find_targets(scene)
-  last = try targets.last()
-  (pivot, anchor) = locate(scene, targets, last, options)
-  directions = match options.axes {
-    :world => Mat3.identity()
-    :local if targets.size == 1 and anchor is not :loose => last.axes
-    // A stretch along axes that are nearly parallel would throw about what's away from the pivot.
-    :local => squared_up(last.axes) else fail BadScene.flat_parent(last.id)
-  }
-
-  to_axes = directions.inverse() else fail BadScene.flat_parent(last.id)
-  Selection { targets, frame: Frame { center: pivot, axes: directions, to_axes, anchor } }
-}
-
-// Returns where the pivot is in the world, and what it holds still.
-fn locate(scene: Scene, targets: [Target], last: Target, options: Options) -> (Vec3, Anchor) {
-  match options.pivot.in_scene(scene) {
-    :mean => (mean_origin(targets), :shared)
-    :last => (last.origin, :shared)
-    :each => (last.origin, :origins(options.axes))
-    :point(point, space) => {
-      var pivot: Vec3 = point
-      if space is some(id) {
-        pivot = scene.world(id).transform_point(point)
-        if hinge_of(scene, targets, id, point) is some(hinge) { return (pivot, hinge) }
-      }
-
-      // A move would leave a loose point behind.
-      if options.tool == :move { (mean_origin(targets), :shared) } else { (pivot, :loose) }
-    }
-  }
-}
-
-// Takes a point in an object's space up to the target that carries it, if there's one. It doesn't
-// go by way of the world, since there's no way back from there into a target that's flat.
-fn hinge_of(scene: Scene, targets: [Target], id: Int, point: Vec3) -> Anchor? {
-  line = Set.of(scene.lineage([id]))
-  carrier = try targets.first_where(target => line.has(target.id))
-  var hinge = point
-  for below in reverse line.keys() {
-    if below == carrier.id { break }
-    hinge = scene.world_under(below, Affine.identity()).transform_point(hinge)
-  }
-
-  :hinge(carrier.id, hinge)
-}
-
-// What each addition loses to rounding goes into the next, or a large group would drift off a tie.
-fn mean_origin(targets: [Target]) -> Vec3 {
-  // The plain sum could overflow, so each origin is divided by a power of two, which is exact.
-  divisor = 2.0.powi((targets.size - 1).bit_width())
-  var sum = Vec3.zero(), lost = Vec3.zero()
-  for target in targets {
-    share = target.origin / divisor + lost
-    total = sum + share
-    lost = share - (total - sum)
-    sum = total
-  }
-
-  sum / (F64(targets.size) / divisor)
-}
-
-// Returns unit vectors at right angles. x stays as it is, y stays in the plane of x and y, and both
-// y and z stay on their own sides, so a mirror is still a mirror.
-fn squared_up(axes: Mat3) -> Mat3? {
-  y = try axes.x.cross(axes.y).cross(axes.x).normalize()
-  z = axes.x.cross(y)
-  Mat3 { x: axes.x, y, z: if z.dot(axes.z) < 0.0 { -z } else { z } }
-}
-
 // Lists the selected objects, apart from those that a selected ancestor will carry along.
-fn find_targets(scene: Scene) -> List<Target> fails BadScene {
+pub fn find_targets(scene: Scene) -> List<Target> fails BadScene {
   claim if succeeds { are_targets(scene, result) }
 
   selected = Set.of(scene.selected)

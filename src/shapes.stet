@@ -5,10 +5,10 @@ import vectors { vec2 }
 
 import ./camera { Camera }
 import ./drag { Drag }
+import ./frame { Frame }
 import ./geometry { Vec2, Vec3, plane_of }
 import ./handle { Handle }
 import ./layout { Layout }
-import ./selection { Frame }
 
 // `stroke` joins the points with a line of that many pixels' width. `fill` fills their polygon,
 // which can be drawn as a fan of triangles from its first point.
