@@ -5,9 +5,9 @@
 pub module
 
 import ./src/camera
-import ./src/drag
 import ./src/geometry
 import ./src/gizmo
+import ./src/grab
 import ./src/handle
 import ./src/options
 import ./src/pivot
@@ -53,7 +53,7 @@ pub type Paint = shapes.Paint
 // What's refused.
 pub type BadCamera = camera.BadCamera
 pub type BadScene = scene.BadScene
-pub type BadPointer = drag.BadPointer
+pub type BadPointer = grab.BadPointer
 
 // The F64 types of `vectors` and extra/space.
 pub type Vec2 = geometry.Vec2

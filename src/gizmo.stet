@@ -1,8 +1,9 @@
 // Takes pointer events, and answers with new transforms and the shapes to draw.
 
-import ./drag { BadPointer, Drag, changes_nothing, is_one_each, keeps_positions, stays_within }
+import ./drag { Drag }
 import ./frame { Frame }
 import ./geometry { Vec2, Vec3 }
+import ./grab { BadPointer, Grab }
 import ./handle { Handle }
 import ./layout { Layout }
 import ./options { Options }
@@ -12,6 +13,7 @@ import ./readout { Readout }
 import ./scene { BadScene, Change, Scene, are_apart }
 import ./selection { Target, find_targets }
 import ./shapes { Shape }
+import ./subject { Outcome, changes_nothing, is_one_each, keeps_positions, stays_within }
 
 // A position is in pixels from the viewport's top left, and may be outside it.
 pub type Event = press(Vec2) | move(Vec2) | release(Vec2) | cancel
@@ -78,11 +80,12 @@ pub fn Gizmo.send(edit self, scene: Scene, event: Event) -> Response fails BadSc
   }
 
   // A drag keeps the handle, the camera and the options that it began with, and a release ends it.
-  claim if (old @drag) is some(was) and @drag is some(drag) {
-    drag.handle == was.handle and identical(drag.layout, was.layout)
+  claim if (old @drag) is some(was) and @drag is some(drag) { identical(drag.grab, was.grab) }
+
+  claim if not was_dragging and @drag is some(drag) {
+    identical(drag.grab.layout.options, @options)
   }
 
-  claim if not was_dragging and @drag is some(drag) { identical(drag.layout.options, @options) }
   claim if succeeds and event is :release(_) { not @is_dragging() }
 
   claim if succeeds and event is not :press(_) { is_one_each(was_held, result.changes) }
@@ -91,7 +94,7 @@ pub fn Gizmo.send(edit self, scene: Scene, event: Event) -> Response fails BadSc
   claim if succeeds and event is :move(_) | :release(_) { are_apart(scene, result.changes) }
 
   claim if succeeds and (old @drag) is some(was) {
-    result.handle == was.handle and stays_within(was.handle.tool, result.changes)
+    result.handle == was.grab.handle and stays_within(was.grab.handle.tool, result.changes)
   }
 
   claim if event is :cancel {
@@ -115,7 +118,7 @@ pub fn Gizmo.send(edit self, scene: Scene, event: Event) -> Response fails BadSc
   claim if succeeds
       and event is :move(pointer)
       and (old @drag) is some(was)
-      and was.handle.tool == :rotate {
+      and was.grab.handle.tool == :rotate {
     @drag is some(drag) and drag.has_turned(was, pointer, @options.snap)
   }
 
@@ -130,7 +133,7 @@ pub fn Gizmo.send(edit self, scene: Scene, event: Event) -> Response fails BadSc
   }
 
   // Placing changes no object, and only its moves, release and cancel give a pivot.
-  spec was_placing = (old @drag)?.handle.tool == :place
+  spec was_placing = (old @drag)?.grab.handle.tool == :place
 
   claim if succeeds and was_placing { result.changes.is_empty() }
   claim if succeeds {
@@ -138,7 +141,7 @@ pub fn Gizmo.send(edit self, scene: Scene, event: Event) -> Response fails BadSc
   }
 
   claim if succeeds and (old @drag) is some(was) and result.pivot is some(change) {
-    identical(change.before, was.layout.options.pivot)
+    identical(change.before, was.grab.layout.options.pivot)
   }
 
   claim if succeeds
@@ -173,7 +176,7 @@ fn Gizmo.press(edit self, scene: Scene, pointer: Vec2) -> Response {
   // Starting again would lose the transforms that a cancel has to restore.
   if @drag is some(held) { return report(:dragging, held) }
 
-  drag = grab(scene, @options, pointer) else return Response { phase: :ignored }
+  drag = start_drag(scene, @options, pointer) else return Response { phase: :ignored }
   response = report(:grabbed, drag)
   @drag = drag
   response
@@ -181,8 +184,8 @@ fn Gizmo.press(edit self, scene: Scene, pointer: Vec2) -> Response {
 
 fn Gizmo.move(edit self, scene: Scene, pointer: Vec2) -> Response {
   if edit @drag is some(drag) {
-    changes = drag.follow(scene, pointer, @options.snap)
-    return report_changes(:dragging, drag, changes)
+    outcome = drag.follow(scene, pointer, @options.snap)
+    return report_outcome(:dragging, drag, outcome)
   }
 
   layout = lay_out(scene, find_targets(scene), @options) else return Response { phase: :ignored }
@@ -192,16 +195,16 @@ fn Gizmo.move(edit self, scene: Scene, pointer: Vec2) -> Response {
 
 fn Gizmo.release(edit self, scene: Scene, pointer: Vec2) -> Response {
   edit drag = @drag else return Response { phase: :ignored }
-  changes = drag.follow(scene, pointer, @options.snap)
-  response = report_changes(:finished, drag, changes)
+  outcome = drag.follow(scene, pointer, @options.snap)
+  response = report_outcome(:finished, drag, outcome)
   @drag = none
   response
 }
 
 fn Gizmo.cancel(edit self) -> Response {
   drag = @drag.take() else return Response { phase: :ignored }
-  pivot = drag.pivot_change(drag.layout.options.pivot)
-  Response { phase: :canceled, handle: drag.handle, changes: drag.undo(), pivot }
+  Outcome { changes, pivot, .. } = drag.subject.undo(drag.grab)
+  Response { phase: :canceled, handle: drag.grab.handle, changes, pivot }
 }
 
 // Returns where the handles are while none is held.
@@ -210,31 +213,32 @@ fn lay_out(scene: Scene, targets: [Target], options: Options) -> Layout? {
 }
 
 // Returns the drag that a press here would start.
-fn grab(scene: Scene, options: Options, pointer: Vec2) -> Drag? {
+fn start_drag(scene: Scene, options: Options, pointer: Vec2) -> Drag? {
   claim if succeeds and result is some(drag) { drag.has_targets_of(scene) }
 
   targets = find_targets(scene)
   layout = try lay_out(scene, targets, options)
   handle = try picking.pick(layout, pointer)
-  Drag.new(scene, handle, layout, targets, pointer)
+  Drag.new(scene, Grab { handle, layout, pointer }, targets)
 }
 
 fn report(phase: Phase, drag: Drag) -> Response {
   Response {
     phase,
-    handle: drag.handle,
+    handle: drag.grab.handle,
     readout: drag.readout,
     is_approximate: drag.is_approximate,
   }
 }
 
-fn report_changes(phase: Phase, drag: Drag, take changes: List<Change>) -> Response {
-  Response { ..report(phase, drag), changes, pivot: drag.pivot_change(drag.pivot) }
+fn report_outcome(phase: Phase, drag: Drag, take outcome: Outcome) -> Response {
+  Outcome { changes, pivot, .. } = take outcome
+  Response { ..report(phase, drag), changes, pivot }
 }
 
 // The objects that the drag is changing, as they were at the grab.
 internal spec fn Gizmo.held(self) -> [Target] {
-  if @drag is some(drag) { drag.targets } else { [] }
+  if @drag is some(drag) { drag.subject.targets() } else { [] }
 }
 
 internal spec fn Gizmo.current(self) -> Drag? { @drag }

@@ -120,7 +120,7 @@ pub fn pivot_after(edit gizmo: Gizmo, scene: Scene, grab: Vec2, path: [Vec2], ca
   send_and_set(edit gizmo, scene, :press(grab))
   for pointer in path {
     invariant if gizmo.current() is some(drag) {
-      identical(drag.layout.options.pivot, start)
+      identical(drag.grab.layout.options.pivot, start)
         and (not stays or (drag.is_at_grab(grab) and not drag.has_left_grab))
     }
 

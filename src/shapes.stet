@@ -42,19 +42,20 @@ pub fn draw_all(layout: Layout, hovered: Handle? = none) -> List<Shape> {
 // Returns the handle that's held, with a guide that shows how far it has come. It's never
 // withdrawn, though the drag may have brought it end-on.
 pub fn draw_drag(camera: Camera, drag: Drag) -> List<Shape> {
-  start = drag.layout.frame
+  grab = drag.grab
+  start = grab.layout.frame
   frame = match drag.readout {
     :moved(by) => Frame { ..start, center: start.center + start.axes.apply(by) }
     :rotated(_, _) | :scaled(_) => start
   }
 
-  layout = Layout.of(camera, frame, drag.layout.options) else return []
-  pen = Pen.new(layout, drag.handle, true)
-  knob = layout.knob(drag.handle)
+  layout = Layout.of(camera, frame, grab.layout.options) else return []
+  pen = Pen.new(layout, grab.handle, true)
+  knob = layout.knob(grab.handle)
   match drag.readout {
     :moved(_) => trail(layout, pen, camera.project(start.center)) + draw(layout, pen, knob)
     :rotated(degrees, axis) => {
-      spoke = drag.layout.spoke(drag.handle, drag.grabbed_at) * ring_radius(drag.handle)
+      spoke = grab.layout.spoke(grab.handle, grab.pointer) * ring_radius(grab.handle)
       protractor(layout, pen, spoke, axis.cross(spoke), degrees)
     }
     :scaled(by) => draw(layout, pen, knob + frame.growth(knob, by))
