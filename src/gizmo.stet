@@ -61,12 +61,10 @@ pub fn Gizmo.send(edit self, scene: Scene, event: Event) -> Response fails BadSc
   claim if succeeds
       and (old @drag) is some(was)
       and event.position() is some(pointer)
-      and was.is_at_grab(pointer)
-      and not (@options.snap.grid and was.has_left_grab) {
+      and was.rests_at(pointer)
+      and not (@options.snap.grid and was.has_slid()) {
     changes_nothing(result.changes)
-      and if @drag is some(drag) {
-        drag.is_at_grab(pointer) and drag.has_left_grab == was.has_left_grab
-      }
+      and if @drag is some(drag) { drag.rests_at(pointer) and drag.has_slid() == was.has_slid() }
   }
 
   // A drag holds each selected object that has no selected ancestor, and changes each just once.
@@ -106,7 +104,7 @@ pub fn Gizmo.send(edit self, scene: Scene, event: Event) -> Response fails BadSc
   // The readout is the drag's own, and a ring's comes from a dial that starts at 0 and never wraps.
   claim if succeeds and event is not :release(_) { identical(result.readout, @drag?.readout) }
   claim if not was_dragging and @drag is some(drag) {
-    event is :press(pointer) and drag.is_at_grab(pointer) and not drag.has_left_grab
+    event is :press(pointer) and drag.rests_at(pointer) and not drag.has_slid()
   }
 
   // Only a turn or a stretch is ever approximate.

@@ -14,7 +14,7 @@ const faintest = 0.35
 // The pivot may be up to about 89.4 degrees from the middle of the view.
 const least_cosine = 0.01
 
-// In arrow lengths. Any nearer, and a pointer that circles the pivot outruns `drag.fastest_turn`.
+// In arrow lengths. Any nearer, and a pointer that circles the pivot outruns `ring.fastest_turn`.
 const hub_radius = 0.1
 
 // `right` and `up` are the camera's.

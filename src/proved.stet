@@ -79,9 +79,7 @@ pub fn hold_still(edit gizmo: Gizmo, edit scene: Scene, pointer: Vec2, steps: [S
     }
 
     invariant can_restore(old scene.objects, scene.objects, gizmo.held())
-    invariant if gizmo.current() is some(drag) {
-      drag.is_at_grab(pointer) and not drag.has_left_grab
-    }
+    invariant if gizmo.current() is some(drag) { drag.rests_at(pointer) and not drag.has_slid() }
 
     event: Event = match step {
       :press => :press(pointer)
@@ -121,7 +119,7 @@ pub fn pivot_after(edit gizmo: Gizmo, scene: Scene, grab: Vec2, path: [Vec2], ca
   for pointer in path {
     invariant if gizmo.current() is some(drag) {
       identical(drag.grab.layout.options.pivot, start)
-        and (not stays or (drag.is_at_grab(grab) and not drag.has_left_grab))
+        and (not stays or (drag.rests_at(grab) and not drag.has_slid()))
     }
 
     invariant if stays or not gizmo.is_dragging() { identical(gizmo.options.pivot, start) }
@@ -157,9 +155,10 @@ pub fn two_in_a_row(
   next = gizmo.send(scene, :move(second))
   proof if before is some(was)
       and gizmo.current() is some(now)
+      and (was.gesture, now.gesture) is (:turn(earlier), :turn(later))
       and was.readout is :rotated(from, _)
       and from.abs() <= 360e6 {
-    no_jump(from, was.dial, now.dial, was.sweep_allowed(second), step)
+    no_jump(from, earlier.dial, later.dial, earlier.sweep_allowed(was.grab.layout, second), step)
   }
 
   (response, next)

@@ -8,7 +8,7 @@ import vectors { Axis, vec3 }
 import ./geometry { Vec2, Vec3, unit }
 import ./handle { Grip }
 import ./layout { Layout }
-import ./options { Positive }
+import ./options { Positive, Snap }
 import ./snap { gap_to_line, in_steps, is_whole, lands_on_line, nearest_of, to_step }
 
 // A share of the pivot's depth at the grab. Any nearer, and rounding could hide which side it's on.
@@ -38,6 +38,14 @@ pub fn distances(layout: Layout, grip: Grip, travel: Vec2) -> Vec3 {
 
   estimate = arrow_lengths * layout.options.size / layout.view.pixels_per_unit
   estimate * perspective_gain(depth_gained(layout, estimate), layout.options.reach)
+}
+
+pub fn snapped_move(layout: Layout, grip: Grip, smooth: Vec3, snap: Snap) -> Vec3? {
+  if snap.grid and snap.move is some(step) and layout.options.axes == :world {
+    return snapped_to_grid(layout, grip, smooth, step)
+  }
+
+  snapped(layout, smooth, snap.move)
 }
 
 // Rounds the distances to the nearest whole steps that leave the pivot in front of the camera.
