@@ -9,8 +9,7 @@ import ./options { Snap }
 import ./readout { Readout }
 import ./scene { BadScene, Scene, are_apart }
 import ./selection { Target, are_targets }
-import ./slide { lands_on_grid }
-import ./snap { to_step }
+import ./snap { lands_on_grid, to_step }
 import ./subject { Outcome, Subject, changes_nothing, is_one_each, keeps_positions, stays_within }
 
 // The first three are as they were at the grab, and the rest as of the last move.

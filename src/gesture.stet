@@ -33,7 +33,7 @@ pub fn Gesture.led_to(self, grab: Grab, pointer: Vec2, snap: Snap) -> (Gesture, 
     :click if pointer == grab.pointer => (:click, :moved(Vec3.zero()))
     :click | :slide => {
       smooth = slide.distances(grab.layout, grab.handle.grip, travel)
-      by = slide.snapped_move(grab.layout, grab.handle.grip, smooth, snap)
+      by = slide.snapped(grab.layout, grab.handle.grip, smooth, snap)
       (:slide, :moved(by else fail BadPointer.too_far))
     }
     :turn(was) => {

@@ -3,13 +3,11 @@
 // The pivot keeps pace with the pointer on the screen, wherever on the handle it was grabbed. So no
 // travel means no movement, and the pivot can't pass behind the camera.
 
-import vectors { Axis, vec3 }
-
 import ./geometry { Vec2, Vec3, unit }
 import ./handle { Grip }
 import ./layout { Layout }
-import ./options { Positive, Snap }
-import ./snap { gap_to_line, in_steps, is_whole, lands_on_line, nearest_of, to_step }
+import ./options { Snap }
+import ./snap { Stops }
 
 // A share of the pivot's depth at the grab. Any nearer, and rounding could hide which side it's on.
 const least_depth = 1e-9
@@ -40,89 +38,21 @@ pub fn distances(layout: Layout, grip: Grip, travel: Vec2) -> Vec3 {
   estimate * perspective_gain(depth_gained(layout, estimate), layout.options.reach)
 }
 
-pub fn snapped_move(layout: Layout, grip: Grip, smooth: Vec3, snap: Snap) -> Vec3? {
-  if snap.grid and snap.move is some(step) and layout.options.axes == :world {
-    return snapped_to_grid(layout, grip, smooth, step)
+// Snaps the distances to the nearest stop that leaves the pivot in front of the camera. Returns
+// none if there's none, which takes a pointer that's far beyond any screen.
+pub fn snapped(layout: Layout, grip: Grip, smooth: Vec3, snap: Snap) -> Vec3? {
+  step = snap.move else return if is_in_front(layout, smooth) { smooth } else { none }
+  stops = if snap.grid and layout.options.axes == :world {
+    Stops.on_grid(step, layout.frame.center, grip)
+  } else {
+    Stops.from_grab(step)
   }
 
-  snapped(layout, smooth, snap.move)
-}
-
-// Rounds the distances to the nearest whole steps that leave the pivot in front of the camera.
-// Returns none if there are none, which takes a pointer that's far beyond any screen.
-pub fn snapped(layout: Layout, smooth: Vec3, step: Positive?) -> Vec3? {
-  claim if smooth == Vec3.zero() { result is some(moved) and moved == Vec3.zero() }
-
-  nearest = smooth.map(distance => to_step(distance, step))
-  if nearest == Vec3.zero() or is_in_front(layout, nearest) { return nearest }
-
-  size = try step
-  goal = smooth.map(distance => in_steps(distance, size))
-  in_front = corners_around(goal).filter(corner => is_in_front(layout, corner * size))
-  best = try nearest_of(in_front, goal)
-  best * size
-}
-
-// Does the same with steps that count from the world's origin, along just the axes that the grip
-// moves. The frame's axes have to be the world's.
-pub fn snapped_to_grid(layout: Layout, grip: Grip, smooth: Vec3, step: Positive) -> Vec3? {
-  claim if result is some(by) { lands_on_grid(layout.frame.center, grip, by, step) }
-
-  // Along any other axis, the pivot counts as being at 0, where it's on a line and stays there.
-  start = part_moved(grip, layout.frame.center)
-  goal = (start + smooth).map(place => in_steps(place, step))
-  counts = goal.map(F64.round)
-  prove are_whole(counts)
-  nearest = gaps(start, counts, step)
-  prove lands_on_grid(start, :center, nearest, step)
-  if is_in_front(layout, nearest) { return nearest }
-
-  corners = corners_around(goal)
-  in_front = corners.filter(corner => is_in_front(layout, gaps(start, corner, step)))
-  best = try nearest_of(in_front, goal)
-  gaps(start, best, step)
-}
-
-fn part_moved(grip: Grip, place: Vec3) -> Vec3 {
-  vec3(
-    if moves(grip, 0) { place.x } else { 0.0 },
-    if moves(grip, 1) { place.y } else { 0.0 },
-    if moves(grip, 2) { place.z } else { 0.0 },
-  )
-}
-
-fn moves(grip: Grip, axis: Axis) -> Bool {
-  match grip {
-    :line(along) => axis == along
-    :plane(left_out) => axis != left_out
-    :center => true
-    :ring(_) | :outer_ring => panic("a ring doesn't slide")
-  }
-}
-
-fn gaps(start: Vec3, counts: Vec3, step: Positive) -> Vec3 {
-  claim if are_whole(counts) { lands_on_grid(start, :center, result, step) }
-
-  vec3(
-    gap_to_line(start.x, counts.x, step),
-    gap_to_line(start.y, counts.y, step),
-    gap_to_line(start.z, counts.z, step),
-  )
-}
-
-// Lists the whole counts of steps around a place that's given in steps. One of them is at least as
-// far from the camera as it is.
-fn corners_around(place: Vec3) -> List<Vec3> {
-  claim every corner in result { are_whole(corner) }
-
-  (low, high) = (place.map(F64.floor), place.map(F64.ceil))
-  List.filled_by(8, at => {
-    vec3([low.x, high.x][at % 2], [low.y, high.y][at / 2 % 2], [low.z, high.z][at / 4])
-  })
+  stops.nearest_to(smooth, moved => is_in_front(layout, moved))
 }
 
 fn is_in_front(layout: Layout, moved: Vec3) -> Bool {
-  1.0 + depth_gained(layout, moved) > least_depth
+  moved == Vec3.zero() or 1.0 + depth_gained(layout, moved) > least_depth
 }
 
 // Returns how much a move along the frame's axes adds to the pivot's depth, as a share of it.
@@ -141,15 +71,4 @@ fn perspective_gain(toward_horizon: F64, reach: F64) -> F64 {
   } else {
     (reach - 1.0) / toward_horizon
   }
-}
-
-// A move from `start` ends on a line along each axis that the grip moves.
-pub spec fn lands_on_grid(start: Vec3, grip: Grip, by: Vec3, step: Positive) -> Bool {
-  (grip is :line(1 | 2) | :plane(0) or lands_on_line(start.x, by.x, step))
-    and (grip is :line(0 | 2) | :plane(1) or lands_on_line(start.y, by.y, step))
-    and (grip is :line(0 | 1) | :plane(2) or lands_on_line(start.z, by.z, step))
-}
-
-spec fn are_whole(counts: Vec3) -> Bool {
-  is_whole(counts.x) and is_whole(counts.y) and is_whole(counts.z)
 }
