@@ -207,6 +207,8 @@ fn Gizmo.cancel(edit self) -> Response {
 
 // Returns where the handles are while none is held.
 fn lay_out(scene: Scene, targets: [Target], options: Options) -> Layout? {
+  claim if succeeds and result is some(layout) { layout.anchors_each() }
+
   Layout.of(scene.camera, try Frame.of(scene, targets, options), options)
 }
 

@@ -26,6 +26,8 @@ fn Turn.new(total: F64, axis: Vec3) -> Turn {
 }
 
 pub fn Motion.of(readout: Readout, frame: Frame, grip: Grip) -> Motion {
+  claim if readout.is_nothing() { result.is_nothing() }
+
   on_own_axes = frame.anchor is :origins(:local)
   match readout {
     :moved(by) => :move(by)

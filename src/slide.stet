@@ -7,7 +7,7 @@ import ./geometry { Vec2, Vec3, unit }
 import ./handle { Grip }
 import ./layout { Layout }
 import ./options { Snap }
-import ./snap { Stops }
+import ./snap { Stops, lands_on_grid }
 
 // A share of the pivot's depth at the grab. Any nearer, and rounding could hide which side it's on.
 const least_depth = 1e-9
@@ -41,6 +41,14 @@ pub fn distances(layout: Layout, grip: Grip, travel: Vec2) -> Vec3 {
 // Snaps the distances to the nearest stop that leaves the pivot in front of the camera. Returns
 // none if there's none, which takes a pointer that's far beyond any screen.
 pub fn snapped(layout: Layout, grip: Grip, smooth: Vec3, snap: Snap) -> Vec3? {
+  claim if smooth == Vec3.zero() and not snap.grid { result is some(by) and by == Vec3.zero() }
+  claim if snap.grid
+      and snap.move is some(step)
+      and layout.options.axes == :world
+      and result is some(by) {
+    lands_on_grid(layout.frame.center, grip, by, step)
+  }
+
   step = snap.move else return if is_in_front(layout, smooth) { smooth } else { none }
   stops = if snap.grid and layout.options.axes == :world {
     Stops.on_grid(step, layout.frame.center, grip)

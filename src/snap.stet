@@ -22,6 +22,7 @@ const last_bits = 1e-15
 
 // Returns how many steps this is. A tie comes to exactly a half, which `round` takes away from 0.
 fn in_steps(amount: F64, step: Positive) -> F64 {
+  claim if amount == 0.0 { result == 0.0 }
   claim if (amount / step).abs() <= 1e30 { is_within_a_tie(result, amount / step) }
 
   steps = amount / step
@@ -84,16 +85,19 @@ fn moves(grip: Grip, axis: Axis) -> Bool {
 }
 
 // Returns the move to the stop that's nearest to where a smooth move ends. If that isn't allowed,
-// it's to the nearest that is, of those within a step along each axis.
+// it's to the nearest that is, of those within a step along each axis. Staying put always is.
 pub fn Stops.nearest_to(self, smooth: Vec3, is_allowed: fn(Vec3) -> Bool) -> Vec3? {
   claim if @start is some(start) and result is some(by) { lands_on_grid(start, :center, by, @step) }
+  claim if @start is none and smooth == Vec3.zero() { result is some(by) and by == Vec3.zero() }
 
   place = if @start is some(start) { start + smooth } else { smooth }
   goal = place.map(amount => in_steps(amount, @step))
   counts = goal.map(F64.round)
+  prove if @start is none and smooth == Vec3.zero() { goal == Vec3.zero() }
+  prove if goal == Vec3.zero() { counts == Vec3.zero() }
   prove are_whole(counts)
   nearest = @move_to(counts)
-  if is_allowed(nearest) { return nearest }
+  if nearest == Vec3.zero() or is_allowed(nearest) { return nearest }
 
   allowed = corners_around(goal).filter(corner => is_allowed(@move_to(corner)))
   @move_to(try nearest_of(allowed, goal))
@@ -104,6 +108,8 @@ fn Stops.move_to(self, counts: Vec3) -> Vec3 {
   claim if @start is some(start) and are_whole(counts) {
     lands_on_grid(start, :center, result, @step)
   }
+
+  claim if @start is none and counts == Vec3.zero() { result == Vec3.zero() }
 
   start = @start else return counts * @step
   vec3(
