@@ -52,9 +52,35 @@ pub fn Gizmo.is_dragging(self) -> Bool { @drag is not none }
 pub fn Gizmo.send(edit self, scene: Scene, event: Event) -> Response fails BadScene | BadPointer {
   spec was_dragging = (old self).is_dragging()
   spec was_held = (old self).held()
+  spec was_placing = (old @drag)?.grab.handle.tool == :place
 
+  // A failure changes nothing, and no event changes the options.
   claim if fails { identical(self, old self) }
   claim identical(@options, old @options)
+
+  // Only a press begins a drag. That has the options of the moment, and amounts to nothing so far.
+  // It holds each selected object that has no selected ancestor, unless it places the pivot.
+  claim if not was_dragging and @drag is some(drag) {
+    event is :press(pointer)
+      and identical(drag.grab.layout.options, @options)
+      and drag.rests_at(pointer)
+      and not drag.has_slid()
+      and drag.has_targets_of(scene)
+  }
+
+  // A drag keeps the handle, the camera, the options and the objects that it began with. Another
+  // press makes no difference to it, and a release ends it.
+  claim if (old @drag) is some(was) and @drag is some(drag) { identical(drag.grab, was.grab) }
+  claim if was_dragging and event is :press(_) | :move(_) {
+    @is_dragging() and identical(@held(), was_held)
+  }
+
+  claim if was_dragging and event is :press(_) { identical(@drag, old @drag) }
+  claim if succeeds and event is :release(_) { not @is_dragging() }
+
+  // A response gives the drag's own handle and readout.
+  claim if succeeds and (old @drag) is some(was) { result.handle == was.grab.handle }
+  claim if succeeds and event is not :release(_) { identical(result.readout, @drag?.readout) }
 
   // Grabbing moves nothing, and only a drag does. With the grid, coming back to the grab is a drag.
   claim if succeeds and (event is :press(_) or not was_dragging) { result.changes.is_empty() }
@@ -67,52 +93,26 @@ pub fn Gizmo.send(edit self, scene: Scene, event: Event) -> Response fails BadSc
       and if @drag is some(drag) { drag.rests_at(pointer) and drag.has_slid() == was.has_slid() }
   }
 
-  // A drag holds each selected object that has no selected ancestor, and changes each just once.
-  // One that places the pivot changes none.
-  claim if not was_dragging and @drag is some(drag) {
-    event is :press(_) and drag.has_targets_of(scene)
-  }
-
-  claim if was_dragging and event is :press(_) | :move(_) {
-    @is_dragging() and identical(@held(), was_held)
-  }
-
-  // A drag keeps the handle, the camera and the options that it began with, and a release ends it.
-  claim if (old @drag) is some(was) and @drag is some(drag) { identical(drag.grab, was.grab) }
-
-  claim if not was_dragging and @drag is some(drag) {
-    identical(drag.grab.layout.options, @options)
-  }
-
-  claim if succeeds and event is :release(_) { not @is_dragging() }
-
-  claim if succeeds and event is not :press(_) { is_one_each(was_held, result.changes) }
-
-  // Nothing is moved twice, whatever the caller has done to the scene since the grab.
-  claim if succeeds and event is :move(_) | :release(_) { are_apart(scene, result.changes) }
-
-  claim if succeeds and (old @drag) is some(was) {
-    result.handle == was.grab.handle and stays_within(was.grab.handle.tool, result.changes)
-  }
-
+  // A cancel never fails, ends the drag and puts every object back.
   claim if event is :cancel {
     succeeds and not @is_dragging() and changes_nothing(result.changes)
-  } else if succeeds {
+  }
+
+  // Each held object is changed just once, whatever the caller has done to the scene since the
+  // grab.
+  claim if succeeds and event is not :press(_) { is_one_each(was_held, result.changes) }
+  claim if succeeds and event is :move(_) | :release(_) { are_apart(scene, result.changes) }
+
+  // A drag ruins no transform, and a handle keeps to its tool.
+  claim if succeeds and event is not :cancel {
     every change in result.changes { change.is_harmless() }
   }
 
-  // The readout is the drag's own, and a ring's comes from a dial that starts at 0 and never wraps.
-  claim if succeeds and event is not :release(_) { identical(result.readout, @drag?.readout) }
-  claim if not was_dragging and @drag is some(drag) {
-    event is :press(pointer) and drag.rests_at(pointer) and not drag.has_slid()
+  claim if succeeds and (old @drag) is some(was) {
+    stays_within(was.grab.handle.tool, result.changes)
   }
 
-  // Only a turn or a stretch is ever approximate.
-  claim if succeeds and result.is_approximate {
-    result.readout is some(:rotated(_, _) | :scaled(_))
-  }
-
-  claim if event is :press(_) and was_dragging { identical(@drag, old @drag) }
+  // A ring's readout comes from a dial that never wraps, and never outruns the pointer.
   claim if succeeds
       and event is :move(pointer)
       and (old @drag) is some(was)
@@ -120,9 +120,9 @@ pub fn Gizmo.send(edit self, scene: Scene, event: Event) -> Response fails BadSc
     @drag is some(drag) and drag.has_turned(was, pointer, @options.snap)
   }
 
-  // With the grid, a move or a release that takes the handles anywhere leaves their center on it.
-  claim if succeeds and event is :move(_) | :release(_) and (old @drag) is some(was) {
-    result.readout is some(readout) and was.keeps_to_grid(readout, @options.snap)
+  // Only a turn or a stretch is ever approximate.
+  claim if succeeds and result.is_approximate {
+    result.readout is some(:rotated(_, _) | :scaled(_))
   }
 
   // With Each, turning and scaling leave every position as it was.
@@ -130,9 +130,13 @@ pub fn Gizmo.send(edit self, scene: Scene, event: Event) -> Response fails BadSc
     keeps_positions(result.changes)
   }
 
-  // Placing changes no object, and only its moves, release and cancel give a pivot.
-  spec was_placing = (old @drag)?.grab.handle.tool == :place
+  // With the grid, a move or a release that takes the handles anywhere leaves their center on it.
+  claim if succeeds and event is :move(_) | :release(_) and (old @drag) is some(was) {
+    result.readout is some(readout) and was.keeps_to_grid(readout, @options.snap)
+  }
 
+  // Placing changes no object, and only its moves, release and cancel give a pivot. That starts
+  // from the one at the grab, and goes back to it on a cancel or while the readout is all zeros.
   claim if succeeds and was_placing { result.changes.is_empty() }
   claim if succeeds {
     (result.pivot is not none) == (was_placing and event is not :press(_))
