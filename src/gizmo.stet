@@ -90,6 +90,7 @@ pub fn Gizmo.send(edit self, scene: Scene, event: Event) -> Response fails BadSc
       and was.rests_at(pointer)
       and not (@options.snap.grid and was.has_slid()) {
     changes_nothing(result.changes)
+      and (if result.pivot is some(change) { identical(change.after, change.before) })
       and if @drag is some(drag) { drag.rests_at(pointer) and drag.has_slid() == was.has_slid() }
   }
 

@@ -9,17 +9,26 @@ import ./scene { Object, Scene }
 import ./selection { Target, has_id }
 import ./snap { is_rounded, to_step }
 
-// All that may happen before a cancel, short of a release or the caller's own edit of an object.
-pub type Step =
-  | press(Vec2)
-  | move(Vec2)
-  | set_options(Options)
-  | set_camera(Camera)
-  | select(List<Int>)
+// All that may happen to a gizmo and its scene, short of the caller's own edit of an object.
+pub type Step = send(Event) | set_options(Options) | set_camera(Camera) | select(List<Int>)
 
-// After any steps, of which some may fail, a cancel leaves every object as it was at the start.
-pub fn cancel_after(edit gizmo: Gizmo, edit scene: Scene, steps: [Step]) {
+// An event that fails is passed over.
+fn play(edit gizmo: Gizmo, edit scene: Scene, step: Step) {
+  match step {
+    :send(event) => {
+      response = gizmo.send(scene, event) catch _ { return }
+      scene.apply(response.changes)
+    }
+    :set_options(options) => gizmo.options = options
+    :set_camera(camera) => scene.camera = camera
+    :select(ids) => scene.selected = ids
+  }
+}
+
+// After any steps but a release, a cancel leaves every object as it was at the start.
+pub fn cancel_restores_objects(edit gizmo: Gizmo, edit scene: Scene, steps: [Step]) {
   require not gizmo.is_dragging()
+  require every step in steps { step is not :send(:release(_)) }
 
   claim succeeds
   claim every id: Int {
@@ -29,16 +38,7 @@ pub fn cancel_after(edit gizmo: Gizmo, edit scene: Scene, steps: [Step]) {
   for step in steps {
     invariant can_restore(old scene.objects, scene.objects, gizmo.held())
 
-    match step {
-      :press(pointer) | :move(pointer) => {
-        event: Event = if step is :press(_) { :press(pointer) } else { :move(pointer) }
-        response = gizmo.send(scene, event) catch _ { continue }
-        scene.apply(response.changes)
-      }
-      :set_options(options) => gizmo.options = options
-      :set_camera(camera) => scene.camera = camera
-      :select(ids) => scene.selected = ids
-    }
+    play(edit gizmo, edit scene, step)
   }
 
   response = gizmo.send(scene, :cancel)
@@ -55,19 +55,17 @@ spec fn can_restore(start: Map<Int, Object>, now: Map<Int, Object>, targets: [Ta
   }) and every id: Int { has_id(targets, id) or identical(now.get(id), start.get(id)) }
 }
 
-// All that may happen while the pointer stays on one pixel, short of the caller's own edits.
-pub type StillStep =
-  | press
-  | move
-  | release
-  | cancel
-  | set_options(Options)
-  | set_camera(Camera)
-  | select(List<Int>)
-
 // However a handle is grabbed, held and let go, no object moves unless the pointer does.
-pub fn hold_still(edit gizmo: Gizmo, edit scene: Scene, pointer: Vec2, steps: [StillStep]) {
+pub fn still_pointer_moves_nothing(
+  edit gizmo: Gizmo,
+  edit scene: Scene,
+  pointer: Vec2,
+  steps: [Step],
+) {
   require not gizmo.is_dragging()
+  proved require every step in steps {
+    if step is :send(:press(at) | :move(at) | :release(at)) { identical(at, pointer) }
+  }
 
   claim every id: Int {
     identical(scene.objects.get(id), (old scene.objects).get(id))
@@ -81,33 +79,19 @@ pub fn hold_still(edit gizmo: Gizmo, edit scene: Scene, pointer: Vec2, steps: [S
     invariant can_restore(old scene.objects, scene.objects, gizmo.held())
     invariant if gizmo.current() is some(drag) { drag.rests_at(pointer) and not drag.has_slid() }
 
-    event: Event = match step {
-      :press => :press(pointer)
-      :move => :move(pointer)
-      :release => :release(pointer)
-      :cancel => :cancel
-      :set_options(options) => {
-        gizmo.options = options
-        continue
-      }
-      :set_camera(camera) => {
-        scene.camera = camera
-        continue
-      }
-      :select(ids) => {
-        scene.selected = ids
-        continue
-      }
-    }
-
-    response = gizmo.send(scene, event) catch _ { continue }
-    scene.apply(response.changes)
+    play(edit gizmo, edit scene, step)
   }
 }
 
 // Grabs a handle, moves along a path, and then cancels, or lets go where it grabbed. If the pivot
 // is set as each response says, it ends as it began after a cancel, or if the pointer never left.
-pub fn pivot_after(edit gizmo: Gizmo, scene: Scene, grab: Vec2, path: [Vec2], cancels: Bool) {
+pub fn cancel_or_click_keeps_pivot(
+  edit gizmo: Gizmo,
+  scene: Scene,
+  grab: Vec2,
+  path: [Vec2],
+  cancels: Bool,
+) {
   require not gizmo.is_dragging()
 
   spec start = (old gizmo).options.pivot
@@ -122,7 +106,9 @@ pub fn pivot_after(edit gizmo: Gizmo, scene: Scene, grab: Vec2, path: [Vec2], ca
         and (not stays or (drag.rests_at(grab) and not drag.has_slid()))
     }
 
-    invariant if stays or not gizmo.is_dragging() { identical(gizmo.options.pivot, start) }
+    invariant if stays or gizmo.current()?.grab.handle.tool != :place {
+      identical(gizmo.options.pivot, start)
+    }
 
     send_and_set(edit gizmo, scene, :move(pointer))
   }
@@ -136,7 +122,7 @@ fn send_and_set(edit gizmo: Gizmo, scene: Scene, event: Event) {
 }
 
 // Returns the responses at two pixels in a row. The first is a press, unless a handle is held.
-pub fn two_in_a_row(
+pub fn ring_never_jumps(
   edit gizmo: Gizmo,
   scene: Scene,
   first: Vec2,
@@ -194,7 +180,7 @@ proof fn snapping_adds_a_step(earlier: F64, later: F64, from: F64, to: F64, size
 
 // Returns the responses to a move and to a release, each in place of the other, or none for one
 // that fails.
-pub fn move_or_release(gizmo: Gizmo, scene: Scene, pointer: Vec2) -> (Response?, Response?) {
+pub fn release_is_a_last_move(gizmo: Gizmo, scene: Scene, pointer: Vec2) -> (Response?, Response?) {
   require gizmo.is_dragging()
 
   claim match result {
