@@ -6,7 +6,7 @@ import vectors { vec2, vec3 }
 
 import ../src/helpers { camera_at, scene_of, turn }
 import ./editor { Editor, label_of }
-import ./model { exact_vector, tops_of }
+import ./model { warns_rightly }
 import ./scenes { in_cube, random_options, random_scene, random_snap, skewed_group }
 
 const on_x = vec2(500.0, 300.0)
@@ -104,17 +104,7 @@ test "a readout is approximate just when an edge is over a thousandth from the e
     for _ in 0..10 {
       // The travel is often under a pixel, so that errors fall on both sides of the limit.
       response = editor.send(:move(pointer + in_cube(edit rng, 300.0 * 1e-4.pow(rng.float())).xy()))
-      readout = response.readout else panic("a drag has a readout")
-      var worst = 0.0
-      for id in tops_of(start) {
-        (was, now) = (start.world(id).linear, editor.scene.world(id).linear)
-        for (from, to) in [(was.x, now.x), (was.y, now.y), (was.z, now.z)] {
-          exact = exact_vector(readout, start, options.axes, from)
-          worst = max(worst, (to - exact).length() / exact.length())
-        }
-      }
-
-      expect response.is_approximate == (worst > 1e-3) or worst.is_near(1e-3, 1e-9)
+      expect warns_rightly(start, editor.scene, options, response)
     }
   }
 }

@@ -6,7 +6,7 @@ import vectors { vec2, vec3 }
 
 import ../src/helpers { camera_at, scene_of, turn }
 import ./editor { Editor, label_of, random_editor }
-import ./model { directions_of, heading_of, pivot_of, pixel_of }
+import ./model { handle_axes, heading_of, pivot_of, pixel_of }
 import ./scenes { in_cube }
 
 test "doubling the size doubles every shape about the pivot" (seed: u32, tool: Tool) {
@@ -31,7 +31,7 @@ test "an arrow points along its axis, at rest and while it's held" (seed: u32) {
   var rng = random.new(seed)
   var editor = random_editor(edit rng, :move)
   camera = editor.scene.camera
-  direction = directions_of(editor.scene, editor.gizmo.options.axes).y
+  direction = handle_axes(editor.scene, editor.gizmo.options).y
   pointer = editor.grab_any(edit rng)
   _ = editor.send(:move(pointer + in_cube(edit rng, 100.0).xy()))
   for _ in 0..2 {

@@ -1,7 +1,7 @@
 // Says where the handles belong, from README.md and NOTES.md alone. It uses just what a caller can,
 // so that a slip in the package's geometry isn't repeated here.
 
-import handles { Axes, Camera, Handle, Options, Pivot, Readout, Scene, Vec2, Vec3 }
+import handles { Camera, Handle, Options, Pivot, Readout, Response, Scene, Vec2, Vec3 }
 import vectors { vec3 }
 import extra/space
 
@@ -14,7 +14,7 @@ pub fn line_of(scene: Scene, id: Int) -> List<Int> {
   line
 }
 
-pub fn selected_in_line(scene: Scene, id: Int) -> Int {
+fn selected_in_line(scene: Scene, id: Int) -> Int {
   line_of(scene, id).count(other => scene.selected.has(other))
 }
 
@@ -25,10 +25,15 @@ pub fn tops_of(scene: Scene) -> List<Int> {
 
 pub fn last_of(scene: Scene) -> Int { tops_of(scene).last() else panic("something is selected") }
 
+// Returns the held object that this one is, or is under.
+pub fn top_over(scene: Scene, id: Int) -> Int? {
+  tops_of(scene).first_where(top => line_of(scene, id).has(top))
+}
+
 // Returns the held object that a point is attached to.
 pub fn carrier_of(scene: Scene, pivot: Pivot) -> Int? {
   :point(_, some(id)) = pivot else return none
-  tops_of(scene).first_where(top => line_of(scene, id).has(top))
+  top_over(scene, id)
 }
 
 fn is_loose(scene: Scene, pivot: Pivot) -> Bool {
@@ -57,7 +62,7 @@ fn mean_of(scene: Scene) -> Vec3 {
 }
 
 // Returns a unit vector along each of the object's edges, ignoring its own scale.
-pub fn own_axes(scene: Scene, id: Int) -> Mat3 {
+fn own_axes(scene: Scene, id: Int) -> Mat3 {
   (edges, scale) = (scene.world(id).linear, scene.objects[id].transform.scale)
   x = (edges.x / scale.x).normalize_or_zero()
   y = (edges.y / scale.y).normalize_or_zero()
@@ -75,16 +80,13 @@ pub fn handle_axes(scene: Scene, options: Options) -> Mat3 {
   Mat3 { x: own.x, y: square_y, z: across(across(own.z, own.x), square_y) }
 }
 
-// Returns the same, with the pivot at the mean.
-pub fn directions_of(scene: Scene, axes: Axes) -> Mat3 { handle_axes(scene, Options { axes }) }
-
 // Returns the direction of the part of a vector that's at right angles to a unit vector.
 fn across(vector: Vec3, unit: Vec3) -> Vec3 {
   (vector - unit * unit.dot(vector)).normalize_or_zero()
 }
 
 // Returns the vector that the matrix would take to this one.
-pub fn undo(matrix: Mat3, vector: Vec3) -> Vec3 {
+fn undo(matrix: Mat3, vector: Vec3) -> Vec3 {
   (matrix.inverse() else panic("the matrix isn't flat")).apply(vector)
 }
 
@@ -94,14 +96,66 @@ pub fn turned(vector: Vec3, axis: Vec3, degrees: F64) -> Vec3 {
   vector * cos + axis.cross(vector) * sin + axis * (axis.dot(vector) * (1.0 - cos))
 }
 
-// Returns what the readout says has become of a vector in the world.
-pub fn exact_vector(readout: Readout, start: Scene, axes: Axes, vector: Vec3) -> Vec3 {
-  directions = directions_of(start, axes)
-  match readout {
-    :moved(_) => vector
-    :scaled(by) => directions.apply(undo(directions, vector) * by)
-    :rotated(degrees, axis) => turned(vector, axis, degrees)
+// What a response says has become of one held object and all that's under it. `axes` and `center`
+// are what that object goes by.
+pub data Expected { readout: Readout, axes: Mat3, center: Vec3 }
+
+pub fn Expected.of(start: Scene, options: Options, response: Response, held: Int) -> Expected {
+  (some(handle), some(readout)) = (response.handle, response.readout) else panic("it's a drag")
+  center = if options.pivot == :each { start.world(held).at } else { pivot_of(start, options) }
+  if options.pivot != :each or options.axes == :world or readout is :moved(_) {
+    return Expected { readout, axes: handle_axes(start, options), center }
   }
+
+  axes = own_axes(start, held)
+  if readout is :rotated(degrees, _) and handle.grip is :ring(axis) {
+    return Expected { readout: :rotated(degrees, edges_of(axes)[axis]), axes, center }
+  }
+
+  Expected { readout, axes, center }
+}
+
+// Returns the exact result for a vector in the world.
+fn Expected.vector(self, vector: Vec3) -> Vec3 {
+  match @readout {
+    :moved(_) => vector
+    :rotated(degrees, axis) => turned(vector, axis, degrees)
+    :scaled(by) => @axes.apply(undo(@axes, vector) * by)
+  }
+}
+
+pub fn Expected.point(self, point: Vec3) -> Vec3 {
+  if @readout is :moved(by) { return point + @axes.apply(by) }
+  @center + @vector(point - @center)
+}
+
+// Returns what rule 6 makes of an edge, where the exact result may be skewed.
+pub fn Expected.unskewed(self, parent: Mat3, edge: Vec3) -> Vec3 {
+  if @readout is :rotated(degrees, axis) {
+    // The axis still points along the ring's in the world, and the turn still goes the same way.
+    own_axis = undo(parent, axis).normalize_or_zero() * parent.determinant().sign()
+    return parent.apply(turned(undo(parent, edge), own_axis, degrees))
+  }
+
+  edge.normalize_or_zero() * @vector(edge).length()
+}
+
+pub fn edges_of(matrix: Mat3) -> [Vec3; 3] { [matrix.x, matrix.y, matrix.z] }
+
+// Whether the response is approximate just if some held object's edge is over a thousandth from the
+// exact one. Right at that limit, either answer will do.
+pub fn warns_rightly(start: Scene, now: Scene, options: Options, response: Response) -> Bool {
+  var worst = 0.0
+  for id in tops_of(start) {
+    expected = Expected.of(start, options, response, id)
+    (from, to) = (edges_of(start.world(id).linear), edges_of(now.world(id).linear))
+    for axis in 0..3 {
+      exact = expected.vector(from[axis])
+      worst = max(worst, (to[axis] - exact).length() / exact.length())
+    }
+  }
+
+  response.is_approximate == (worst > 1e-3) or worst.is_near(1e-3, 1e-9)
 }
 
 // Returns 1 for each axis that a handle moves, and 0 for the others.

@@ -6,7 +6,7 @@ import vectors { vec2 }
 
 import ../src/helpers { object_at, scene_of }
 import ./editor { Editor, random_editor }
-import ./model { directions_of, pivot_of, sight_of, tops_of }
+import ./model { handle_axes, pivot_of, sight_of, tops_of }
 import ./scenes { random_options, random_scene }
 
 // Returns the angle between two lines, from 0 to 90 degrees.
@@ -22,8 +22,7 @@ test "a handle is withdrawn just when it's within the set angle of end-on or edg
   var rng = random.new(seed)
   for _ in 0..5 {
     (scene, options) = (random_scene(edit rng, is_uneven), random_options(edit rng, tool))
-    (sight, directions) =
-      (sight_of(scene.camera, pivot_of(scene)), directions_of(scene, options.axes))
+    (sight, directions) = (sight_of(scene.camera, pivot_of(scene)), handle_axes(scene, options))
     axes = [directions.x, directions.y, directions.z]
     shapes = Editor.new(scene, options).gizmo.shapes(scene)
     for handle in Handle.all {

@@ -6,7 +6,7 @@ import vectors { vec2, vec3 }
 
 import ./editor { random_editor }
 import ./model {
-  depth_of, directions_of, heading_of, pivot_of, pixel_of, snapped_move, spoke_to, turned,
+  depth_of, handle_axes, heading_of, pivot_of, pixel_of, snapped_move, spoke_to, turned,
   whole_steps,
 }
 import ./scenes { between, in_cube, random_options, random_snap }
@@ -24,7 +24,7 @@ test "a moved pivot keeps pace with the pointer, until it's at its reach" (seed:
   var rng = random.new(seed)
   var editor = random_editor(edit rng, :move)
   (camera, pivot, options) = (editor.scene.camera, pivot_of(editor.scene), editor.gizmo.options)
-  directions = directions_of(editor.scene, options.axes)
+  directions = handle_axes(editor.scene, options)
   pointer = editor.grab_any(edit rng)
   for _ in 0..10 {
     travel = random_travel(edit rng)
@@ -84,7 +84,7 @@ test "a ring reads the angle that the pointer has gone around it, over many turn
   var rng = random.new(seed)
   var editor = random_editor(edit rng, :rotate)
   (camera, pivot, options) = (editor.scene.camera, pivot_of(editor.scene), editor.gizmo.options)
-  directions = directions_of(editor.scene, options.axes)
+  directions = handle_axes(editor.scene, options)
   pointer = editor.grab_any(edit rng)
   expected_axis = match editor.send(:move(pointer)).handle?.grip {
     some(:ring(axis)) => [directions.x, directions.y, directions.z][axis]

@@ -1,29 +1,19 @@
 // The rules in NOTES.md, tried on random scenes, cameras and gestures.
 
-import handles { Axes, Camera, Event, Lens, Object, Options, Readout, Response, Scene, Snap }
+import handles { Axes, Camera, Event, Lens, Object, Options, Response, Scene, Snap }
 import handles { Pivot, Tool, Transform, Vec3 }
 import random { Rng }
 import vectors { vec2, vec3 }
 
 import ../src/helpers { camera_at, scene_of }
 import ./editor { Editor }
-import ./model {
-  depth_of, directions_of, exact_vector, pivot_of, selected_in_line, tops_of, turned, undo,
-}
+import ./model { Expected, depth_of, top_over, tops_of }
 import ./scenes { between, in_cube, object_count, random_options, random_scene, random_snap }
-import ./scenes { skewed_group }
 
 // Makes a whole drag of some handle.
 fn Editor.drag_any(edit self, edit rng: Rng) -> Response {
   pointer = @grab_any(edit rng)
   @send(:release(pointer + in_cube(edit rng, 300.0).xy()))
-}
-
-// Where a drag should take a point, according to its readout.
-fn expected_point(readout: Readout, start: Scene, axes: Axes, point: Vec3) -> Vec3 {
-  if readout is :moved(by) { return point + directions_of(start, axes).apply(by) }
-  pivot = pivot_of(start)
-  pivot + exact_vector(readout, start, axes, point - pivot)
 }
 
 test "whatever is selected, or under it, does once what the readout says, and the rest stays" (
@@ -39,7 +29,6 @@ test "whatever is selected, or under it, does once what the readout says, and th
   pointer = editor.grab_any(edit rng)
   for _ in 0..5 {
     response = editor.send(:move(pointer + in_cube(edit rng, 300.0).xy()))
-    readout = response.readout else panic("a drag has a readout")
 
     // Where the exact result would be skewed, only the topmost objects' origins have to match it.
     is_exact = match tool {
@@ -54,71 +43,13 @@ test "whatever is selected, or under it, does once what the readout says, and th
 
     for id in 0..object_count {
       expect tops.has(id) or editor.transform(id) == start.objects[id].transform
-      if selected_in_line(start, id) == 0 or not (is_exact or tops.has(id)) { continue }
+      top = top_over(start, id) else continue
+      if not (is_exact or id == top) { continue }
       point = if is_exact { in_cube(edit rng, 1.0) } else { Vec3.zero() }
       was = start.world(id).transform_point(point)
-      expected = expected_point(readout, start, options.axes, was)
+      expected = Expected.of(start, options, response, top).point(was)
       expect (editor.scene.world(id).transform_point(point) - expected).length() < 1e-8
     }
-  }
-}
-
-test "scaling a group changes no member's distance from the pivot, or scale, by more than the factor" (
-  seed: u32,
-) {
-  var rng = random.new(seed)
-  for _ in 0..10 {
-    start = skewed_group(edit rng)
-    pivot = pivot_of(start)
-    options = Options { ..random_options(edit rng, :scale), snap: random_snap(edit rng) }
-    var editor = Editor.new(start, options)
-    some(:scaled(by)) = editor.drag_any(edit rng).readout else panic("it's a scaling")
-    (least, most) = (min(by.x, min(by.y, by.z)), by.max_abs_component())
-    for id in tops_of(start) {
-      spread = (editor.origin(id) - pivot).length() / (start.world(id).at - pivot).length()
-      grown = editor.transform(id).scale / start.objects[id].transform.scale
-      for factor in [spread, grown.x, grown.y, grown.z] {
-        expect least - 1e-6 <= factor <= most + 1e-6
-      }
-    }
-  }
-}
-
-test "where a scaling would skew an object, its edges get the lengths and keep their directions" (
-  seed: u32,
-) {
-  var rng = random.new(seed)
-  start = random_scene(edit rng, true)
-  options = random_options(edit rng, :scale)
-  var editor = Editor.new(start, options)
-  readout = editor.drag_any(edit rng).readout else panic("a drag has a readout")
-  for id in tops_of(start) {
-    (was, now) = (start.world(id), editor.scene.world(id))
-    for corner in [vec3(1.0, 0.0, 0.0), vec3(0.0, 1.0, 0.0), vec3(0.0, 0.0, 1.0)] {
-      exact = expected_point(readout, start, options.axes, was.transform_point(corner)) - now.at
-      expected = was.transform_vector(corner).normalize_or_zero() * exact.length()
-      expect (now.transform_vector(corner) - expected).length() < 1e-8
-    }
-  }
-}
-
-test "where a rotation would skew an object, it turns by the readout in its parent's space" (
-  seed: u32,
-) {
-  var rng = random.new(seed)
-  start = random_scene(edit rng, true)
-  var editor = Editor.new(start, random_options(edit rng, :rotate))
-  some(:rotated(degrees, axis)) = editor.drag_any(edit rng).readout else panic("it's a rotation")
-  for id in tops_of(start) {
-    parent = start.objects[id].parent else continue
-    to_world = start.world(parent).linear
-
-    // The axis still points along the ring's in the world, and the turn still goes the same way.
-    own_axis = undo(to_world, axis).normalize_or_zero() * to_world.determinant().sign()
-    edge = in_cube(edit rng, 1.0)
-    expected = turned(undo(to_world, start.world(id).transform_vector(edge)), own_axis, degrees)
-    expect (undo(to_world, editor.scene.world(id).transform_vector(edge)) - expected).length()
-      < 1e-8
   }
 }
 

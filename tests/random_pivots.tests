@@ -1,109 +1,96 @@
 // Checks every kind of pivot against the model, on random scenes, cameras and gestures.
 
-import handles { Event, Grip, Options, Readout, Scene, Snap, Tool, Vec3 }
-import random
-import vectors { vec3 }
+import handles { Event, Options, Snap, Tool, Vec3 }
+import random { Rng }
 
-import ./editor { pivoted_editor }
+import ./editor { Editor, pivoted_editor, random_editor }
 import ./model {
-  Mat3, axes_moved_by, carrier_of, handle_axes, last_of, own_axes, pivot_of, pixel_of, snapped_move,
-  tops_of, turned, undo,
+  Expected, Mat3, axes_moved_by, carrier_of, edges_of, handle_axes, last_of, pivot_of, pixel_of,
+  snapped_move, tops_of, warns_rightly,
 }
-import ./scenes { between, in_cube, random_snap }
+import ./scenes { between, in_cube, random_options, random_snap, skewed_group }
 
-const corners = [vec3(1.0, 0.0, 0.0), vec3(0.0, 1.0, 0.0), vec3(0.0, 0.0, 1.0)]
+fn is_close(a: Vec3, b: Vec3, tolerance: F64 = 1e-7) -> Bool { (a - b).length() < tolerance }
 
-// What a drag should do to one held object, and the axes that it goes by.
-data Expected { readout: Readout, axes: Mat3 }
+// Makes a whole drag of some handle, and checks each held object against rules 6, 7, 9 and 10.
+fn check_any_drag(edit rng: Rng, take editor: Editor, tolerance: F64) {
+  (start, options) = (editor.scene, editor.gizmo.options)
+  pivot = pivot_of(start, options)
+  expect editor.has_handles_at(pixel_of(start.camera, pivot))
 
-fn Expected.of(start: Scene, options: Options, grip: Grip, readout: Readout, id: Int) -> Expected {
-  if options.pivot != :each or options.axes == :world or readout is :moved(_) {
-    return Expected { readout, axes: handle_axes(start, options) }
+  pointer = editor.grab_any(edit rng)
+  _ = editor.send(:move(pointer + in_cube(edit rng, 300.0).xy()))
+  response = editor.send(:release(pointer + in_cube(edit rng, 300.0).xy()))
+  expect warns_rightly(start, editor.scene, options, response)
+  for id in tops_of(start) {
+    expected = Expected.of(start, options, response, id)
+    (was, now) = (start.world(id), editor.scene.world(id))
+    if options.tool != :move and options.pivot == :each {
+      expect editor.transform(id).position == start.objects[id].transform.position
+    } else if options.tool != :move and carrier_of(start, options.pivot) == id {
+      expect is_close(pivot_of(editor.scene, options), pivot, 1e-11)
+    } else {
+      expect is_close(now.at, expected.point(was.at), tolerance)
+    }
+
+    parent = start.objects[id].parent.map(above => start.world(above).linear) else Mat3.identity()
+    for axis, edge in edges_of(was.linear) {
+      expect is_close(edges_of(now.linear)[axis], expected.unskewed(parent, edge), tolerance)
+    }
   }
-
-  axes = own_axes(start, id)
-  if readout is :rotated(degrees, _) and grip is :ring(axis) {
-    return Expected { readout: :rotated(degrees, axes.apply(corners[axis])), axes }
-  }
-
-  Expected { readout, axes }
 }
-
-fn Expected.exact(self, vector: Vec3) -> Vec3 {
-  match @readout {
-    :moved(_) => vector
-    :rotated(degrees, axis) => turned(vector, axis, degrees)
-    :scaled(by) => @axes.apply(undo(@axes, vector) * by)
-  }
-}
-
-// Returns what rule 6 makes of an edge, where the exact result may be skewed.
-fn Expected.unskewed(self, parent: Mat3, edge: Vec3) -> Vec3 {
-  if @readout is :rotated(degrees, axis) {
-    own_axis = undo(parent, axis).normalize_or_zero() * parent.determinant().sign()
-    return parent.apply(turned(undo(parent, edge), own_axis, degrees))
-  }
-
-  edge.normalize_or_zero() * @exact(edge).length()
-}
-
-fn is_close(a: Vec3, b: Vec3) -> Bool { (a - b).length() < 1e-7 }
 
 test "about any pivot, each held object does what the readout says, and an attached point stays" (
   seed: u32,
 ) {
   var rng = random.new(seed)
   for round in 0..12 {
-    var editor = pivoted_editor(edit rng, [Tool.move, :rotate, :scale][round % 3])
-    (start, options) = (editor.scene, editor.gizmo.options)
-    pivot = pivot_of(start, options)
-    expect editor.has_handles_at(pixel_of(start.camera, pivot))
-
-    pointer = editor.grab_any(edit rng)
-    _ = editor.send(:move(pointer + in_cube(edit rng, 300.0).xy()))
-    response = editor.send(:release(pointer + in_cube(edit rng, 300.0).xy()))
-    (some(handle), some(readout)) = (response.handle, response.readout) else panic("it's a drag")
-    var worst = 0.0
-    for id in tops_of(start) {
-      expected = Expected.of(start, options, handle.grip, readout, id)
-      (was, now) = (start.world(id), editor.scene.world(id))
-      if readout is :moved(by) {
-        expect is_close(now.at, was.at + expected.axes.apply(by))
-      } else if options.pivot == :each {
-        expect editor.transform(id).position == start.objects[id].transform.position
-      } else if carrier_of(start, options.pivot) == id {
-        expect (pivot_of(editor.scene, options) - pivot).length() < 1e-11
-      } else {
-        expect is_close(now.at, pivot + expected.exact(was.at - pivot))
-      }
-
-      parent = start.objects[id].parent.map(above => start.world(above).linear) else Mat3.identity()
-      for corner in corners {
-        (from, to) = (was.transform_vector(corner), now.transform_vector(corner))
-        expect is_close(to, expected.unskewed(parent, from))
-        worst = max(worst, (to - expected.exact(from)).length() / expected.exact(from).length())
-      }
-    }
-
-    expect response.is_approximate == (worst > 1e-3) or worst.is_near(1e-3, 1e-9)
+    editor = pivoted_editor(edit rng, [Tool.move, :rotate, :scale][round % 3])
+    check_any_drag(edit rng, editor, 1e-7)
   }
 }
 
-test "about any pivot, scaling throws nothing about that isn't carrying it" (seed: u32) {
+test "about the mean, in parents that are only a little uneven, that holds more closely" (
+  seed: u32,
+) {
   var rng = random.new(seed)
-  for _ in 0..10 {
-    var editor = pivoted_editor(edit rng, :scale)
+  for (tool, tolerance) in [(Tool.rotate, 1e-10), (Tool.scale, 1e-8)] {
+    editor = random_editor(edit rng, tool)
+    check_any_drag(edit rng, editor, tolerance)
+  }
+}
+
+test "scaling changes no member's distance from the pivot, or scale, by more than the factor" (
+  seed: u32,
+) {
+  var rng = random.new(seed)
+  for round in 0..20 {
+    // Half of the rounds have any pivot. The rest have a very skewed group, which may snap.
+    var editor = if round % 2 == 0 {
+      pivoted_editor(edit rng, :scale)
+    } else {
+      snap = random_snap(edit rng)
+      Editor.new(skewed_group(edit rng), Options { ..random_options(edit rng, :scale), snap })
+    }
+
     (start, options) = (editor.scene, editor.gizmo.options)
     pivot = pivot_of(start, options)
     release = editor.send(:release(editor.grab_any(edit rng) + in_cube(edit rng, 300.0).xy()))
     some(:scaled(by)) = release.readout else panic("it's a scaling")
-    (least, most) = (min(min(by.x, by.y), min(by.z, 1.0)), max(by.max_abs_component(), 1.0))
+    (least, most) = (min(by.x, min(by.y, by.z)), by.max_abs_component())
     for id in tops_of(start) {
       grown = editor.transform(id).scale / start.objects[id].transform.scale
       expect [grown.x, grown.y, grown.z].all(factor => least - 1e-6 <= factor <= most + 1e-6)
+
+      // An object that carries the pivot goes wherever keeps that still.
       if carrier_of(start, options.pivot) == id { continue }
       (from, to) = ((start.world(id).at - pivot).length(), (editor.origin(id) - pivot).length())
-      expect from * least - 1e-6 <= to <= from * most + 1e-6
+      if options.pivot == :each {
+        expect to == from
+      } else {
+        slack = 1e-6 * min(from, 1.0)
+        expect from * least - slack <= to <= from * most + slack
+      }
     }
   }
 }
