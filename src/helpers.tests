@@ -4,7 +4,7 @@ import vectors { vec2, vec3 }
 
 import ./camera { Camera, Lens }
 import ./frame { Frame }
-import ./geometry { Mat3, Quat, Vec3 }
+import ./geometry { Mat3, Quat, Vec2, Vec3 }
 import ./layout { Layout }
 import ./options { Options }
 import ./scene { Object, Scene, Transform }
@@ -19,6 +19,10 @@ pub fn front_camera() -> Camera { camera_at(vec3(0.0, 0.0, 10.0), :orthographic(
 
 // Sees every handle at the origin from a comfortable angle.
 pub fn corner_camera() -> Camera { camera_at(vec3(6.0, 5.0, 8.0)) }
+
+pub fn pixel_of(camera: Camera, point: Vec3) -> Vec2 {
+  camera.project(point) else panic("the point is in front")
+}
 
 // Gives each object its position in the list as an id.
 pub fn scene_of(objects: [Object], selected: [Int], camera: Camera = front_camera()) -> Scene {

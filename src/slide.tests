@@ -1,12 +1,7 @@
 import vectors { vec2, vec3 }
 
-import ./camera { Camera }
-import ./helpers { camera_at, corner_camera, front_camera, is_near, layout_at }
+import ./helpers { camera_at, corner_camera, front_camera, is_near, layout_at, pixel_of }
 import ./options { Options }
-
-fn pixel_of(camera: Camera, point: Vec3) -> Vec2 {
-  camera.project(point) else panic("the point is in front")
-}
 
 test "without perspective, pixels become units, and travel across an arrow is ignored" {
   layout = layout_at(front_camera())

@@ -4,9 +4,9 @@ import handles { Camera, Handle, Object, Options, Tool, Transform, Vec2, Vec3 }
 import random
 import vectors { vec2, vec3 }
 
-import ../src/helpers { camera_at, scene_of, turn }
+import ../src/helpers { camera_at, pixel_of, scene_of, turn }
 import ./editor { Editor, label_of, random_editor }
-import ./model { handle_axes, heading_of, pivot_of, pixel_of }
+import ./model { handle_axes, heading_of, pivot_of }
 import ./scenes { in_cube }
 
 test "doubling the size doubles every shape about the pivot" (seed: u32, tool: Tool) {

@@ -1,12 +1,14 @@
 // A stand-in for a scene editor, which uses the package as a caller would.
 
 import handles {
-  Event, Gizmo, Handle, Options, Pivot, Response, Scene, Tool, Transform, Vec2, Vec3,
+  Camera, Event, Gizmo, Handle, Object, Options, Pivot, Response, Scene, Snap, Tool, Transform,
+  Vec2, Vec3,
 }
 import random { Rng }
-import vectors { vec2 }
+import vectors { vec2, vec3 }
 
-import ./model { pivot_of, pixel_of }
+import ../src/helpers { front_camera, object_at, pixel_of, scene_of, turn }
+import ./model { pivot_of }
 import ./scenes { random_camera, random_options, random_pivot, random_scene, skewed_group }
 
 pub data Editor { scene: Scene, gizmo: Gizmo }
@@ -26,6 +28,33 @@ pub fn pivoted_editor(edit rng: Rng, tool: Tool) -> Editor {
   options = Options { ..random_options(edit rng, tool), pivot: random_pivot(edit rng, scene) }
   scene.camera = random_camera(edit rng, pivot_of(scene, options))
   Editor.new(scene, options)
+}
+
+// Object 2 is turned in a parent that's so uneven that its x and y edges are all but parallel.
+pub fn skewed_editor(
+  tool: Tool,
+  selected: [Int],
+  pivot: Pivot = :mean,
+  camera: Camera = front_camera(),
+) -> Editor {
+  objects = [
+    Object {},
+    Object { transform: Transform { scale: vec3(10.0, 0.1, 10.0) } },
+    Object { transform: Transform { rotation: turn(0.0, 0.0, 45.0) }, parent: 1 },
+    object_at(0.0, 2.0, 0.0),
+  ]
+
+  options = Options { tool, axes: :local, snap: Snap { scale: 0.1 }, pivot }
+  Editor.new(scene_of(objects, selected, camera), options)
+}
+
+// Returns an editor that has the handle's tool, and has just grabbed the handle at this pixel.
+pub fn holding(handle: Handle, pixel: Vec2, scene: Scene, options: Options = Options {}) -> Editor {
+  var editor = Editor.new(scene, Options { ..options, tool: handle.tool })
+  response = editor.send(:press(pixel))
+  expect response.phase == :grabbed and response.handle == handle
+  expect response.pivot is none and response.changes.is_empty()
+  editor
 }
 
 pub fn Editor.send(edit self, event: Event) -> Response {

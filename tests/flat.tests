@@ -4,9 +4,9 @@ import handles { Axes, BadScene, Object, Options, Pivot, Quat, Scene, Tool, Tran
 import random { Rng }
 import vectors { vec2, vec3 }
 
-import ../src/helpers { camera_at, object_at, scene_of, turn }
+import ../src/helpers { camera_at, object_at, pixel_of, scene_of, turn }
 import ./editor { Editor, label_of }
-import ./model { pivot_of, pixel_of }
+import ./model { pivot_of }
 import ./scenes { between, in_cube, random_camera }
 
 const on_y_arrow = vec2(400.0, 250.0)

@@ -5,6 +5,8 @@ import handles { Camera, Handle, Options, Pivot, Readout, Response, Scene, Vec2,
 import vectors { vec3 }
 import extra/space
 
+import ../src/helpers { pixel_of }
+
 pub type Mat3 = space.Mat3<F64>
 
 // Lists the object and its ancestors.
@@ -197,10 +199,6 @@ pub fn snapped_move(scene: Scene, options: Options, handle: Handle, smooth: Vec3
 // Returns the square of the distance in steps, where a tie is half a step from either side.
 fn miss(steps: Vec3, goal: Vec3) -> F64 {
   (steps - goal).map(gap => if gap.abs().is_near(0.5, 1e-9) { 0.5 } else { gap }).length_squared()
-}
-
-pub fn pixel_of(camera: Camera, point: Vec3) -> Vec2 {
-  camera.project(point) else panic("the point is in front")
 }
 
 fn has_perspective(camera: Camera) -> Bool { camera.project(camera.eye - camera.forward) is none }

@@ -1,14 +1,14 @@
 import handles { Axes, Object, Options, Snap, Transform }
 import vectors { vec2, vec3 }
 
-import ./editor { Editor }
+import ./editor { Editor, label_of }
 import ../src/helpers { camera_at, corner_camera, is_near, object_at, scene_of, turn }
 
 test "an arrow moves the object along its axis, and the readout says how far" {
   var editor = Editor.new(scene_of([object_at(1.0, 0.5, 3.0)], [0]))
   response = editor.drag(:move_x, -125.0, 40.0)
   expect editor.transform(0) == Transform { position: vec3(-0.25, 0.5, 3.0) }
-  expect response.readout is some(readout) and "{readout}" == "x -1.25, y 0, z 0"
+  expect label_of(response) == "x -1.25, y 0, z 0"
 }
 
 test "local axes follow the object, and world axes don't" {
@@ -108,7 +108,7 @@ test "a small move's label has enough places to show it" {
 
   camera = camera_at(vec3(0.0, 0.0, 10.0), :orthographic(height))
   var editor = Editor.new(scene_of([Object {}], [0], camera))
-  expect editor.drag(:move_x, pixels, 0.0).readout is some(readout) and "{readout}" == label
+  expect label_of(editor.drag(:move_x, pixels, 0.0)) == label
 }
 
 test "without perspective, an object that's behind the camera can be moved, and snaps" {

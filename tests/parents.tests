@@ -5,7 +5,7 @@ import random { Rng }
 import vectors { vec2, vec3 }
 
 import ../src/helpers { camera_at, object_at, scene_of }
-import ./editor { Editor, random_editor }
+import ./editor { Editor, label_of, random_editor }
 import ./model { line_of, tops_of }
 import ./scenes { in_cube, object_count }
 
@@ -25,7 +25,7 @@ test "a drag fails while one held object is under another, and goes on once it's
   expect editor.send(:release(pointer)) fails :changed_parent(2)
 
   editor.scene.objects[2].parent = none
-  expect editor.send(:move(pointer)).readout is some(readout) and "{readout}" == "x 1, y 0, z 0"
+  expect label_of(editor.send(:move(pointer))) == "x 1, y 0, z 0"
   expect editor.origin(2) == vec3(1.0, 2.0, 0.0)
 }
 

@@ -4,7 +4,7 @@ import handles { Event, Object, Options, Pivot, PivotChange, Response, Snap, Too
 import vectors { vec2, vec3 }
 
 import ../src/helpers { camera_at, object_at, scene_of }
-import ./editor { Editor, label_of }
+import ./editor { Editor, holding, label_of }
 
 const place = Options { tool: :place, snap: Snap { move: 0.5 } }
 const on_arrow = vec2(680.0, 300.0)
@@ -15,18 +15,10 @@ fn door(scale: Vec3 = vec3(2.0, 1.0, 1.0)) -> Object {
   Object { transform: Transform { position: vec3(2.0, 0.0, 0.0), scale } }
 }
 
-// Object 0 is selected.
-fn holding_arrow(objects: [Object], pivot: Pivot = :mean) -> Editor {
-  var editor = Editor.new(scene_of(objects, [0]), Options { ..place, pivot })
-  response = editor.send(:press(on_arrow))
-  expect response.handle == :place_x and response.pivot is none and response.changes.is_empty()
-  editor
-}
-
 fn pivot_after(response: Response) -> Pivot { response.pivot?.after else panic("it's a placing") }
 
 test "placing gives the pivot before and after, and Mean stays Mean unless it's moved" {
-  var editor = holding_arrow([door()])
+  var editor = holding(:place_x, on_arrow, scene_of([door()], [0]), place)
   moved = editor.send(:move(a_unit_left))
   expect label_of(moved) == "x -1, y 0, z 0" and moved.changes.is_empty()
   expect moved.pivot == PivotChange { before: :mean, after: hinge }
@@ -38,7 +30,9 @@ test "placing gives the pivot before and after, and Mean stays Mean unless it's 
 }
 
 test "a hinge that's been placed follows its door" {
-  var editor = holding_arrow([door()], each(:mean, :last, :each))
+  scene = scene_of([door()], [0])
+  var editor =
+    holding(:place_x, on_arrow, scene, Options { ..place, pivot: each(:mean, :last, :each) })
   pivot = pivot_after(editor.send(:release(a_unit_left)))
   editor.gizmo.options = Options { pivot }
   expect pivot == hinge and editor.has_handles_at(vec2(500.0, 300.0))
@@ -52,14 +46,16 @@ test "a point stays in the space that it was given in" {
     (Pivot.point(vec3(0.0, 0.0, 0.3), 1), Pivot.point(vec3(0.25, 0.0, 0.3), 1)),
   )
 
-  var editor = holding_arrow([door(), door(vec3(-4.0, 1.0, 0.7))], before)
+  scene = scene_of([door(), door(vec3(-4.0, 1.0, 0.7))], [0])
+  var editor = holding(:place_x, on_arrow, scene, Options { ..place, pivot: before })
   expect editor.send(:release(a_unit_left)).pivot == PivotChange { before, after }
 }
 
 test "a flat space gives a point in the world" {
   pivot = each(Pivot.mean, Pivot.point(Vec3.zero(), 0))
   (thickness, is_flat) = each((0.0, true), (1e-13, true), (0.5.powi(37), false))
-  var editor = holding_arrow([door(vec3(2.0, thickness, 1.0))], pivot)
+  scene = scene_of([door(vec3(2.0, thickness, 1.0))], [0])
+  var editor = holding(:place_x, on_arrow, scene, Options { ..place, pivot })
   expect pivot_after(editor.send(:move(a_unit_left)))
     == if is_flat { :point(vec3(1.0, 0.0, 0.0), none) } else { hinge }
   expect pivot_after(editor.send(each(Event.move(on_arrow), :cancel))) == pivot
@@ -67,27 +63,28 @@ test "a flat space gives a point in the world" {
 
 test "a space under a flat one is flat, though its own scale gives the volume back" {
   restored = Object { transform: Transform { scale: vec3(1.0, 1e15, 1.0) }, parent: 1 }
+  scene = scene_of([door(), door(vec3(1.0, 1e-15, 1.0)), restored], [0])
   var editor =
-    holding_arrow([door(), door(vec3(1.0, 1e-15, 1.0)), restored], :point(Vec3.zero(), 2))
+    holding(:place_x, on_arrow, scene, Options { ..place, pivot: :point(Vec3.zero(), 2) })
   expect pivot_after(editor.send(:move(a_unit_left))) == :point(vec3(1.0, 0.0, 0.0), none)
 }
 
 test "placing leaves the caller's edit of a held object alone, even on a cancel" {
-  var editor = holding_arrow([door()])
+  var editor = holding(:place_x, on_arrow, scene_of([door()], [0]), place)
   editor.scene.objects[0] = object_at(5.0, 5.0, 5.0)
   _ = editor.send(each(Event.move(a_unit_left), :release(a_unit_left), :cancel))
   expect editor.scene.objects[0] == object_at(5.0, 5.0, 5.0)
 }
 
 test "placing fails while a held object has a new parent" {
-  var editor = holding_arrow([door(), Object {}])
+  var editor = holding(:place_x, on_arrow, scene_of([door(), Object {}], [0]), place)
   editor.scene.objects[0].parent = 1
   expect editor.send(:move(a_unit_left)) fails :changed_parent(0)
   expect pivot_after(editor.send(:cancel)) == :mean
 }
 
 test "a place that a point's numbers can't hold is refused, and the drag goes on" {
-  var editor = holding_arrow([door(vec3(1e-50, 1e-50, 1e-50))])
+  var editor = holding(:place_x, on_arrow, scene_of([door(vec3(1e-50, 1e-50, 1e-50))], [0]), place)
   expect editor.send(:release(vec2(1e300, 300.0))) fails :too_far
   expect pivot_after(editor.send(:release(on_arrow))) == :mean
 }

@@ -4,10 +4,10 @@ import handles { Event, Handle, Options, Readout, Response, Tool, Vec2, Vec3 }
 import random { Rng }
 import vectors { vec2, vec3 }
 
+import ../src/helpers { pixel_of }
 import ./editor { random_editor }
 import ./model {
-  depth_of, handle_axes, heading_of, pivot_of, pixel_of, snapped_move, spoke_to, turned,
-  whole_steps,
+  depth_of, handle_axes, heading_of, pivot_of, snapped_move, spoke_to, turned, whole_steps,
 }
 import ./scenes { between, in_cube, random_options, random_snap }
 

@@ -1,10 +1,10 @@
 // Checks a pivot that's a given point, whether that's attached or loose.
 
-import handles { Object, Options, Pivot, Point, Quat, Snap, Tool, Transform, Vec3 }
+import handles { Object, Options, Pivot, Point, Quat, Tool, Transform, Vec3 }
 import vectors { vec2, vec3 }
 
 import ../src/helpers { is_near, object_at, scene_of, to_five_places, turn }
-import ./editor { Editor, label_of }
+import ./editor { Editor, label_of, skewed_editor }
 
 expect Point.of(vec3(0.0, each(F64.nan(), F64.infinity(), -F64.infinity()), 0.0)) is none
 
@@ -70,23 +70,11 @@ test "a point stays still on an object that's flat, or under one" {
   expect is_near(editor.origin(0), vec3(1.0, -1.0, 0.0))
 }
 
-// Object 2 is turned in a parent that's so uneven that its x and y edges are all but parallel.
-fn skewed_editor(tool: Tool, pivot: Pivot) -> Editor {
-  objects = [
-    Object {},
-    Object { transform: Transform { scale: vec3(10.0, 0.1, 10.0) } },
-    Object { transform: Transform { rotation: turn(0.0, 0.0, 45.0) }, parent: 1 },
-  ]
-
-  options = Options { tool, axes: :local, snap: Snap { scale: 0.1 }, pivot }
-  Editor.new(scene_of(objects, [2]), options)
-}
-
 const overhead = Pivot.point(vec3(0.0, 2.0, 0.0), none)
 
 test "with a loose point the move tool uses Mean, and the others sit at it on squared-up axes" {
   tool = each(Tool.all)
-  var editor = skewed_editor(tool, overhead)
+  var editor = skewed_editor(tool, [2], overhead)
   shapes = editor.gizmo.shapes(editor.scene)
   if tool == :move {
     expect editor.has_handles_at(vec2(400.0, 300.0))
@@ -100,7 +88,7 @@ test "with a loose point the move tool uses Mean, and the others sit at it on sq
 }
 
 test "scaling a skewed object about a loose point doesn't throw it about" {
-  var editor = skewed_editor(:scale, overhead)
+  var editor = skewed_editor(:scale, [2], overhead)
   response = editor.drag(:scale_x, 10.0, 0.0)
   expect label_of(response) == "x 1.1×, y 1×, z 1×" and response.is_approximate
   expect to_five_places(editor.origin(2)) == vec3(-0.002, -0.00002, 0.0)
@@ -108,7 +96,7 @@ test "scaling a skewed object about a loose point doesn't throw it about" {
 }
 
 test "a skewed object is scaled along its own edges about an attached point" {
-  var editor = skewed_editor(:scale, :point(vec3(0.1, 0.0, 0.0), 2))
+  var editor = skewed_editor(:scale, [2], :point(vec3(0.1, 0.0, 0.0), 2))
   response = editor.drag(:scale_x, 10.0, 0.0)
   expect label_of(response) == "x 1.1×, y 1×, z 1×" and not response.is_approximate
   expect to_five_places(editor.origin(2)) == vec3(-0.07071, -0.00071, 0.0)
@@ -159,7 +147,7 @@ test "a point that's too far off for the world's numbers has no handles" {
 
 test "keeping an attached point still may take a skewed object a long way" {
   point = vec3(1.0, 1.0, 0.0) * 200.0.sqrt()
-  var editor = skewed_editor(:scale, :point(point, 2))
+  var editor = skewed_editor(:scale, [2], :point(point, 2))
   expect not editor.drag(:scale_x, 10.0, 0.0).is_approximate
   expect is_near(editor.origin(2), vec3(-10.0, -0.1, 0.0))
   expect is_near(editor.scene.world(2).transform_point(point), vec3(0.0, 2.0, 0.0))

@@ -1,6 +1,6 @@
 // The rules in NOTES.md, tried on random scenes, cameras and gestures.
 
-import handles { Axes, Camera, Event, Lens, Object, Options, Response, Scene, Snap }
+import handles { Axes, Camera, Event, Lens, Object, Options, Scene, Snap }
 import handles { Pivot, Tool, Transform, Vec3 }
 import random { Rng }
 import vectors { vec2, vec3 }
@@ -9,12 +9,6 @@ import ../src/helpers { camera_at, scene_of }
 import ./editor { Editor }
 import ./model { Expected, depth_of, top_over, tops_of }
 import ./scenes { between, in_cube, object_count, random_options, random_scene, random_snap }
-
-// Makes a whole drag of some handle.
-fn Editor.drag_any(edit self, edit rng: Rng) -> Response {
-  pointer = @grab_any(edit rng)
-  @send(:release(pointer + in_cube(edit rng, 300.0).xy()))
-}
 
 test "whatever is selected, or under it, does once what the readout says, and the rest stays" (
   seed: u32,
@@ -56,7 +50,7 @@ test "whatever is selected, or under it, does once what the readout says, and th
 test "a handle changes only the axes that it's named for" (seed: u32, tool: Tool, axes: Axes) {
   var rng = random.new(seed)
   var editor = Editor.new(random_scene(edit rng, true), Options { tool, axes })
-  response = editor.drag_any(edit rng)
+  response = editor.send(:release(editor.grab_any(edit rng) + in_cube(edit rng, 300.0).xy()))
   named = response.handle?.name.cut('_').1 else panic("a handle's name has two words")
   if named is "view" | "all" { return }
 

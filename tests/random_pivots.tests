@@ -3,10 +3,11 @@
 import handles { Event, Options, Snap, Tool, Vec3 }
 import random { Rng }
 
+import ../src/helpers { pixel_of }
 import ./editor { Editor, pivoted_editor, random_editor }
 import ./model {
-  Expected, Mat3, axes_moved_by, carrier_of, edges_of, handle_axes, last_of, pivot_of, pixel_of,
-  snapped_move, tops_of, warns_rightly,
+  Expected, Mat3, axes_moved_by, carrier_of, edges_of, handle_axes, last_of, pivot_of, snapped_move,
+  tops_of, warns_rightly,
 }
 import ./scenes { between, in_cube, random_options, random_snap, skewed_group }
 

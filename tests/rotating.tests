@@ -2,20 +2,15 @@ import handles { Axes, Handle, Object, Options, Response, Snap, Transform, Vec2 
 import vectors { vec2, vec3 }
 
 import ../src/helpers { camera_at, corner_camera, is_near, object_at, scene_of, turn }
-import ./editor { Editor }
+import ./editor { Editor, holding, label_of }
 
 const rotate = Options { tool: :rotate }
 const middle = vec2(400.0, 300.0)
+const on_z_ring = vec2(500.0, 300.0)
 
 // Moves to the point of the z ring that's this far counterclockwise from its right.
 fn Editor.move_around(edit self, degrees: F64) -> Response {
   @send(:move(middle + vec2(degrees.to_radians().cos(), -degrees.to_radians().sin()) * 100.0))
-}
-
-fn holding_z_ring(objects: [Object], selected: [Int], options: Options = rotate) -> Editor {
-  var editor = Editor.new(scene_of(objects, selected), options)
-  expect editor.send(:press(middle + vec2(100.0, 0.0))).handle == :rotate_z
-  editor
 }
 
 fn degrees_of(response: Response) -> F64 {
@@ -24,14 +19,14 @@ fn degrees_of(response: Response) -> F64 {
 }
 
 test "a ring turns the object counterclockwise about its axis, where it stands" {
-  var editor = holding_z_ring([object_at(0.0, 0.0, 2.0)], [0])
-  expect editor.move_around(90.0).readout is some(readout) and "{readout}" == "90°"
+  var editor = holding(:rotate_z, on_z_ring, scene_of([object_at(0.0, 0.0, 2.0)], [0]))
+  expect label_of(editor.move_around(90.0)) == "90°"
   expect is_near(editor.scene.world(0).linear.x, vec3(0.0, 1.0, 0.0))
   expect editor.origin(0) == vec3(0.0, 0.0, 2.0)
 }
 
 test "whole turns are counted both ways, and unwind again" {
-  var editor = holding_z_ring([Object {}], [0])
+  var editor = holding(:rotate_z, on_z_ring, scene_of([Object {}], [0]))
   direction = each(1.0, -1.0)
   for step in 0..=40 {
     degrees = direction * 100.0 * F64(20 - (step - 20).abs())
@@ -43,8 +38,8 @@ test "whole turns are counted both ways, and unwind again" {
 
 test "snapping keeps the turns, and whole turns leave the object exactly as it was" {
   transform = Transform { rotation: turn(10.0, 20.0, 30.0) }
-  var editor =
-    holding_z_ring([Object { transform }], [0], Options { ..rotate, snap: Snap { rotate: 15.0 } })
+  options = Options { snap: Snap { rotate: 15.0 } }
+  var editor = holding(:rotate_z, on_z_ring, scene_of([Object { transform }], [0]), options)
   for (degrees, snapped) in [
     (7.0, 0.0),
     (158.0, 165.0),
@@ -60,7 +55,7 @@ test "snapping keeps the turns, and whole turns leave the object exactly as it w
 }
 
 test "trembling over the ring's center doesn't spin the object" {
-  var editor = holding_z_ring([Object {}], [0])
+  var editor = holding(:rotate_z, on_z_ring, scene_of([Object {}], [0]))
   degrees = degrees_of(editor.move_around(30.0))
   for offset in [vec2(0.0, 0.0), vec2(0.0, -2.0), vec2(-2.0, 0.0), vec2(0.0, 2.0), vec2(2.0, 0.0)] {
     expect degrees_of(editor.send(:move(middle + offset))) == degrees
@@ -102,10 +97,9 @@ test "on a slanted ring, the point that was grabbed stays under the pointer" {
 // seen from some degrees above its plane.
 fn holding_y_ring(elevation: F64, right: F64 = 0.0) -> (Editor, Vec2) {
   (cos, sin) = (elevation.to_radians().cos(), elevation.to_radians().sin())
-  var editor = Editor.new(scene_of([Object {}], [0], camera_at(vec3(0.0, sin, cos) * 10.0)), rotate)
+  scene = scene_of([Object {}], [0], camera_at(vec3(0.0, sin, cos) * 10.0))
   pointer = middle + vec2(right, 100.0 * sin)
-  expect editor.send(:press(pointer)).handle == :rotate_y
-  (editor, pointer)
+  (holding(:rotate_y, pointer, scene), pointer)
 }
 
 test "pushing across a ring, near its center or through it, turns at most 6 degrees a pixel" {
@@ -144,7 +138,7 @@ test "a pointer that follows a ring's rim is never lagged, even as the ring is a
 }
 
 test "turns that are made too tightly to keep up with are still counted" {
-  var editor = holding_z_ring([Object {}], [0])
+  var editor = holding(:rotate_z, on_z_ring, scene_of([Object {}], [0]))
   for step in 0..=24 {
     angle = (150.0 * F64(step)).to_radians()
     _ = editor.send(:move(middle + vec2(angle.cos(), -angle.sin()) * 11.0))
@@ -185,7 +179,7 @@ test "two circles near the pivot read as two turns or as none" {
   }
 
   release = editor.send(:release(middle + vec2(radius, 0.0)))
-  expect release.readout is some(readout) and "{readout}" == label
+  expect label_of(release) == label
   expect editor.bits() == before
 }
 
@@ -199,7 +193,7 @@ test "the outer ring turns the object in the plane of the screen" {
 
 test "several objects orbit their shared pivot, and a selected child turns once" {
   objects = [object_at(1.0, 0.0, 0.0), object_at(-1.0, 0.0, 0.0), object_at(1.0, 0.0, 0.0, 0)]
-  var editor = holding_z_ring(objects, [0, 1, 2])
+  var editor = holding(:rotate_z, on_z_ring, scene_of(objects, [0, 1, 2]))
   _ = editor.move_around(90.0)
   expect is_near(editor.origin(1), vec3(0.0, -1.0, 0.0))
   expect is_near(editor.origin(2), vec3(0.0, 2.0, 0.0))
@@ -208,7 +202,7 @@ test "several objects orbit their shared pivot, and a selected child turns once"
 test "a child of a turned or mirrored parent turns the way that the pointer does" {
   scale = each(vec3(2.0, 2.0, 2.0), vec3(-2.0, 2.0, 2.0), vec3(-1.0, -1.0, 1.0))
   parent = Object { transform: Transform { rotation: turn(40.0, -20.0, 70.0), scale } }
-  var editor = holding_z_ring([parent, Object { parent: 0 }], [1])
+  var editor = holding(:rotate_z, on_z_ring, scene_of([parent, Object { parent: 0 }], [1]))
   before = editor.scene.world(1).linear
   _ = editor.move_around(50.0)
   after = editor.scene.world(1).linear
@@ -229,7 +223,7 @@ test "a local ring turns the object about its own axis, even in an unevenly scal
 
 test "in an unevenly scaled parent, the readout is the angle in the parent's space" {
   parent = Object { transform: Transform { scale: vec3(1.0, 3.0, 1.0) } }
-  var editor = holding_z_ring([parent, Object { parent: 0 }], [1])
+  var editor = holding(:rotate_z, on_z_ring, scene_of([parent, Object { parent: 0 }], [1]))
   expect degrees_of(editor.move_around(45.0)).is_near(45.0, 1e-9)
 
   // The parent stretches the diagonal (1, 1) to (1, 3), which is 71.6 degrees from the x axis.
@@ -237,7 +231,7 @@ test "in an unevenly scaled parent, the readout is the angle in the parent's spa
 }
 
 test "the object still shows through the ring after many turns" {
-  var editor = holding_z_ring([Object {}], [0])
+  var editor = holding(:rotate_z, on_z_ring, scene_of([Object {}], [0]))
   for step in 0..100 { _ = editor.move_around(100.0 * F64(step)) }
   fills = editor.gizmo.shapes(editor.scene).filter(shape => shape.paint == :fill)
   expect fills.size == 2 and fills.all(shape => shape.opacity < 0.5)

@@ -4,7 +4,7 @@ import vectors { vec2, vec3 }
 import ../src/helpers {
   camera_at, corner_camera, is_near, object_at, scene_of, to_five_places, turn,
 }
-import ./editor { Editor }
+import ./editor { Editor, label_of, skewed_editor }
 
 const scale = Options { tool: :scale }
 
@@ -26,8 +26,7 @@ test "an arrow is no touchier at its root than at its tip" {
   var editor = Editor.new(scene_of([Object {}], [0]), scale)
   start = vec2(each(413.0, 500.0), 300.0)
   expect editor.send(:press(start)).handle == :scale_x
-  expect editor.send(:move(start + vec2(50.0, 0.0))).readout is some(readout)
-    and "{readout}" == "x 1.5×, y 1×, z 1×"
+  expect label_of(editor.send(:move(start + vec2(50.0, 0.0)))) == "x 1.5×, y 1×, z 1×"
 }
 
 test "dragging through the pivot doesn't flatten or mirror the object" {
@@ -106,23 +105,10 @@ test "snapping reaches the least factor when that's a whole step, and stays on a
   expect editor.transform(0).scale.x.is_near(expected, 1e-12)
 }
 
-// Object 2 is turned in a parent that's so uneven that its x and y edges are all but parallel.
-fn skewed_editor(selected: [Int]) -> Editor {
-  objects = [
-    Object {},
-    Object { transform: Transform { scale: vec3(10.0, 0.1, 10.0) } },
-    Object { transform: Transform { rotation: turn(0.0, 0.0, 45.0) }, parent: 1 },
-    object_at(0.0, 2.0, 0.0),
-  ]
-
-  scene = scene_of(objects, selected, camera_at(vec3(0.0, 0.0, 10.0)))
-  Editor.new(scene, Options { ..scale, axes: :local, snap: Snap { scale: 0.1 } })
-}
-
 test "scaling a group along a skewed member's axes doesn't throw the others about" {
-  var editor = skewed_editor([3, 2])
+  var editor = skewed_editor(:scale, [3, 2], camera: camera_at(vec3(0.0, 0.0, 10.0)))
   response = editor.drag(:scale_x, 10.0, 0.0)
-  expect response.readout is some(readout) and "{readout}" == "x 1.1×, y 1×, z 1×"
+  expect label_of(response) == "x 1.1×, y 1×, z 1×"
   expect to_five_places(editor.origin(3)) == vec3(0.001, 2.00001, 0.0)
   expect to_five_places(editor.transform(3).scale) == vec3(1.09999, 1.00001, 1.0)
   expect to_five_places(editor.transform(2).scale) == vec3(1.1, 1.09996, 1.0)
@@ -130,8 +116,8 @@ test "scaling a group along a skewed member's axes doesn't throw the others abou
 }
 
 test "a skewed object that's held alone is scaled along its own edges" {
-  var editor = skewed_editor([2])
+  var editor = skewed_editor(:scale, [2], camera: camera_at(vec3(0.0, 0.0, 10.0)))
   response = editor.drag(:scale_x, 10.0, 0.0)
-  expect response.readout is some(readout) and "{readout}" == "x 1.1×, y 1×, z 1×"
+  expect label_of(response) == "x 1.1×, y 1×, z 1×"
   expect editor.transform(2).scale == vec3(1.1, 1.0, 1.0) and not response.is_approximate
 }

@@ -5,20 +5,24 @@ import handles { Vec2, Vec3 }
 import random { Rng }
 import vectors { vec2, vec3 }
 
-import ../src/helpers { object_at, scene_of, to_five_places, turn }
-import ./editor { Editor, label_of, random_editor }
+import ../src/helpers { camera_at, object_at, pixel_of, scene_of, to_five_places, turn }
+import ./editor { Editor, holding, label_of, random_editor }
 import ./model {
-  axes_moved_by, depth_of, handle_axes, heading_of, pivot_of, pixel_of, snapped_move, spoke_to,
-  turned, whole_steps,
+  axes_moved_by, depth_of, handle_axes, heading_of, pivot_of, snapped_move, spoke_to, turned,
+  whole_steps,
 }
 import ./scenes { between, in_cube, random_scene }
 
 const on_grid = Options { snap: Snap { move: 0.5, grid: true } }
 
-fn holding(objects: [Object], options: Options, x: F64) -> Editor {
-  var editor = Editor.new(scene_of(objects, List.filled_by(objects.size, id => id)), options)
-  expect editor.send(:press(vec2(x, 300.0))).phase == :grabbed
-  editor
+test "a tie goes away from the world's 0, whichever way the drag goes" {
+  (start, to, expected) =
+    each((0.125, 555.0, 1.0), (0.125, 405.0, -1.0), (2.125, 555.0, 1.0), (-2.125, 405.0, -1.0))
+
+  scene = scene_of([object_at(start, 0.0, 0.0)], [0])
+  var editor = holding(:move_x, vec2(480.0 + 100.0 * start, 300.0), scene, on_grid)
+  _ = editor.send(:release(vec2(to, 300.0)))
+  expect editor.origin(0) == vec3(expected, 0.0, 0.0)
 }
 
 test "a tile that's seen from above ends at the same height, wherever it's dragged" {
@@ -38,7 +42,8 @@ test "a row of tiles ends at the same depth, however many there are" {
   count = each(1..=39)
   middle = 400.0 + 25.0 * F64(count - 1)
   tiles = List.filled_by(count, at => object_at(0.5 * F64(at), 0.0, 0.25))
-  var editor = holding(tiles, on_grid, middle)
+  scene = scene_of(tiles, List.filled_by(count, id => id))
+  var editor = holding(:move_view, vec2(middle, 300.0), scene, on_grid)
   response = editor.send(:release(vec2(middle, 250.0)))
   expect label_of(response) == "x {if count % 2 == 0 { 0.25 } else { 0.0 }}, y 0.5, z 0.25"
   for id in 0..count { expect to_five_places(editor.origin(id)).z == 0.5 }
@@ -46,27 +51,31 @@ test "a row of tiles ends at the same depth, however many there are" {
 
 test "on an arrow a tie goes away from the grid's 0, and a thousandth of a pixel short is no tie" {
   (to, x) = each((455.0, -0.5), (455.001, 0.0), (505.0, 0.5))
-  var editor = holding([object_at(0.1, 0.0, 0.0)], on_grid, 490.0)
+  scene = scene_of([object_at(0.1, 0.0, 0.0)], [0])
+  var editor = holding(:move_x, vec2(490.0, 300.0), scene, on_grid)
   _ = editor.send(:move(vec2(to, 300.0)))
   expect to_five_places(editor.origin(0)) == vec3(x, 0.0, 0.0)
 }
 
 test "with the grid off, a tie goes away from the grab" {
   (to, x) = each((510.0, 0.4), (450.0, -0.4))
-  var editor = holding([Object {}], Options { snap: Snap { move: 0.2 } }, 480.0)
+  options = Options { snap: Snap { move: 0.2 } }
+  var editor = holding(:move_x, vec2(480.0, 300.0), scene_of([Object {}], [0]), options)
   _ = editor.send(:move(vec2(to, 300.0)))
   expect to_five_places(editor.origin(0)) == vec3(x, 0.0, 0.0)
 }
 
 test "a tie in scaling goes away from the size at the grab" {
   (to, label) = each((495.0, "x 1.2×, y 1×, z 1×"), (465.0, "x 0.8×, y 1×, z 1×"))
-  var editor = holding([Object {}], Options { tool: :scale, snap: Snap { scale: 0.1 } }, 480.0)
+  options = Options { snap: Snap { scale: 0.1 } }
+  var editor = holding(:scale_x, vec2(480.0, 300.0), scene_of([Object {}], [0]), options)
   expect label_of(editor.send(:move(vec2(to, 300.0)))) == label
 }
 
 test "a tie in turning goes away from the grab, after a whole turn too" {
   (way, label) = each((1.0, "450°"), (-1.0, "-450°"))
-  var editor = holding([Object {}], Options { tool: :rotate, snap: Snap { rotate: 90.0 } }, 500.0)
+  options = Options { snap: Snap { rotate: 90.0 } }
+  var editor = holding(:rotate_z, vec2(500.0, 300.0), scene_of([Object {}], [0]), options)
   for (x, up) in [(400.0, 100.0), (300.0, 0.0), (400.0, -100.0), (500.0, 0.0)] {
     _ = editor.send(:move(vec2(x, 300.0 - way * up)))
   }
@@ -192,6 +201,14 @@ test "a group that's halfway between lines goes as one object would, whatever it
   some(:moved(by)) = response.readout else panic("it's a move")
   smooth = camera.right * right + camera.up * up
   expect (by - smooth - (middle + smooth).map(F64.sign) * (step / 2.0)).length() < 1e-6
+}
+
+test "a tie still goes away from 0 when the nearest line is behind the camera" {
+  x = each(0.25, -0.25)
+  scene = scene_of([object_at(x, 0.0, 0.3)], [0], camera_at(vec3(0.0, 0.0, 0.45)))
+  var editor = Editor.new(scene, on_grid)
+  _ = editor.drag(:move_view, 0.0, 1.0)
+  expect to_five_places(editor.origin(0)) == vec3(2.0 * x, 0.0, 0.0)
 }
 
 test "where two places in front of the camera are as near, the one that's farther from 0 is taken" {
