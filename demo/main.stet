@@ -62,7 +62,8 @@ fn walls_scene() -> Scene {
   scene
 }
 
-// This is all that an editor has to do: send each event, apply the changes, and draw the shapes.
+// This is all that an editor has to do: send each event, apply the changes and any new pivot, and
+// draw the shapes.
 fn play(title: Str, take scene: Scene, options: Options, events: [Event]) -> Html {
   var gizmo = Gizmo.new(options), caption = ""
   for event in events {

@@ -8,6 +8,7 @@ import ./layout { Layout }
 // back into it.
 pub data Grab { handle: Handle, layout: Layout, pointer: Vec2 }
 
+// `too_far` also covers a placed pivot's numbers, and a move that would end behind the camera.
 pub type BadPointer = not_finite | too_far
 
 pub BadPointer is Shown {

@@ -48,8 +48,8 @@ pub fn to_five_places(vector: Vec3) -> Vec3 { vector.map(number => number.round_
 pub fn layout_at(
   camera: Camera,
   options: Options = Options {},
-  pivot: Vec3 = Vec3.zero(),
+  center: Vec3 = Vec3.zero(),
 ) -> Layout {
-  frame = Frame { center: pivot, axes: Mat3.identity(), to_axes: Mat3.identity() }
+  frame = Frame { center, axes: Mat3.identity(), to_axes: Mat3.identity() }
   Layout.of(camera, frame, options) else panic("the pivot is in front")
 }

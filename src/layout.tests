@@ -29,8 +29,8 @@ test "a handle fades, and is withdrawn at the angle that was set" {
 }
 
 test "end-on is judged from the eye, and not from the way that the camera faces" {
-  expect layout_at(swung(0.0), pivot: vec3(5.0, 0.0, 0.0)).offers(:move_z)
-  expect not layout_at(swung(30.0), pivot: vec3(5.0, 0.0, 0.0)).offers(:move_z)
+  expect layout_at(swung(0.0), center: vec3(5.0, 0.0, 0.0)).offers(:move_z)
+  expect not layout_at(swung(30.0), center: vec3(5.0, 0.0, 0.0)).offers(:move_z)
 }
 
 test "an arrow has the same length in pixels at any distance or zoom" {

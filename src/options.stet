@@ -37,13 +37,14 @@ pub data Options {
   // This is the one setting that a drag in progress follows, so it can be tied to a modifier key.
   snap: Snap = Snap {},
   // The length in pixels of an arrow that's seen from the side, however far away it is.
+  // Perspective stretches it toward the view's edges.
   size: HandleSize = 100.0,
   // How many pixels the pointer may miss a handle by.
   tolerance: NotNegative = 8.0,
   // A handle is withdrawn when it's within this many degrees of end-on or edge-on.
   withdraw_degrees: WithdrawAngle = 10.0,
-  // With perspective, one drag takes an object to at most this many times its depth at the grab.
-  // Snapping may round past that.
+  // With perspective, one drag takes the pivot to at most this many times its depth at the grab.
+  // Snapping may add half a step.
   reach: Reach = 20.0,
   // One drag shrinks an object by no more than this factor, since nothing could scale it back
   // from 0.

@@ -5,7 +5,7 @@ import vectors { vec3 }
 import ./camera { Camera }
 import ./geometry { Affine, Quat, Vec3 }
 
-// Places an object in its parent's space. It scales, then rotates, and then moves to `position`.
+// Where an object is in its parent's space. It scales, then rotates, and then moves to `position`.
 pub data Transform {
   position: Vec3 = vec3(0.0, 0.0, 0.0),
   rotation: Quat = Quat.identity(),
@@ -44,7 +44,8 @@ fn has_same_sign(a: F64, b: F64) -> Bool {
   if a > 0.0 { b > 0.0 } else if a < 0.0 { b < 0.0 } else { b == 0.0 }
 }
 
-// Each case holds the id of the object that's at fault.
+// Each case holds the id of the object that's at fault. For `flat_parent` that's the held object,
+// and not its flat ancestor.
 pub type BadScene =
   | unknown_object(Int)
   | parent_cycle(Int)

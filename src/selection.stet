@@ -4,7 +4,7 @@ import ./flatness { Space }
 import ./geometry { Mat3, Quat, Vec3 }
 import ./scene { BadScene, Levels, Object, Scene, Transform }
 
-// An object that a drag changes, as it was before the drag.
+// A held object, as it was before the drag.
 pub data Target {
   id: Int,
   before: Transform,

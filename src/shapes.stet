@@ -39,8 +39,8 @@ pub fn draw_all(layout: Layout, hovered: Handle? = none) -> List<Shape> {
   })
 }
 
-// Returns the handle that's held, with a guide that shows how far it has come. It's never
-// withdrawn, though the drag may have brought it end-on.
+// Returns the handle that's held, with a guide that shows how far it has come. It isn't withdrawn
+// if the drag brings it end-on, but there's nothing to draw while this camera can't see the pivot.
 pub fn draw_drag(camera: Camera, drag: Drag) -> List<Shape> {
   grab = drag.grab
   start = grab.layout.frame

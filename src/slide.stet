@@ -68,10 +68,10 @@ fn depth_gained(layout: Layout, moved: Vec3) -> F64 {
   layout.view.away.dot(layout.frame.axes.apply(moved))
 }
 
-// An object that recedes covers fewer pixels for each unit, so it has to go farther than an
+// A pivot that recedes covers fewer pixels for each unit, so it has to go farther than an
 // estimate from its first pace. This returns how many times as far, when the pointer has gone that
 // share of the way to the horizon. The exact answer grows without limit there, and changes sign
-// beyond it, so the object stops at `reach` times its first depth.
+// beyond it, so the pivot stops at `reach` times its first depth.
 fn perspective_gain(toward_horizon: F64, reach: F64) -> F64 {
   limit = 1.0 - 1.0 / reach
   if toward_horizon <= limit {

@@ -21,10 +21,10 @@ test "with perspective, the pivot lands on the point that the pointer's travel l
   )
 
   travel = pixel_of(camera, pivot + step) - pixel_of(camera, pivot)
-  expect is_near(distances(layout_at(camera, pivot: pivot), grip, travel), step)
+  expect is_near(distances(layout_at(camera, center: pivot), grip, travel), step)
 }
 
-test "dragging over the horizon stops the object at its reach, and never sends it back" {
+test "dragging over the horizon stops the pivot at its reach, and never sends it back" {
   // The z arrow is 11 degrees from end-on, and its vanishing point is 104 pixels up.
   camera = camera_at(vec3(0.0, 2.0, 10.0))
   layout = layout_at(camera, Options { reach: 8.0 })

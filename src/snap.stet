@@ -1,4 +1,4 @@
-// Rounds a drag to whole steps.
+// Rounds a drag to whole steps, or to the grid.
 
 import vectors { Axis, vec3 }
 

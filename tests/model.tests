@@ -1,5 +1,5 @@
-// Says where the handles belong, from README.md and NOTES.md alone. It uses just what a caller can,
-// so that a slip in the package's geometry isn't repeated here.
+// Says where the handles belong and what a drag does, from README.md and NOTES.md alone. It uses
+// just what a caller can, so that a slip in the package's geometry isn't repeated here.
 
 import handles { Camera, Handle, Options, Pivot, Readout, Response, Scene, Vec2, Vec3 }
 import vectors { vec3 }
