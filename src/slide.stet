@@ -49,7 +49,10 @@ pub fn snapped(layout: Layout, grip: Grip, smooth: Vec3, snap: Snap) -> Vec3? {
     lands_on_grid(layout.frame.center, grip, by, step)
   }
 
-  step = snap.move else return if is_in_front(layout, smooth) { smooth } else { none }
+  step = snap.move else {
+    return if smooth == Vec3.zero() or is_in_front(layout, smooth) { smooth } else { none }
+  }
+
   stops = if snap.grid and layout.options.axes == :world {
     Stops.on_grid(step, layout.frame.center, grip)
   } else {
@@ -60,7 +63,7 @@ pub fn snapped(layout: Layout, grip: Grip, smooth: Vec3, snap: Snap) -> Vec3? {
 }
 
 fn is_in_front(layout: Layout, moved: Vec3) -> Bool {
-  moved == Vec3.zero() or 1.0 + depth_gained(layout, moved) > least_depth
+  1.0 + depth_gained(layout, moved) > least_depth
 }
 
 // Returns how much a move along the frame's axes adds to the pivot's depth, as a share of it.
