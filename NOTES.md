@@ -45,16 +45,18 @@ These are the ones that neither SPEC.md nor README.md gives.
 
 ### Axes and pivots
 - An object that's listed twice in the selection counts where it's first listed.
-- Local axes follow the object's edges as its parents mirror or skew them, and ignore its own scale. When
-  they're squared up, x keeps its direction. The y axis is at right angles to it, in the plane of the x and
-  y edges, on the y edge's side. The z axis is at right angles to both, on the z edge's side, so a mirror
-  stays a mirror.
+- Local axes follow the object's edges as its parents mirror or skew them, and ignore its own scale. They're
+  squared up when more than one object is held, or at a loose point. The x axis then keeps its direction. The
+  y axis is at right angles to it, in the plane of the x and y edges, on the y edge's side. The z axis is at
+  right angles to both, on the z edge's side, so a mirror stays a mirror.
 - With Each and local axes, an object turns and scales on the axes that it would have if held alone, and
   is judged approximate by those. The outer ring's axis, and a move's direction, are the same for all.
   The readout's axis is that of the ring that's drawn.
 - An object is flat if, in the world, it has under 5e-13 of the volume of a cube on its longest edge. So a
-  scale of (1, 1e-12, 1) or (1, 1e-6, 1e-6) is allowed, and (1, 1e-13, 1) isn't. For placing, an object's
-  space is flat if it or an ancestor is.
+  scale of (1, 1e-12, 1) or (1, 1e-6, 1e-6) is allowed, and (1, 1e-13, 1) isn't.
+- Placing keeps a point in its space, and makes Mean, Last, Each or a point whose object is missing into a
+  point in the last held object's space. It gives a point in the world instead if that space's object, or an
+  ancestor of it, is flat. The pivot at the grab is always the option as it was set, even a missing point.
 - A point's object isn't broken for being under a flat ancestor. With nothing selected, it isn't looked up.
 
 ### Dragging
