@@ -62,6 +62,10 @@ pub fn Drag.follow(edit self, scene: Scene, pointer: Vec2, snap: Snap) -> Outcom
     @rests_at(pointer) and changes_nothing(result.changes) and @has_slid() == (old self).has_slid()
   }
 
+  claim if succeeds and @readout.is_nothing() and result.pivot is some(change) {
+    identical(change.after, change.before)
+  }
+
   @ancestry.check(scene)
   proof @ancestry.keeps_apart(scene, @subject.targets())
 
