@@ -36,8 +36,7 @@ These are the ones that neither SPEC.md nor README.md gives.
 ### Showing the handles
 - A handle fades before it's withdrawn. A plane goes by how much of its area is seen, so one whose axes are
   skewed goes sooner. During a drag only the held handle is drawn, even if it's end-on.
-- Only a slanted ring's near side is drawn or grabbed, and no ring can be grabbed within a tenth of an
-  arrow's length of the pivot.
+- Only a slanted ring's near side is drawn or grabbed.
 - There are no handles if the pivot's place in the world is too far off for its numbers to hold. With
   perspective, there are none if it's behind the camera or within 0.6° of level with it. Without
   perspective, depth doesn't hide them.
@@ -65,10 +64,11 @@ These are the ones that neither SPEC.md nor README.md gives.
 - Gaining or losing a parent counts as changing it, for placing too.
 - Deleting an object during a drag is no failure. It stays deleted, and the ancestors that it had at the
   grab still have to keep their parents.
-- If a point's object is deleted or gets a new parent, the drag goes on about the same place, and placing
-  still gives a point in its space. The new parent is a failure only if that object is held, or is an
-  ancestor of one that is.
-- A ring that trails the pointer loses no whole turn meanwhile.
+- If a point's object is deleted or gets a new parent, the drag goes on about the same place, though the
+  point may no longer be there, and placing still gives a point in its space. The new parent is a failure only
+  if that object is held, or is an ancestor of one that is.
+- Any ring holds still while the pointer is within a tenth of an arrow's length of the pivot, and can't be
+  grabbed there. One that trails the pointer loses no whole turn meanwhile.
 - The center grows an object when it's dragged right or up, and a plane scales its two axes by the same
   factor.
 
