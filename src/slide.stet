@@ -41,11 +41,10 @@ pub fn distances(layout: Layout, grip: Grip, travel: Vec2) -> Vec3 {
 // Snaps the distances to the nearest stop that leaves the pivot in front of the camera. Returns
 // none if there's none, which takes a pointer that's far beyond any screen.
 pub fn snapped(layout: Layout, grip: Grip, smooth: Vec3, snap: Snap) -> Vec3? {
-  claim if smooth == Vec3.zero() and not snap.grid { result is some(by) and by == Vec3.zero() }
-  claim if snap.grid
-      and snap.move is some(step)
-      and layout.options.axes == :world
-      and result is some(by) {
+  spec has_grid = snap.grid and snap.move is not none and layout.options.axes == :world
+
+  claim if smooth == Vec3.zero() and not has_grid { result is some(by) and by == Vec3.zero() }
+  claim if has_grid and snap.move is some(step) and result is some(by) {
     lands_on_grid(layout.frame.center, grip, by, step)
   }
 
